@@ -1,0 +1,3 @@
+import ./rational { Rational }
+
+pub fn exact(text: Str) -> Rational { Rational.parse(text) else panic("{text} isn't a number") }
