@@ -1,3 +1,23 @@
+import ./interval { Interval }
 import ./rational { Rational }
 
 pub fn exact(text: Str) -> Rational { Rational.parse(text) else panic("{text} isn't a number") }
+
+pub fn exact_float(x: F64) -> Rational { Rational.from_float(x) else panic("{x} isn't finite") }
+
+// Compares exactly. An end that's NaN says nothing, so it leaves out no number.
+pub fn holds(bounds: Interval, number: Rational) -> Bool {
+  is_above_low = if bounds.low.is_finite() {
+    exact_float(bounds.low).is_at_most(number)
+  } else {
+    bounds.low != F64.infinity()
+  }
+
+  is_below_high = if bounds.high.is_finite() {
+    number.is_at_most(exact_float(bounds.high))
+  } else {
+    bounds.high != -F64.infinity()
+  }
+
+  is_above_low and is_below_high
+}
