@@ -1,5 +1,7 @@
 import ./interval { Interval }
+import ./problem { Problem }
 import ./rational { Rational }
+import ./region { Side }
 
 pub fn exact(text: Str) -> Rational { Rational.parse(text) else panic("{text} isn't a number") }
 
@@ -21,3 +23,8 @@ pub fn holds(bounds: Interval, number: Rational) -> Bool {
 
   is_above_low and is_below_high
 }
+
+pub fn side(low: Str, high: Str) -> Side { Side { low: exact(low), high: exact(high) } }
+
+// Takes semicolons in place of line breaks.
+pub fn problem_of(text: Str) -> Problem { problem.parse(text.replace(";", "\n")) }

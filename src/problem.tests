@@ -1,0 +1,51 @@
+import ./helpers { exact, problem_of, side }
+
+const sample = """
+  # The lines may come in any order.
+  start y in [-1/3, 1/3]
+  x' = y   # velocity
+
+  y' = (1 - x^2)*y - x
+  start x in [2, 2]
+  target y in [0, 1 + 1e-3]
+  time 22/7
+  """
+
+fn refusal(text: Str) -> Text {
+  _ = problem_of(text) catch error { return error.message }
+  "accepted"
+}
+
+test "a problem is read, with the variables in the order of their equations" {
+  parsed = parse(each(sample, "\u{feff}{sample.replace("\n", "\r\n")}"))
+  expect parsed.variables == ["x", "y"]
+  expect parsed.start == [side("2", "2"), side("-1/3", "1/3")]
+  expect parsed.target == [none, side("0", "1.001")]
+  expect parsed.time == exact("22/7")
+  expect parsed.field.derivatives == [1, parsed.field.nodes.size - 1]
+}
+
+expect refusal("time' = 1; start time in [0, 0]; target time in [0, 2]; time 1") == "accepted"
+expect refusal("") == "there are no equations"
+expect refusal("x' = x; target x in [0, 1]; time 1") == "x has no start"
+expect refusal("x' = x; start x in [0, 1]; time 1") == "there's no target"
+expect refusal("x' = x; start x in [0, 1]; target x in [0, 1]") == "there's no time"
+expect refusal("x' = x;x' = 1") == "line 2, column 1: x already has an equation"
+expect refusal("x' = x;start y in [0, 1]") == "line 2, column 7: y has no equation"
+expect refusal("x' = x;start x in [1, 0]") == "line 2, column 7: the range of x is empty"
+
+expect refusal("x' = x;target x in [0, 1];target x in [0, 2]")
+  == "line 3, column 8: this range of x is given twice"
+
+expect refusal(each("time 0", "time -1")) == "line 1, column 1: the time must be above 0"
+expect refusal("time 1;time 1") == "line 2, column 1: the time is given twice"
+expect refusal("x = 1") == "line 1, column 1: expected an equation, start, target or time"
+expect refusal("x' = 2 x").starts_with("line 1, column 8: ")
+expect refusal("x' = {"(".repeat(2000)}") == "line 1: the parentheses are nested too deeply"
+
+test "a damaged problem is read or refused, without a panic" (position: u16, byte: u8?) {
+  var damaged = copy sample.bytes
+  at = Int(position) % damaged.size
+  if byte is some(replacement) { damaged[at] = replacement } else { damaged.truncate(at) }
+  _ = refusal(damaged.utf8_lossy())
+}
