@@ -1,0 +1,65 @@
+import ./helpers { exact, holds, problem_of }
+import ./rational { Rational }
+
+// The equations have to include one for x, and may have one for y.
+fn field_of(equations: Str) -> Field {
+  y_start = if equations.contains("y'") { "start y in [0, 0]" } else { "" }
+  problem_of("{equations}; start x in [0, 0]; {y_start}; target x in [0, 0]; time 1").field
+}
+
+fn expect_tight(bounds: Interval, number: Rational) {
+  expect holds(bounds, number)
+  expect bounds.radius() <= 1e-12 * max(bounds.magnitude(), 1.0)
+}
+
+fn expect_coefficients(series: Series, axis: Size, expected: Str) {
+  for power, text in expected.words().list() {
+    expect_tight(series.coefficient(axis, power), exact(text))
+  }
+}
+
+test "the series of sine and cosine" {
+  series = expand(field_of("x' = y; y' = -x"), [interval.zero, interval.one], 5)
+  expect_coefficients(series, 0, "0 1 0 -1/6 0 1/120")
+  expect_coefficients(series, 1, "1 0 -1/2 0 1/24 0")
+}
+
+test "the series of the tangent" {
+  series = expand(field_of("x' = 1 + x^2"), [interval.zero], 7)
+  expect_coefficients(series, 0, "0 1 0 1/3 0 2/15 0 17/315")
+}
+
+// The solution is x0 / (1 - x0 t), so its coefficients are the powers of x0.
+test "a box's series and its derivative hold those of each point" (hundredths: i8) {
+  field = field_of(each("x' = x^2", "x' = (x + 1) * (x - 1) + 1", "x' = (2*x) * x / 2"))
+  start = exact("{hundredths}/100")
+  series = expand(field, [Interval.of(start).plus(Interval { low: -0.1, high: 0.0 })], 8)
+  slopes = series.derivative(field, 0)
+  var power_of_start = exact("1")
+  for power in 0..=8 {
+    expect holds(slopes.coefficient(0, power), power_of_start.times(exact("{power + 1}")))
+    power_of_start = power_of_start.times(start)
+    expect holds(series.coefficient(0, power), power_of_start)
+  }
+}
+
+// The solution is x0 e^(y t).
+test "derivatives with respect to each of two variables" {
+  field = field_of("x' = x * y; y' = 0")
+  series = expand(field, [Interval.point(3.0), Interval.point(2.0)], 4)
+  expect_coefficients(series.derivative(field, 0), 0, "1 2 2 4/3 2/3")
+  expect_coefficients(series.derivative(field, 1), 0, "0 3 6 6 4")
+  expect_coefficients(series.derivative(field, 0), 1, "0 0 0 0 0")
+  expect_coefficients(series.derivative(field, 1), 1, "1 0 0 0 0")
+}
+
+test "a polynomial is evaluated with and without its remainder" {
+  field = field_of("x' = x")
+  series = expand(field, [interval.one], 2)
+  half = Interval.point(0.5)
+  expect_tight(series.at(half)[0], exact("1.625"))
+  expect_tight(
+    series.with_remainder_at(expand(field, [Interval.point(6.0)], 3), half)[0],
+    exact("1.75"),
+  )
+}
