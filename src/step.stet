@@ -1,0 +1,110 @@
+// One validated Taylor step. This is the mathematics that a certificate rests on.
+import ./field { Field }
+import ./interval { Interval }
+import ./matrix { Floats, Matrix }
+import ./rational { Rational }
+import ./taylor { Series }
+import ./zonotope { Zonotope }
+
+// The degree of the Taylor polynomials. Higher ones gain nothing in 53 bits.
+pub type Order = u8 where 4 <= it <= 60
+
+// Says that the solutions exist from one time to the other, stay inside the enclosure, and end in
+// `end`. They start in the set that the step before it ended in.
+pub data Step { from: Rational, to: Rational, enclosure: List<Interval>, end: Zonotope }
+
+pub table Flaw  | message: Str {
+  wrong_size    | "the step's sizes don't match the number of variables"
+  not_forward   | "the step doesn't go forward in time"
+  not_enclosed  | "the solutions may leave the step's enclosure"
+  skewed_frame  | "the step's frame isn't close enough to orthogonal"
+  end_too_small | "the solutions may miss the step's end set"
+}
+
+// Returns why the step can't be accepted from this set, or none if it's verified.
+pub fn flaw(field: Field, order: Order, start: Zonotope, step: Step) -> Flaw? {
+  size = field.dimension()
+  if step.enclosure.size != size or not step.end.has_dimension(size) { return :wrong_size }
+  if not step.from.is_below(step.to) { return :not_forward }
+
+  expansion = Expansion.new(field, order, start)
+  duration = Interval.of(step.to.minus(step.from))
+  enclosed = expansion.enclose(field, duration, step.enclosure) else return :not_enclosed
+  image = expansion.image(field, enclosed)
+  needed =
+    image.errors_around(step.end.center, step.end.linear, step.end.frame) else return :skewed_frame
+  for axis, error in needed {
+    if not (error <= step.end.errors[axis]) { return :end_too_small }
+  }
+
+  none
+}
+
+// The Taylor series from a set, which serve for a step of any length.
+pub type Expansion {
+  set: Zonotope,
+  order: Order,
+  at_center: Series,
+  pub readonly over_hull: Series,
+}
+
+pub fn Expansion.new(field: Field, order: Order, set: Zonotope) -> Expansion {
+  at_center = taylor.expand(field, matrix.points(set.center), order)
+  Expansion { set, order, at_center, over_hull: taylor.expand(field, set.hull(), order) }
+}
+
+// Only `enclose` makes one, so there's no way to a step's result without a verified enclosure.
+pub check Enclosed { duration: Interval, pub remainder: Series }
+
+// Verifies that all the solutions exist for the whole duration, and stay inside the enclosure.
+//
+// Up to the first time that a solution touched the enclosure's boundary, Taylor's formula would
+// hold with its remainder taken over the enclosure. So if that formula is strictly inside at all
+// times, there's no such first time. A solution that stays bounded can't cease to exist.
+pub fn Expansion.enclose(
+  self,
+  field: Field,
+  duration: Interval,
+  enclosure: [Interval],
+) -> Enclosed? {
+  remainder = taylor.expand(field, enclosure, @order + 1)
+  swept = @over_hull.with_remainder_at(remainder, Interval { low: 0.0, high: duration.high })
+  for axis, side in enclosure {
+    if not (side.is_bounded() and swept[axis].is_strictly_inside(side)) { return none }
+  }
+
+  Enclosed { duration, remainder }
+}
+
+// Where a zonotope's points go. It reads as a Zonotope does, but with some value from each
+// interval.
+pub data Image { center: List<Interval>, linear: Matrix, frame: Matrix, error_box: List<Interval> }
+
+// By the mean value theorem, the Taylor polynomial at a point x is its value at the center c, plus
+// J (x - c) for some J in its Jacobian over the hull.
+pub fn Expansion.image(self, field: Field, enclosed: Enclosed) -> Image {
+  columns = List.filled_by(
+    field.dimension(),
+    axis => @over_hull.derivative(field, axis).at(enclosed.duration),
+  )
+  jacobian = matrix.transposed(columns)
+  Image {
+    center: @at_center.with_remainder_at(enclosed.remainder, enclosed.duration),
+    linear: matrix.product(jacobian, matrix.exact(@set.linear)),
+    frame: matrix.product(jacobian, matrix.exact(@set.frame)),
+    error_box: @set.error_box(),
+  }
+}
+
+// Returns errors that are enough for a zonotope with these other parts to hold the image, or none
+// if the frame can't be inverted.
+pub fn Image.errors_around(self, center: [F64], linear: Floats, frame: Floats) -> List<F64>? {
+  inverse = try matrix.inverse_of_orthogonal(frame)
+  shift = matrix.subtract(@center, matrix.points(center))
+  bend = matrix.spread(matrix.difference(@linear, matrix.exact(linear)))
+  added = matrix.apply(inverse, matrix.add(shift, bend))
+
+  // The matrices are multiplied first, so that the old errors aren't wrapped in a box on the way.
+  carried = matrix.apply(matrix.product(inverse, @frame), @error_box)
+  matrix.add(added, carried).map(side => side.magnitude())
+}
