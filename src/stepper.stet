@@ -1,0 +1,143 @@
+// Chooses each step's length, enclosure and end set. These are all guesses, which `step.flaw`
+// judges, so a mistake here can lose a proof but can't make a false one.
+import big { Integer }
+import ./field { Field }
+import ./interval { Interval }
+import ./matrix { Floats }
+import ./rational { Rational }
+import ./step { Expansion, Image, Order, Step }
+import ./taylor
+import ./zonotope { Zonotope }
+
+// Sizes below this are mostly made of widening, so there's no use in resolving them.
+const negligible = interval.least_widening * 1e20
+
+// A step's remainder may add this much of the set's own width. Smaller pieces so get more accuracy.
+const remainder_share = 1e-8
+
+// A step keeps to about this share of the series' radius of convergence. At a high order, a longer
+// one would still have a small remainder, but its Jacobian would be far too wide.
+const convergence_share: F64 = 0.2
+
+// No budget would reach the end with steps that are this share of the time that's left.
+const least_progress = 1e-60
+
+pub data Proposal {
+  step: Step,
+  next_length: F64,  // the length to try first for the step after it
+  bends: List<F64>,  // how much error each axis of the piece added
+}
+
+// Returns a step toward `until`, or none if even the shortest has no enclosure.
+pub fn propose(
+  field: Field,
+  order: Order,
+  set: Zonotope,
+  from: Rational,
+  until: Rational,
+  first_length: F64,
+) -> Proposal? {
+  expansion = Expansion.new(field, order, set)
+  remaining = Interval.of(until.minus(from)).high
+  var length = min(first_length, remaining)
+  while length > remaining * least_progress {
+    to = end_of_step(from, length, until)
+    duration = Interval.of(to.minus(from))
+    enclosure = expansion.over_hull.at(Interval { low: 0.0, high: duration.high }).map(padded)
+    enclosed = expansion.enclose(field, duration, enclosure) else {
+      length /= 2.0
+      continue
+    }
+
+    allowed = accurate_length(order, set, enclosure, enclosed.remainder)
+    if allowed < length {
+      length = max(0.9 * allowed, length / 2.0)
+      continue
+    }
+
+    image = expansion.image(field, enclosed)
+    return Proposal {
+      step: Step { from, to, enclosure, end: try zonotope_around(image) },
+      next_length: min(0.9 * allowed, 1.5 * length),
+      bends: matrix.transposed(image.linear).map(column => column.sum(entry => entry.radius())),
+    }
+  }
+
+  none
+}
+
+// Lengths have two significant digits, so that the times are short decimals.
+fn end_of_step(from: Rational, length: F64, until: Rational) -> Rational {
+  if length >= Interval.of(until.minus(from)).low { return until }
+  exponent = (length.log10().floor().to_int() else panic("a length is positive and finite")) - 1
+  digits =
+    Integer.from_float((length / F64(10).powi(exponent)).floor()) else panic("it's about 10 to 99")
+  to = from.plus(Rational.scientific(digits, 10, exponent))
+  if to.is_below(until) { to } else { until }
+}
+
+// Leaves room for the remainder and for rounding.
+fn padded(side: Interval) -> Interval {
+  side.plus(Interval.within(side.radius() / 32.0 + side.magnitude() * 1e-14 + negligible))
+}
+
+// The longest step whose remainder would be small enough in every variable.
+fn accurate_length(
+  order: Order,
+  set: Zonotope,
+  enclosure: [Interval],
+  remainder: taylor.Series,
+) -> F64 {
+  // A low order would take far too many steps to reach the accuracy of a float.
+  accuracy = max(1e-16, F64(0.1).powi(order))
+  var length = F64.infinity()
+  for axis, side in set.hull() {
+    size = enclosure[axis].magnitude()
+    wanted = accuracy * size + remainder_share * side.radius()
+    tolerance = min(wanted, convergence_share.powi(order + 1) * size) + negligible
+    coefficient = remainder.coefficient(axis, order + 1).magnitude()
+    length = min(length, (tolerance / coefficient).pow(1.0 / F64(order + 1)))
+  }
+
+  length
+}
+
+// Returns none if the numbers have overflowed.
+fn zonotope_around(image: Image) -> Zonotope? {
+  center = image.center.map(side => side.middle())
+  linear = middles(image.linear)
+  frame = frame_along(middles(image.frame), image.error_box.map(side => side.high))
+  set = Zonotope { center, linear, frame, errors: try image.errors_around(center, linear, frame) }
+  if set.hull().all(side => side.is_bounded()) { set } else { none }
+}
+
+fn middles(rows: matrix.Matrix) -> Floats { rows.map(row => row.map(entry => entry.middle())) }
+
+// Returns the Q of a QR decomposition by Givens rotations. The columns are taken longest first,
+// so that the frame follows the direction in which the errors are largest.
+fn frame_along(directions: Floats, errors: [F64]) -> Floats {
+  size = errors.size
+  var columns = List.filled_by(size, j => j)
+  columns.sort_by(j => -errors[j] * directions.sum(row => row[j].abs()))
+
+  var upper = directions.map(row => columns.map(j => row[j])), turned = matrix.identity(size)
+  for j in 0..size {
+    for i in j + 1..size {
+      norm = upper[j][j].hypot(upper[i][j])
+      if norm < negligible { continue }
+      (cosine, sine) = (upper[j][j] / norm, upper[i][j] / norm)
+      rotate_rows(edit upper, j, i, cosine, sine)
+      rotate_rows(edit turned, j, i, cosine, sine)
+    }
+  }
+
+  List.filled_by(size, i => turned.map(row => row[i]))
+}
+
+fn rotate_rows(edit rows: Floats, first: Size, second: Size, cosine: F64, sine: F64) {
+  for k in 0..rows.size {
+    (a, b) = (rows[first][k], rows[second][k])
+    rows[first][k] = cosine * a + sine * b
+    rows[second][k] = cosine * b - sine * a
+  }
+}
