@@ -1,0 +1,51 @@
+// The chain of steps that takes one piece from time 0 to the problem's time, and its check.
+import ./interval { Interval }
+import ./problem { Problem }
+import ./rational { Rational }
+import ./region { Region }
+import ./step { Order, Step }
+import ./zonotope { Zonotope }
+
+// The first step starts from the box center ± radius, which has to hold the piece.
+pub data Tube { center: List<F64>, radius: List<F64>, steps: List<Step> }
+
+// A Size is the position of a step.
+pub type Flaw = misses_piece | gap(Size) | bad_step(Size, step.Flaw) | wrong_end_time
+
+// Returns a box that holds all the piece's solutions at the problem's time.
+pub fn Tube.verify(self, problem: Problem, order: Order, piece: Region) -> List<Interval> {
+  if not @starts_around(piece) { fail Flaw.misses_piece }
+  for at, next in @steps {
+    if next.from != @time_after(at) { fail Flaw.gap(at) }
+    if step.flaw(problem.field, order, @set_after(at), next) is some(flaw) {
+      fail Flaw.bad_step(at, flaw)
+    }
+  }
+
+  if @time_after(@steps.size) != problem.time { fail Flaw.wrong_end_time }
+  @set_after(@steps.size).hull()
+}
+
+// A tube that has no steps yet.
+pub fn Tube.around(piece: Region) -> Tube {
+  center = piece.map(side => side.bounds().middle())
+  radius = List.filled_by(piece.size, axis => zonotope.radius_to_cover(piece[axis], center[axis]))
+  Tube { center, radius, steps: [] }
+}
+
+pub fn Tube.time_after(self, count: Size) -> Rational {
+  if count == 0 { Rational.from_int(0) } else { @steps[count - 1].to }
+}
+
+pub fn Tube.set_after(self, count: Size) -> Zonotope {
+  if count == 0 { Zonotope.of_box(@center, @radius) } else { @steps[count - 1].end }
+}
+
+fn Tube.starts_around(self, piece: Region) -> Bool {
+  if @center.size != piece.size or @radius.size != piece.size { return false }
+  for axis, side in piece {
+    if not (zonotope.radius_to_cover(side, @center[axis]) <= @radius[axis]) { return false }
+  }
+
+  true
+}
