@@ -1,0 +1,60 @@
+// Keeps account of the starting box: which pieces are settled, and which still wait. Every verdict
+// comes from here.
+import ./interval { Interval }
+import ./problem { Problem }
+import ./rational { Rational }
+import ./region { Region }
+import ./step { Order }
+import ./tube { Tube }
+
+pub type Verdict = proved | undecided
+
+pub type Flaw = no_piece_waits | bad_cut | wrong_piece | bad_tube(tube.Flaw) | misses_target
+
+pub type Ledger {
+  pub readonly problem: Problem,
+  order: Order,
+  pub readonly waiting: Deque<Region>,
+  pub readonly piece_count: Size = 0,
+  pub readonly step_count: Size = 0,
+  pub readonly ends: List<Interval>? = none,  // holds the settled pieces' solutions at the end
+}
+
+pub fn Ledger.new(problem: Problem, order: Order) -> Ledger {
+  var waiting = Deque<Region>()
+  waiting.push_back(problem.start)
+  Ledger { problem, order, waiting }
+}
+
+// Replaces the first waiting piece with its two parts, which wait behind the others.
+pub fn Ledger.split(edit self, axis: Size, at: Rational) {
+  piece = @waiting.first() else fail Flaw.no_piece_waits
+  (lower, upper) = region.cut(piece, axis, at) else fail Flaw.bad_cut
+  _ = @waiting.pop_front()
+  @waiting.push_back(lower)
+  @waiting.push_back(upper)
+}
+
+// Settles the first waiting piece, if the tube takes it into the target.
+pub fn Ledger.settle(edit self, piece: Region, tube: Tube) {
+  first = @waiting.first() else fail Flaw.no_piece_waits
+  if piece != first { fail Flaw.wrong_piece }
+  end = tube.verify(@problem, @order, piece) catch flaw { fail Flaw.bad_tube(flaw) }
+  if not region.is_inside(end, @problem.target) { fail Flaw.misses_target }
+
+  _ = @waiting.pop_front()
+  @piece_count += 1
+  @step_count += tube.steps.size
+  @ends = if @ends is some(others) { joined(others, end) } else { end }
+}
+
+pub fn Ledger.verdict(self) -> Verdict {
+  if @waiting.is_empty() { :proved } else { :undecided }
+}
+
+fn joined(first: [Interval], second: [Interval]) -> List<Interval> {
+  List.filled_by(first.size, axis => Interval {
+    low: min(first[axis].low, second[axis].low),
+    high: max(first[axis].high, second[axis].high),
+  })
+}

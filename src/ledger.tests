@@ -1,0 +1,57 @@
+import ./follow
+import ./helpers { exact, holds, problem_of, side }
+
+// The solutions end in [1, 2].
+fn drift(target: Str = "0.5, 2.5") -> Ledger {
+  Ledger.new(problem_of("x' = 1; start x in [0, 1]; target x in [{target}]; time 1"), 8)
+}
+
+fn Ledger.tube_for(self, piece: Region) -> Tube {
+  var budget: Size = 100
+  follow.follow(@problem, @order, piece, 1.0, edit budget).tube
+}
+
+fn Ledger.settle_range(edit self, low: Str, high: Str) {
+  piece: Region = [side(low, high)]
+  tube = @tube_for(piece)
+  @settle(piece, tube)
+}
+
+test "a claim is undecided until its last piece is settled" {
+  var ledger = drift()
+  ledger.split(0, exact("1/3"))
+  ledger.split(0, exact("1/4"))
+  for (low, high) in [("1/3", "1"), ("0", "1/4"), ("1/4", "1/3")] {
+    expect ledger.verdict() == :undecided
+    ledger.settle_range(low, high)
+  }
+
+  expect ledger.verdict() == :proved and ledger.piece_count == 3
+  expect ledger.ends is some([x]) and holds(x, exact("1")) and holds(x, exact("2"))
+  expect ledger.settle_range("0", "1") fails :no_piece_waits
+  expect ledger.split(0, exact("0.5")) fails :no_piece_waits
+}
+
+test "one piece can't stand in for another" {
+  var ledger = drift()
+  expect ledger.settle_range("0", "0.999999999999999999999") fails :wrong_piece
+  ledger.split(0, exact("0.5"))
+  ledger.settle_range("0", "0.5")
+  expect ledger.settle_range("0", "0.5") fails :wrong_piece
+
+  first_tube = ledger.tube_for([side("0", "0.5")])
+  expect ledger.settle([side("0.5", "1")], first_tube) fails :bad_tube(:misses_piece)
+  expect ledger.verdict() == :undecided
+}
+
+test "a piece that's partly outside the target isn't settled" {
+  var ledger = drift(each("1.000000001, 3", "0, 1.999999999", "5, 6"))
+  expect ledger.settle_range("0", "1") fails :misses_target
+  expect ledger.verdict() == :undecided
+}
+
+test "a cut outside the piece is refused" {
+  var ledger = drift()
+  expect ledger.split(0, exact("2")) fails :bad_cut
+  expect ledger.waiting.size == 1
+}

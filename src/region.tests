@@ -1,0 +1,24 @@
+import ./helpers { exact, side }
+
+fn square() -> Region { [side("0", "1"), side("0", "1")] }
+
+test "a cut leaves two parts that meet on it" {
+  (lower, upper) = cut(square(), 1, exact("1/3")) else panic("it's inside")
+  expect lower == [side("0", "1"), side("0", "1/3")]
+  expect upper == [side("0", "1"), side("1/3", "1")]
+}
+
+expect cut(square(), 0, exact(each("-1", "0", "1", "2"))) is none
+expect cut(square(), 2, exact("0.5")) is none
+
+// The float that's written 0.1 is a little over a tenth.
+expect is_inside([Interval { low: 0.1, high: 0.5 }], [side("0.1", "0.5")])
+expect not is_inside([Interval { low: 0.0, high: 0.1 }], [side("0", "0.1")])
+
+expect not is_inside(
+  [Interval { low: each(-1.0, F64.nan(), -F64.infinity()), high: 0.5 }],
+  [side("0", "1")],
+)
+
+expect is_inside([Interval.point(9.0), Interval.point(0.5)], [none, side("0", "1")])
+expect not is_inside([Interval.point(0.5), Interval.point(9.0)], [side("0", "1"), side("0", "1")])
