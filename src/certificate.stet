@@ -1,0 +1,31 @@
+// The certificate's format, which has one JSON object on each line. CERTIFICATE.md describes it.
+import json { Json }
+import ./ledger { Verdict }
+import ./rational { Rational }
+import ./region { Region }
+import ./step { Order, Step }
+import ./tube { Tube }
+
+pub const format_version = 1
+
+pub type Record = header(Header) | split(Split) | piece(Piece) | step(Step) | verdict(Conclusion)
+
+pub data Header { format: Int, variables: List<Text>, order: Order }
+pub data Split { axis: Size, at: Rational }
+
+// The start of a tube, whose steps are on the lines that follow.
+pub data Piece { box: Region, center: List<F64>, radius: List<F64> }
+
+pub data Conclusion { verdict: Verdict }
+
+pub Record is Json { tag = :member("type") }
+
+pub fn Piece.of(box: Region, tube: Tube) -> Piece {
+  Piece { box, center: tube.center, radius: tube.radius }
+}
+
+pub fn Record.line(self) -> Text { json.encode(self) }
+
+pub fn read_record(line: [u8]) -> Record {
+  json.decode_strict<Record>(line, accepts_non_finite: false)
+}

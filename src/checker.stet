@@ -1,0 +1,101 @@
+// Checks a certificate against a problem, a line at a time. It trusts nothing that the certificate
+// says, and uses none of the code that searches for one.
+import ./certificate { Header, Record }
+import ./ledger { Ledger }
+import ./problem { Problem }
+import ./region { Region }
+import ./tube { Tube }
+
+pub data Rejection { line: Int, message: Text }
+
+// A piece whose steps are still being read, and the line that it began on.
+type OpenPiece { line: Int, box: Region, tube: Tube }
+
+pub type Checker {
+  problem: Problem,
+  line: Int = 0,
+  ledger: Ledger? = none,  // The header makes it.
+  open_piece: OpenPiece? = none,
+  has_verdict: Bool = false,
+}
+
+pub fn Checker.new(problem: Problem) -> Checker { Checker { problem } }
+
+pub fn Checker.read_line(edit self, text: [u8]) {
+  @line += 1
+  line = @line
+  if @has_verdict {
+    fail Rejection { line, message: "nothing may follow the verdict" }
+  }
+
+  record = certificate.read_record(text) catch error { fail Rejection { line, message: "{error}" } }
+
+  edit ledger = @ledger else {
+    :header(header) = record else fail Rejection { line, message: "expected the header" }
+    @ledger = open_ledger(@problem, header)
+    return
+  }
+
+  if record is not :step(_) and @open_piece.take() is some(piece) {
+    close_piece(edit ledger, piece)
+  }
+
+  match take record {
+    :header(_) => fail Rejection { line, message: "there's a second header" }
+    :split(split) => ledger.split(split.axis, split.at) catch flaw { fail rejection(line, flaw) }
+    :piece(piece) => {
+      tube = Tube { center: piece.center, radius: piece.radius, steps: [] }
+      @open_piece = OpenPiece { line, box: piece.box, tube }
+    }
+    :step(step) => {
+      edit piece = @open_piece else fail Rejection { line, message: "the step belongs to no piece" }
+      piece.tube.steps.push(step)
+    }
+    :verdict(stated) => {
+      if stated.verdict != ledger.verdict() {
+        message = "the verdict is {stated.verdict.name}, but the lines above it show {ledger.verdict().name}"
+        fail Rejection { line, message }
+      }
+
+      @has_verdict = true
+    }
+  }
+}
+
+// Returns the account of a certificate that has been read to its end.
+pub fn Checker.finish(self) -> Ledger {
+  if @has_verdict and @ledger is some(ledger) { return ledger }
+  fail Rejection { line: @line + 1, message: "the certificate ends without a verdict" }
+}
+
+fn open_ledger(problem: Problem, header: Header) -> Ledger {
+  if header.format != certificate.format_version {
+    fail Rejection { line: 1, message: "format {header.format} isn't known" }
+  }
+
+  if header.variables != problem.variables {
+    fail Rejection { line: 1, message: "the variables aren't the problem's, in the same order" }
+  }
+
+  Ledger.new(problem, header.order)
+}
+
+fn close_piece(edit ledger: Ledger, piece: OpenPiece) {
+  ledger.settle(piece.box, piece.tube) catch flaw { fail rejection(piece.line, flaw) }
+}
+
+// `line` is that of the split or the piece. A step's flaw is reported on the step's own line.
+fn rejection(line: Int, flaw: ledger.Flaw) -> Rejection {
+  (lines_below, message) = match flaw {
+    :no_piece_waits => (0, "the starting box is already covered")
+    :bad_cut => (0, "the split isn't strictly inside the piece that's next")
+    :wrong_piece => (0, "this isn't the piece that's next")
+    :misses_target => (0, "the piece doesn't end inside the target")
+    :bad_tube(:misses_piece) => (0, "the center and the radius don't cover the piece")
+    :bad_tube(:wrong_end_time) => (0, "the piece's steps don't end at the problem's time")
+    :bad_tube(:gap(at)) => (at + 1, "the step doesn't start at the time that has been reached")
+    :bad_tube(:bad_step(at, reason)) => (at + 1, reason.message)
+  }
+
+  Rejection { line: line + lines_below, message }
+}
