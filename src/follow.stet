@@ -26,8 +26,8 @@ pub fn follow(
 ) -> Attempt {
   var tube = Tube.around(piece), bends = List.filled(piece.size, 0.0), length = F64.infinity()
   loop {
-    time = tube.time_after(tube.steps.size)
-    set = tube.set_after(tube.steps.size)
+    time = tube.last_time()
+    set = tube.last_set()
     if time == problem.time { return Attempt { tube, ending: :arrived, bends } }
     if is_loose(set, tolerable_error) { return Attempt { tube, ending: :loose, bends } }
     if budget == 0 { return Attempt { tube, ending: :out_of_budget, bends } }

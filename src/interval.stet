@@ -8,7 +8,10 @@ import ./rational { Rational }
 
 // The least that an end is widened by. The smallest float would do, but every 0 would then become
 // subnormal, and arithmetic on those is many times slower.
-pub const least_widening = 1e-120
+const least_widening = 1e-120
+
+// Sizes below this are too near the widening for a search to resolve them.
+pub const negligible = least_widening * 1e20
 
 pub data Interval { low: F64, high: F64 }
 

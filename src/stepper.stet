@@ -2,15 +2,12 @@
 // judges, so a mistake here can lose a proof but can't make a false one.
 import big { Integer }
 import ./field { Field }
-import ./interval { Interval }
+import ./interval { Interval, negligible }
 import ./matrix { Floats }
 import ./rational { Rational }
 import ./step { Expansion, Image, Order, Step }
 import ./taylor
 import ./zonotope { Zonotope }
-
-// Sizes below this are mostly made of widening, so there's no use in resolving them.
-const negligible = interval.least_widening * 1e20
 
 // A step's remainder may add this much of the set's own width. Smaller pieces so get more accuracy.
 const remainder_share = 1e-8

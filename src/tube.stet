@@ -22,8 +22,8 @@ pub fn Tube.verify(self, problem: Problem, order: Order, piece: Region) -> List<
     }
   }
 
-  if @time_after(@steps.size) != problem.time { fail Flaw.wrong_end_time }
-  @set_after(@steps.size).hull()
+  if @last_time() != problem.time { fail Flaw.wrong_end_time }
+  @last_set().hull()
 }
 
 // A tube that has no steps yet.
@@ -33,11 +33,15 @@ pub fn Tube.around(piece: Region) -> Tube {
   Tube { center, radius, steps: [] }
 }
 
-pub fn Tube.time_after(self, count: Size) -> Rational {
+pub fn Tube.last_time(self) -> Rational { @time_after(@steps.size) }
+
+pub fn Tube.last_set(self) -> Zonotope { @set_after(@steps.size) }
+
+fn Tube.time_after(self, count: Size) -> Rational {
   if count == 0 { Rational.from_int(0) } else { @steps[count - 1].to }
 }
 
-pub fn Tube.set_after(self, count: Size) -> Zonotope {
+fn Tube.set_after(self, count: Size) -> Zonotope {
   if count == 0 { Zonotope.of_box(@center, @radius) } else { @steps[count - 1].end }
 }
 
