@@ -168,7 +168,7 @@ fn Builder.multiply(edit self, left: Term, right: Term) -> Term {
 
 fn Builder.raise(edit self, base: Term, exponent: Int, input: Scanner) -> Term {
   if exponent == 0 { return :constant(Rational.from_int(1)) }
-  if exponent == 1 { return base }
+  if exponent == 1 { return copy base }
   half = @raise(base, exponent / 2, input)
   square = checked(@multiply(half, half), input)
   if exponent % 2 == 0 { square } else { checked(@multiply(square, base), input) }

@@ -56,7 +56,9 @@ pub fn Rational.is_at_most(self, other: Rational) -> Bool {
 
 pub fn Rational.is_below(self, other: Rational) -> Bool { not other.is_at_most(self) }
 
-pub fn Rational.negated(self) -> Rational { Rational { ..self, numerator: @numerator.neg() } }
+pub fn Rational.negated(self) -> Rational {
+  Rational { numerator: @numerator.neg(), denominator: copy @denominator }
+}
 
 pub fn Rational.plus(self, other: Rational) -> Rational {
   sum = @numerator.mul(other.denominator).add(other.numerator.mul(@denominator))

@@ -1,0 +1,73 @@
+// These tests run the real main on a simulated machine.
+import server/scenarios { CommandResult, check_all_or_nothing, read_file, run_command, write_file }
+
+const decay = "x' = -x\nstart x in [1, 2]\ntarget x in [0.36, 0.74]\ntime 1\n"
+
+fn with_tool(scene: fn()) {
+  scenarios.run(main, autostart: false, files: [("decay", decay)], scene)
+}
+
+fn refusal(exit_code: u8, message: Str) -> CommandResult {
+  CommandResult { exit_code, stderr: "reach: {message}\n" }
+}
+
+test "a claim is proved, and its certificate checks with the same report" with scenarios {
+  with_tool(() => {
+    result = run_command("prove decay --out proof")
+    expect result.exit_code == 0 and result.stderr == ""
+    [verdict, counts, box] = result.stdout.lines() else panic("{result.stdout}")
+    expect verdict == "proved: every trajectory from the starting box is in the target at time 1"
+    expect counts.starts_with("verified 1 piece in ")
+    expect box.starts_with("  x in [0.367879") and box.contains(", 0.735758")
+    expect run_command("check decay proof") == result
+  })
+}
+
+test "running out of budget is undecided, and so is its certificate" with scenarios {
+  with_tool(() => {
+    summary = "undecided: the claim may be true or false\nverified 0 pieces in 0 steps, with 1 piece left open\n"
+    advice = "the budget ran out, and a larger --budget may decide it\n"
+    expect run_command("prove decay --out proof --budget 0")
+      == CommandResult { exit_code: 1, stdout: summary + advice }
+    expect run_command("check decay proof") == CommandResult { exit_code: 1, stdout: summary }
+  })
+}
+
+test "a certificate is rejected for a claim that it doesn't prove" with scenarios {
+  with_tool(() => {
+    expect run_command("prove decay -o proof --order 8").exit_code == 0
+    write_file("narrow", decay.replace("0.74", "0.73"))
+    expect run_command("check narrow proof")
+      == refusal(4, "certificate rejected: line 2: the piece doesn't end inside the target")
+    write_file("empty", "")
+    expect run_command("check decay empty")
+      == refusal(4, "certificate rejected: line 1: the certificate ends without a verdict")
+  })
+}
+
+test "unusable input ends with 2, and changes no file" with scenarios {
+  with_tool(() => {
+    write_file("bad", "x' = 1 / x\n")
+    expect run_command("prove bad -o proof")
+      == refusal(2, "bad problem: line 1, column 10: a polynomial can only be divided by a number")
+    expect run_command("prove decay -o ./decay") == refusal(2, "--out names the problem file")
+    expect run_command("check decay proof") == refusal(2, "\"proof\": no such file or folder")
+    for arguments in [
+      "",
+      "prove decay",
+      "prove decay -o proof --order 3",
+      "prove decay -o proof --budget -1",
+    ] {
+      expect run_command(arguments).exit_code == 2
+    }
+
+    expect read_file("proof") is none and read_file("decay") == decay
+  })
+}
+
+test "whatever fails, the certificate is the old one or the whole new one" with scenarios {
+  with_tool(() => {
+    expect run_command("prove decay -o proof --budget 0").exit_code == 1
+    check_all_or_nothing("prove decay -o proof", reads: ["check decay proof"])
+  })
+}

@@ -1,0 +1,44 @@
+// What's printed about a checked certificate.
+import ./interval
+import ./ledger { Ledger, Verdict }
+import ./search { Obstacle }
+
+pub table exit_code(verdict: Verdict) -> u8 {
+  :proved    => 0
+  :undecided => 1
+}
+
+pub fn summary(ledger: Ledger) -> Text {
+  time = ledger.problem.time
+  pieces = "{ledger.piece_count.with_noun("piece", "pieces")} in {ledger.step_count.with_noun("step", "steps")}"
+  match ledger.verdict() {
+    :proved => {
+      ends = ledger.ends else panic("a proof has a piece")
+      "proved: every trajectory from the starting box is in the target at time {time}\n"
+        + "verified {pieces}, ending in\n"
+        + box_lines(ledger.problem.variables, ends)
+    }
+    :undecided => {
+      "undecided: the claim may be true or false\n"
+        + "verified {pieces}, with {ledger.waiting.size.with_noun("piece", "pieces")} left open\n"
+    }
+  }
+}
+
+pub fn explanation(obstacle: Obstacle) -> Text {
+  match obstacle {
+    :out_of_budget => "the budget ran out, and a larger --budget may decide it\n"
+    :too_close => "a trajectory ends too near the target's edge for its bounds to tell the side\n"
+    :stalled(time) => "a trajectory can't be followed past time {time}: it may blow up there, or have outgrown its precision\n"
+  }
+}
+
+// A float is printed as a nearby decimal, so each end is widened once more to stay a true bound.
+fn box_lines(variables: [Text], box: [interval.Interval]) -> Text {
+  var lines = ""
+  for axis, side in box {
+    lines.add("  {variables[axis]} in [{interval.down(side.low)}, {interval.up(side.high)}]\n")
+  }
+
+  lines
+}
