@@ -8,7 +8,13 @@ import ./tube { Tube }
 
 pub const format_version = 1
 
-pub type Record = header(Header) | split(Split) | piece(Piece) | step(Step) | verdict(Conclusion)
+pub type Record =
+  | header(Header)
+  | split(Split)
+  | piece(Piece)
+  | counterexample(Piece)
+  | step(Step)
+  | verdict(Conclusion)
 
 pub data Header { format: Int, variables: List<Text>, order: Order }
 pub data Split { axis: Size, at: Rational }

@@ -1,6 +1,6 @@
 // Checks a certificate against a problem, a line at a time. It trusts nothing that the certificate
 // says, and uses none of the code that searches for one.
-import ./certificate { Header, Record }
+import ./certificate { Header, Piece }
 import ./ledger { Ledger }
 import ./problem { Problem }
 import ./region { Region }
@@ -9,7 +9,12 @@ import ./tube { Tube }
 pub data Rejection { line: Int, message: Text }
 
 // A piece whose steps are still being read, and the line that it began on.
-type OpenPiece { line: Int, box: Region, tube: Tube }
+type OpenPiece { line: Int, box: Region, tube: Tube, is_counterexample: Bool }
+
+fn OpenPiece.new(line: Int, piece: Piece, is_counterexample: Bool) -> OpenPiece {
+  tube = Tube { center: piece.center, radius: piece.radius, steps: [] }
+  OpenPiece { line, box: piece.box, tube, is_counterexample }
+}
 
 pub type Checker {
   problem: Problem,
@@ -43,10 +48,8 @@ pub fn Checker.read_line(edit self, text: [u8]) {
   match take record {
     :header(_) => fail Rejection { line, message: "there's a second header" }
     :split(split) => ledger.split(split.axis, split.at) catch flaw { fail rejection(line, flaw) }
-    :piece(piece) => {
-      tube = Tube { center: piece.center, radius: piece.radius, steps: [] }
-      @open_piece = OpenPiece { line, box: piece.box, tube }
-    }
+    :piece(piece) => @open_piece = OpenPiece.new(line, piece, is_counterexample: false)
+    :counterexample(piece) => @open_piece = OpenPiece.new(line, piece, is_counterexample: true)
     :step(step) => {
       edit piece = @open_piece else fail Rejection { line, message: "the step belongs to no piece" }
       piece.tube.steps.push(step)
@@ -81,7 +84,15 @@ fn open_ledger(problem: Problem, header: Header) -> Ledger {
 }
 
 fn close_piece(edit ledger: Ledger, piece: OpenPiece) {
-  ledger.settle(piece.box, piece.tube) catch flaw { fail rejection(piece.line, flaw) }
+  {
+    if piece.is_counterexample {
+      ledger.refute(piece.box, piece.tube)
+    } else {
+      ledger.settle(piece.box, piece.tube)
+    }
+  } catch flaw {
+    fail rejection(piece.line, flaw)
+  }
 }
 
 // `line` is that of the split or the piece. A step's flaw is reported on the step's own line.
@@ -91,6 +102,8 @@ fn rejection(line: Int, flaw: ledger.Flaw) -> Rejection {
     :bad_cut => (0, "the split isn't strictly inside the piece that's next")
     :wrong_piece => (0, "this isn't the piece that's next")
     :misses_target => (0, "the piece doesn't end inside the target")
+    :starts_elsewhere => (0, "the counterexample isn't inside the starting box")
+    :may_reach_target => (0, "the counterexample doesn't end outside the target")
     :bad_tube(:misses_piece) => (0, "the center and the radius don't cover the piece")
     :bad_tube(:wrong_end_time) => (0, "the piece's steps don't end at the problem's time")
     :bad_tube(:gap(at)) => (at + 1, "the step doesn't start at the time that has been reached")

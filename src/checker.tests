@@ -102,6 +102,23 @@ test "no shuffled or damaged certificate proves a false claim" (
 
 test "a float is written so that it reads back exactly" (bits: u64, number: F64) {
   numbers = [F64.from_bits(bits), number].filter(x => x.is_finite())
-  record = Record.piece(certificate.Piece { box: [], center: numbers, radius: [] })
+  record = certificate.Record.piece(certificate.Piece { box: [], center: numbers, radius: [] })
   expect certificate.read_record(record.line()) == record
 }
+
+test "a counterexample disproves only a claim that it breaks" {
+  lines = [
+    sample()[0],
+    sample()[5].replace("piece", "counterexample"),
+    sample()[6],
+    `{"type":"verdict","verdict":"disproved"}`,
+  ]
+
+  expect outcome(lines, drift.replace("2.5", "1.4")) == "disproved"
+  expect outcome(lines) == "2: the counterexample doesn't end outside the target"
+  expect outcome(lines, drift.replace("[0, 1]", "[0, 0.9]"))
+    == "2: the counterexample isn't inside the starting box"
+}
+
+expect ending_with(1, "disproved")
+  == "2: the verdict is disproved, but the lines above it show undecided"

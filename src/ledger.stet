@@ -7,9 +7,19 @@ import ./region { Region }
 import ./step { Order }
 import ./tube { Tube }
 
-pub type Verdict = proved | undecided
+pub type Verdict = proved | disproved | undecided
 
-pub type Flaw = no_piece_waits | bad_cut | wrong_piece | bad_tube(tube.Flaw) | misses_target
+pub type Flaw =
+  | no_piece_waits
+  | bad_cut
+  | wrong_piece
+  | bad_tube(tube.Flaw)
+  | misses_target
+  | starts_elsewhere
+  | may_reach_target
+
+// A part of the starting box, and a box outside the target that its solutions end in.
+pub data Counterexample { start: Region, end: List<Interval> }
 
 pub type Ledger {
   pub readonly problem: Problem,
@@ -18,6 +28,7 @@ pub type Ledger {
   pub readonly piece_count: Size = 0,
   pub readonly step_count: Size = 0,
   pub readonly ends: List<Interval>? = none,  // holds the settled pieces' solutions at the end
+  pub readonly counterexample: Counterexample? = none,
 }
 
 pub fn Ledger.new(problem: Problem, order: Order) -> Ledger {
@@ -48,7 +59,16 @@ pub fn Ledger.settle(edit self, piece: Region, tube: Tube) {
   @ends = if @ends is some(others) { joined(others, end) } else { end }
 }
 
+// Disproves the claim, if the tube takes a part of the starting box wholly outside the target.
+pub fn Ledger.refute(edit self, part: Region, tube: Tube) {
+  if not region.is_part_of(part, @problem.start) { fail Flaw.starts_elsewhere }
+  end = tube.verify(@problem, @order, part) catch flaw { fail Flaw.bad_tube(flaw) }
+  if not region.is_outside(end, @problem.target) { fail Flaw.may_reach_target }
+  @counterexample = Counterexample { start: part, end }
+}
+
 pub fn Ledger.verdict(self) -> Verdict {
+  if @counterexample is not none { return :disproved }
   if @waiting.is_empty() { :proved } else { :undecided }
 }
 

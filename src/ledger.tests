@@ -55,3 +55,19 @@ test "a cut outside the piece is refused" {
   expect ledger.split(0, exact("2")) fails :bad_cut
   expect ledger.waiting.size == 1
 }
+
+test "a counterexample has to start in the box, and end wholly outside the target" {
+  var ledger = drift("0, 1.5")
+  beyond: Region = [side("0.9", "1.1")]
+  astride: Region = [side("0.4", "1")]
+  missing: Region = [side("0.6", "1")]
+  (beyond_tube, astride_tube) = (ledger.tube_for(beyond), ledger.tube_for(astride))
+  missing_tube = ledger.tube_for(missing)
+  expect ledger.refute(beyond, beyond_tube) fails :starts_elsewhere
+  expect ledger.refute(astride, astride_tube) fails :may_reach_target
+  expect ledger.refute(astride, missing_tube) fails :bad_tube(:misses_piece)
+  expect ledger.verdict() == :undecided
+
+  ledger.refute(missing, missing_tube)
+  expect ledger.verdict() == :disproved
+}

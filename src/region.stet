@@ -49,3 +49,27 @@ pub fn is_inside(box: [Interval], target: [Side?]) -> Bool {
 
   true
 }
+
+// Whether a box of floats has no point in the target. The comparison is exact.
+pub fn is_outside(box: [Interval], target: [Side?]) -> Bool {
+  require box.size == target.size
+
+  for axis, wanted in target {
+    if wanted is some(side)
+        and Side.from_bounds(box[axis]) is some(other)
+        and side.is_apart_from(other) {
+      return true
+    }
+  }
+
+  false
+}
+
+pub fn is_part_of(part: Region, whole: Region) -> Bool {
+  if part.size != whole.size { return false }
+  for axis, side in whole {
+    if not side.contains(part[axis]) { return false }
+  }
+
+  true
+}

@@ -22,3 +22,15 @@ expect not is_inside(
 
 expect is_inside([Interval.point(9.0), Interval.point(0.5)], [none, side("0", "1")])
 expect not is_inside([Interval.point(0.5), Interval.point(9.0)], [side("0", "1"), side("0", "1")])
+
+expect is_outside(
+  [Interval.point(0.5), Interval.point(each(-0.1, 1.1))],
+  [side("0", "1"), side("0", "1")],
+)
+
+expect not is_outside([Interval { low: each(1.0, 0.5, F64.nan()), high: 2.0 }], [side("0", "1")])
+expect not is_outside([Interval.point(9.0), Interval.point(0.5)], [none, side("0", "1")])
+
+expect is_part_of([side("1", "1"), side("0", "1")], square())
+expect not is_part_of([side("0", "1"), each(side("-0.1", "1"), side("1", "1.1"))], square())
+expect not is_part_of([side("0", "1")], square())

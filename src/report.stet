@@ -6,6 +6,7 @@ import ./search { Obstacle }
 pub table exit_code(verdict: Verdict) -> u8 {
   :proved    => 0
   :undecided => 1
+  :disproved => 3
 }
 
 pub fn summary(ledger: Ledger) -> Text {
@@ -17,6 +18,15 @@ pub fn summary(ledger: Ledger) -> Text {
       "proved: every trajectory from the starting box is in the target at time {time}\n"
         + "verified {pieces}, ending in\n"
         + box_lines(ledger.problem.variables, ends)
+    }
+    :disproved => {
+      found = ledger.counterexample else panic("a disproof has a counterexample")
+      var text = "disproved: a trajectory is outside the target at time {time}\nit starts in\n"
+      for axis, side in found.start {
+        text.add("  {ledger.problem.variables[axis]} in [{side.low}, {side.high}]\n")
+      }
+
+      text + "and ends in\n" + box_lines(ledger.problem.variables, found.end)
     }
     :undecided => {
       "undecided: the claim may be true or false\n"
