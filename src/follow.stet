@@ -15,6 +15,11 @@ pub data Attempt {
   bends: List<F64>,  // how much error each axis of the piece added, over all the steps
 }
 
+// A box that the solutions are in at the problem's time, if the attempt got that far.
+pub fn Attempt.end_box(self) -> List<Interval>? {
+  if @ending == :arrived { @tube.last_set().hull() } else { none }
+}
+
 // Each step that's tried takes one from the budget. The bounds count as loose once their errors
 // are above `tolerable_error`, and outweigh the piece's own image.
 pub fn follow(

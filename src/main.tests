@@ -33,6 +33,18 @@ test "running out of budget is undecided, and so is its certificate" with scenar
   })
 }
 
+test "a false claim is disproved, and its certificate checks with the same report" with scenarios {
+  with_tool(() => {
+    write_file("narrow", decay.replace("0.74", "0.73"))
+    result = run_command("prove narrow --out proof")
+    expect result.exit_code == 3
+    expect result.stdout.starts_with(
+      "disproved: a trajectory is outside the target at time 1\nit starts in\n  x in [2, 2]\nand ends in\n  x in [0.735758"
+    )
+    expect run_command("check narrow proof") == result
+  })
+}
+
 test "a certificate is rejected for a claim that it doesn't prove" with scenarios {
   with_tool(() => {
     expect run_command("prove decay -o proof --order 8").exit_code == 0

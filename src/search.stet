@@ -8,15 +8,26 @@ import ./problem { Problem }
 import ./rational { Rational }
 import ./region { Region }
 import ./step { Order }
+import ./suspect
 
 // Why a search ended undecided.
 pub type Obstacle =
   | out_of_budget
-  | stalled(Rational)  // A piece that's too small to split couldn't be followed past this time.
+  | stalled(Rational)  // A point, or a piece that's too small to split, couldn't pass this time.
   | too_close          // Such a piece ended neither inside the target nor outside it.
+
+type Outcome = proved | disproved | undecided(Obstacle)
 
 // A side that's this share of its starting size, or of its own numbers, is as fine as floats go.
 const finest_share = 1e-14
+
+type Search {
+  problem: Problem,
+  order: Order,
+  budget: Size,
+  waiting: Deque<Region> = Deque(),
+  unfinished_count: Size = 0,  // how many pieces didn't get as far as the problem's time
+}
 
 // Passes the certificate's records to `emit`, and tries no more than `budget` steps.
 pub fn search<E>(
@@ -26,41 +37,66 @@ pub fn search<E>(
   emit: fn(Record) fails E,
 ) -> Obstacle? {
   emit(:header(Header { format: certificate.format_version, variables: problem.variables, order }))
-  obstacle = work_through_pieces(problem, order, budget, emit)
-  verdict: Verdict = if obstacle is none { :proved } else { :undecided }
+  var state = Search { problem, order, budget }
+  outcome = state.run(emit)
+  verdict: Verdict = match outcome {
+    :proved => :proved
+    :disproved => :disproved
+    :undecided(_) => :undecided
+  }
+
   emit(:verdict(Conclusion { verdict }))
-  obstacle
+  if outcome is :undecided(obstacle) { obstacle } else { none }
 }
 
-fn work_through_pieces<E>(
-  problem: Problem,
-  order: Order,
-  take budget: Size,
-  emit: fn(Record) fails E,
-) -> Obstacle? {
-  var waiting = Deque<Region>()
-  waiting.push_back(problem.start)
-  while waiting.pop_front() is some(piece) {
-    axes = splittable_axes(piece, problem.start)
-    tolerable_error = if axes.is_empty() { F64.infinity() } else { target_radius(problem) }
-    attempt = follow.follow(problem, order, piece, tolerable_error, edit budget)
-    if attempt.ending == :out_of_budget { return :out_of_budget }
-    if attempt.ending == :arrived
-        and region.is_inside(attempt.tube.last_set().hull(), problem.target) {
+fn Search.run<E>(edit self, emit: fn(Record) fails E) -> Outcome {
+  @waiting.push_back(@problem.start)
+  while @waiting.pop_front() is some(piece) {
+    axes = splittable_axes(piece, @problem.start)
+    tolerable_error = if axes.is_empty() { F64.infinity() } else { target_radius(@problem) }
+    attempt = follow.follow(@problem, @order, piece, tolerable_error, edit @budget)
+    if attempt.ending == :out_of_budget { return :undecided(:out_of_budget) }
+    if attempt.end_box() is some(end) and region.is_inside(end, @problem.target) {
       emit(:piece(Piece.of(piece, attempt.tube)))
       for step in attempt.tube.steps { emit(:step(step)) }
       continue
     }
 
-    axis = axis_to_split(axes, piece, attempt) else return obstacle_of(attempt)
+    if @suspect_in(piece, attempt) is some(point) and @try_point(point, emit) is some(outcome) {
+      return outcome
+    }
+
+    axis = axis_to_split(axes, piece, attempt) else return :undecided(obstacle_of(attempt))
     at = piece[axis].low.midpoint(piece[axis].high)
     (lower, upper) = region.cut(piece, axis, at) else panic("a splittable side has some width")
     emit(:split(Split { axis, at }))
-    waiting.push_back(lower)
-    waiting.push_back(upper)
+    @waiting.push_back(lower)
+    @waiting.push_back(upper)
   }
 
-  none
+  :proved
+}
+
+fn Search.suspect_in(edit self, piece: Region, attempt: Attempt) -> Region? {
+  if attempt.ending == :arrived {
+    return suspect.stray_corner(piece, attempt.tube.last_set(), @problem.target)
+  }
+
+  // Most unfinished pieces are just too wide, so only the 1st, 2nd, 4th, 8th and so on are looked
+  // into.
+  @unfinished_count += 1
+  if (@unfinished_count & (@unfinished_count - 1)) == 0 { suspect.middle(piece) } else { none }
+}
+
+// Returns an outcome if this point ends the search. No piece can go where a point in it can't.
+fn Search.try_point<E>(edit self, point: Region, emit: fn(Record) fails E) -> Outcome? {
+  attempt = follow.follow(@problem, @order, point, F64.infinity(), edit @budget)
+  end = attempt.end_box() else return :undecided(obstacle_of(attempt))
+  if not region.is_outside(end, @problem.target) { return none }
+
+  emit(:counterexample(Piece.of(point, attempt.tube)))
+  for step in attempt.tube.steps { emit(:step(step)) }
+  :disproved
 }
 
 // That of its narrowest side.
@@ -85,5 +121,9 @@ fn axis_to_split(axes: [Size], piece: Region, attempt: Attempt) -> Size? {
 }
 
 fn obstacle_of(attempt: Attempt) -> Obstacle {
-  if attempt.ending == :arrived { :too_close } else { :stalled(attempt.tube.last_time()) }
+  match attempt.ending {
+    :arrived => :too_close
+    :out_of_budget => :out_of_budget
+    :stalled | :loose => :stalled(attempt.tube.last_time())
+  }
 }

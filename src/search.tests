@@ -1,5 +1,5 @@
 import ./checker { Checker }
-import ./helpers { exact, holds, problem_of }
+import ./helpers { exact, holds, problem_of, side }
 import ./ledger { Ledger }
 
 // Searches, and has the checker read all that the search writes.
@@ -41,10 +41,54 @@ test "a solution that ends on the target's edge is too close to call" {
   expect ledger.verdict() == :undecided and obstacle == Obstacle.too_close
 }
 
+// The solution from x0 blows up at time 1 / x0.
 test "a solution that blows up is undecided" {
-  (ledger, obstacle) = run("x' = x^2; start x in [1, 1]; target x in [-1e300, 1e300]; time 2")
+  low = exact(each("1", "0.999999999"))
+  (ledger, obstacle) = run("x' = x^2; start x in [{low}, 1]; target x in [-1e300, 1e300]; time 2")
   expect ledger.verdict() == :undecided
   expect obstacle is some(:stalled(time))
     and exact("0.999").is_below(time)
-    and time.is_below(exact("1"))
+    and time.times(low).is_below(exact("1"))
+}
+
+test "a claim that fails only at a corner, and barely, is disproved there" {
+  (target, corner) = each(("0.333, 0.799999999", "4"), ("0.333333334, 0.801", "1/2"))
+  (ledger, obstacle) = run(crowding.replace("0.333, 0.801", target))
+  expect ledger.verdict() == :disproved and obstacle is none
+  expect ledger.counterexample?.start == [side(corner, corner)]
+}
+
+// y ends as x², which is only below the target for x near 0.
+test "a claim that fails only in the box's interior is disproved" {
+  (ledger, _) =
+    run("x' = 0; y' = x^2; start x in [-1, 2]; start y in [0, 0]; target y in [1e-6, 5]; time 1")
+  expect ledger.verdict() == :disproved
+}
+
+test "a blow-up in a part of the box is reported, before the budget is gone" {
+  (_, obstacle) = run("x' = x^2; start x in [0, 0.6]; target x in [-1, 1e300]; time 2")
+  expect obstacle is some(:stalled(_))
+}
+
+// x' = -x² takes [a, b] to [a / (1 + a t), b / (1 + b t)], so the truth is known exactly.
+test "the verdict is the truth, unless a solution ends on the target's edge" (
+  start: (u8, u8),
+  target: (u8, u8),
+  quarters: u8,
+) {
+  (a, b) = (exact("{min(start.0, start.1)}/64"), exact("{max(start.0, start.1)}/64"))
+  wanted = side("{Int(min(target.0, target.1)) - 1}/256", "{max(target.0, target.1)}/256")
+  time = exact("{quarters % 16 + 1}/4")
+  low = a.times(a.times(time).plus(exact("1")).reciprocal() else panic("it's positive"))
+  high = b.times(b.times(time).plus(exact("1")).reciprocal() else panic("it's positive"))
+  is_true = wanted.contains(region.Side { low, high })
+  is_on_edge = [low, high].any(end => end == wanted.low or end == wanted.high)
+
+  (ledger, _) =
+    run("x' = -x^2; start x in [{a}, {b}]; target x in [{wanted.low}, {wanted.high}]; time {time}")
+  match ledger.verdict() {
+    :proved => expect is_true
+    :disproved => expect not is_true
+    :undecided => expect is_on_edge
+  }
 }
