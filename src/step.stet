@@ -27,9 +27,8 @@ pub fn flaw(field: Field, order: Order, start: Zonotope, step: Step) -> Flaw? {
   if step.enclosure.size != size or not step.end.has_dimension(size) { return :wrong_size }
   if not step.from.is_below(step.to) { return :not_forward }
 
-  expansion = Expansion.new(field, order, start)
-  duration = Interval.of(step.to.minus(step.from))
-  enclosed = expansion.enclose(field, duration, step.enclosure) else return :not_enclosed
+  expansion = Expansion.new(field, order, start, Interval.of(step.to.minus(step.from)))
+  enclosed = expansion.enclose(field, step.enclosure) else return :not_enclosed
   image = expansion.image(field, enclosed)
   needed =
     image.errors_around(step.end.center, step.end.linear, step.end.frame) else return :skewed_frame
@@ -40,40 +39,34 @@ pub fn flaw(field: Field, order: Order, start: Zonotope, step: Step) -> Flaw? {
   none
 }
 
-// The Taylor series from a set, which serve for a step of any length.
+// The Taylor series of the solutions from a set, for a step of one duration.
 pub type Expansion {
   set: Zonotope,
   order: Order,
-  at_center: Series,
+  duration: Interval,
   pub readonly over_hull: Series,
 }
 
-pub fn Expansion.new(field: Field, order: Order, set: Zonotope) -> Expansion {
-  at_center = taylor.expand(field, matrix.points(set.center), order)
-  Expansion { set, order, at_center, over_hull: taylor.expand(field, set.hull(), order) }
+pub fn Expansion.new(field: Field, order: Order, set: Zonotope, duration: Interval) -> Expansion {
+  Expansion { set, order, duration, over_hull: taylor.expand(field, set.hull(), order, duration) }
 }
 
 // Only `enclose` makes one, so there's no way to a step's result without a verified enclosure.
-pub check Enclosed { duration: Interval, pub remainder: Series }
+pub check Enclosed { pub remainder: Series }
 
 // Verifies that all the solutions exist for the whole duration, and stay inside the enclosure.
 //
 // Up to the first time that a solution touched the enclosure's boundary, Taylor's formula would
 // hold with its remainder taken over the enclosure. So if that formula is strictly inside at all
 // times, there's no such first time. A solution that stays bounded can't cease to exist.
-pub fn Expansion.enclose(
-  self,
-  field: Field,
-  duration: Interval,
-  enclosure: [Interval],
-) -> Enclosed? {
-  remainder = taylor.expand(field, enclosure, @order + 1)
-  swept = @over_hull.with_remainder_at(remainder, Interval { low: 0.0, high: duration.high })
+pub fn Expansion.enclose(self, field: Field, enclosure: [Interval]) -> Enclosed? {
+  remainder = taylor.expand(field, enclosure, @order + 1, @duration)
+  swept = @over_hull.with_remainder_at(remainder, taylor.whole_step)
   for axis, side in enclosure {
     if not (side.is_bounded() and swept[axis].is_strictly_inside(side)) { return none }
   }
 
-  Enclosed { duration, remainder }
+  Enclosed { remainder }
 }
 
 // Where a zonotope's points go. It reads as a Zonotope does, but with some value from each
@@ -85,11 +78,12 @@ pub data Image { center: List<Interval>, linear: Matrix, frame: Matrix, error_bo
 pub fn Expansion.image(self, field: Field, enclosed: Enclosed) -> Image {
   columns = List.filled_by(
     field.dimension(),
-    axis => @over_hull.derivative(field, axis).at(enclosed.duration),
+    axis => @over_hull.derivative(field, axis).at(taylor.end_of_step),
   )
   jacobian = matrix.transposed(columns)
+  at_center = taylor.expand(field, matrix.points(@set.center), @order, @duration)
   Image {
-    center: @at_center.with_remainder_at(enclosed.remainder, enclosed.duration),
+    center: at_center.with_remainder_at(enclosed.remainder, taylor.end_of_step),
     linear: matrix.product(jacobian, matrix.exact(@set.linear)),
     frame: matrix.product(jacobian, matrix.exact(@set.frame)),
     error_box: @set.error_box(),

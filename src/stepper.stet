@@ -34,19 +34,19 @@ pub fn propose(
   until: Rational,
   first_length: F64,
 ) -> Proposal? {
-  expansion = Expansion.new(field, order, set)
   remaining = Interval.of(until.minus(from)).high
   var length = min(first_length, remaining)
   while length > remaining * least_progress {
-    to = end_of_step(from, length, until)
+    to = time_after(from, length, until)
     duration = Interval.of(to.minus(from))
-    enclosure = expansion.over_hull.at(Interval { low: 0.0, high: duration.high }).map(padded)
-    enclosed = expansion.enclose(field, duration, enclosure) else {
+    expansion = Expansion.new(field, order, set, duration)
+    enclosure = expansion.over_hull.at(taylor.whole_step).map(padded)
+    enclosed = expansion.enclose(field, enclosure) else {
       length /= 2.0
       continue
     }
 
-    allowed = accurate_length(order, set, enclosure, enclosed.remainder)
+    allowed = duration.high * accurate_stretch(order, set, enclosure, enclosed.remainder)
     if allowed < length {
       length = max(0.9 * allowed, length / 2.0)
       continue
@@ -64,7 +64,7 @@ pub fn propose(
 }
 
 // Lengths have two significant digits, so that the times are short decimals.
-fn end_of_step(from: Rational, length: F64, until: Rational) -> Rational {
+fn time_after(from: Rational, length: F64, until: Rational) -> Rational {
   if length >= Interval.of(until.minus(from)).low { return until }
   exponent = (length.log10().floor().to_int() else panic("a length is positive and finite")) - 1
   digits =
@@ -78,8 +78,8 @@ fn padded(side: Interval) -> Interval {
   side.plus(Interval.within(side.radius() / 32.0 + side.magnitude() * 1e-14 + negligible))
 }
 
-// The longest step whose remainder would be small enough in every variable.
-fn accurate_length(
+// How many times as long the step could be, with a remainder that's small enough in every variable.
+fn accurate_stretch(
   order: Order,
   set: Zonotope,
   enclosure: [Interval],
@@ -87,16 +87,16 @@ fn accurate_length(
 ) -> F64 {
   // A low order would take far too many steps to reach the accuracy of a float.
   accuracy = max(1e-16, F64(0.1).powi(order))
-  var length = F64.infinity()
+  var stretch = F64.infinity()
   for axis, side in set.hull() {
     size = enclosure[axis].magnitude()
     wanted = accuracy * size + remainder_share * side.radius()
     tolerance = min(wanted, convergence_share.powi(order + 1) * size) + negligible
     coefficient = remainder.coefficient(axis, order + 1).magnitude()
-    length = min(length, (tolerance / coefficient).pow(1.0 / F64(order + 1)))
+    stretch = min(stretch, (tolerance / coefficient).pow(1.0 / F64(order + 1)))
   }
 
-  length
+  stretch
 }
 
 // Returns none if the numbers have overflowed.

@@ -65,3 +65,10 @@ expect frame_along([[1.0, 3.0], [0.0, 4.0]], [1.0, 1.0]).map(row => row[0]) == [
 // Steps that were only limited by their remainder once made this box blow up.
 expect end_of("x' = -x^2; start x in [0, 0]; time 229/7", Zonotope.of_box([1.0], [0.0625]), 40)
   is not none
+
+test "the unit of time doesn't matter" {
+  unit = each("1e-50", "1e-20", "1e17", "1e50")
+  text = "x' = -x / {unit}; start x in [1, 1]; time {unit}"
+  [x] = end_of(text, Zonotope.of_box([1.0], [0.0])) else panic("it ends")
+  expect holds(x, exact("0.367879441171442321595523770")) and x.radius() < 1e-13
+}

@@ -1,16 +1,22 @@
 // Taylor coefficients of the solutions from a box, by the usual recurrences on the field's nodes.
+//
+// Time is measured in steps: t runs from 0 to 1 over the step's duration. The coefficients then
+// stay in a float's range, however fast or slow the equations are.
 import ./field { Field }
 import ./interval { Interval }
 
 pub type Degree = u8 where it >= 1
 
+pub const whole_step = Interval { low: 0.0, high: 1.0 }
+pub const end_of_step = interval.one
+
 // The coefficients of t^0 to t^degree. A row holds those of one node, and the first rows are the
 // variables'. The other nodes' rows stop one short, since nothing needs their last.
-pub type Series { dimension: Size, degree: Degree, items: List<Interval> }
+pub type Series { dimension: Size, degree: Degree, duration: Interval, items: List<Interval> }
 
-fn Series.of_zeros(field: Field, degree: Degree) -> Series {
+fn Series.of_zeros(field: Field, degree: Degree, duration: Interval) -> Series {
   items = List.filled(field.nodes.size * (Int(degree) + 1), interval.zero)
-  Series { dimension: field.dimension(), degree, items }
+  Series { dimension: field.dimension(), degree, duration, items }
 }
 
 inline fn Series.position(self, node: Size, power: Size) -> Int {
@@ -31,10 +37,10 @@ inline fn Series.row(self, node: Size, power: Size) -> [Interval] {
 }
 
 // Each coefficient holds the true one of every solution that starts in the box.
-pub fn expand(field: Field, box: [Interval], degree: Degree) -> Series {
+pub fn expand(field: Field, box: [Interval], degree: Degree, duration: Interval) -> Series {
   require box.size == field.dimension()
 
-  var series = Series.of_zeros(field, degree)
+  var series = Series.of_zeros(field, degree, duration)
   for axis, side in box { series.set(axis, 0, side) }
   for power in 0..Int(degree) {
     for at, node in field.nodes {
@@ -60,7 +66,7 @@ pub fn expand(field: Field, box: [Interval], degree: Degree) -> Series {
 // Returns each coefficient's derivative with respect to one variable's starting value, over the
 // box that this series was expanded from.
 pub fn Series.derivative(self, field: Field, axis: Size) -> Series {
-  var slopes = Series.of_zeros(field, @degree)
+  var slopes = Series.of_zeros(field, @degree, @duration)
   slopes.set(axis, 0, interval.one)
   for power in 0..Int(@degree) {
     for at, node in field.nodes {
@@ -85,10 +91,10 @@ pub fn Series.derivative(self, field: Field, axis: Size) -> Series {
   slopes
 }
 
-// If x' has the term c t^k, then x has c t^(k+1) / (k+1).
+// If the field has the term c t^k, then x has the term duration × c t^(k+1) / (k+1).
 fn Series.integrate(edit self, field: Field, power: Size) {
   for axis, node in field.derivatives {
-    @set(axis, power + 1, @coefficient(node, power).divided_by(u8(power + 1)))
+    @set(axis, power + 1, @coefficient(node, power).times(@duration).divided_by(u8(power + 1)))
   }
 }
 

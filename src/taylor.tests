@@ -19,13 +19,13 @@ fn expect_coefficients(series: Series, axis: Size, expected: Str) {
 }
 
 test "the series of sine and cosine" {
-  series = expand(field_of("x' = y; y' = -x"), [interval.zero, interval.one], 5)
+  series = expand(field_of("x' = y; y' = -x"), [interval.zero, interval.one], 5, interval.one)
   expect_coefficients(series, 0, "0 1 0 -1/6 0 1/120")
   expect_coefficients(series, 1, "1 0 -1/2 0 1/24 0")
 }
 
 test "the series of the tangent" {
-  series = expand(field_of("x' = 1 + x^2"), [interval.zero], 7)
+  series = expand(field_of("x' = 1 + x^2"), [interval.zero], 7, interval.one)
   expect_coefficients(series, 0, "0 1 0 1/3 0 2/15 0 17/315")
 }
 
@@ -33,7 +33,8 @@ test "the series of the tangent" {
 test "a box's series and its derivative hold those of each point" (hundredths: i8) {
   field = field_of(each("x' = x^2", "x' = (x + 1) * (x - 1) + 1", "x' = (2*x) * x / 2"))
   start = exact("{hundredths}/100")
-  series = expand(field, [Interval.of(start).plus(Interval { low: -0.1, high: 0.0 })], 8)
+  series =
+    expand(field, [Interval.of(start).plus(Interval { low: -0.1, high: 0.0 })], 8, interval.one)
   slopes = series.derivative(field, 0)
   var power_of_start = exact("1")
   for power in 0..=8 {
@@ -46,7 +47,7 @@ test "a box's series and its derivative hold those of each point" (hundredths: i
 // The solution is x0 e^(y t).
 test "derivatives with respect to each of two variables" {
   field = field_of("x' = x * y; y' = 0")
-  series = expand(field, [Interval.point(3.0), Interval.point(2.0)], 4)
+  series = expand(field, [Interval.point(3.0), Interval.point(2.0)], 4, interval.one)
   expect_coefficients(series.derivative(field, 0), 0, "1 2 2 4/3 2/3")
   expect_coefficients(series.derivative(field, 1), 0, "0 3 6 6 4")
   expect_coefficients(series.derivative(field, 0), 1, "0 0 0 0 0")
@@ -55,11 +56,19 @@ test "derivatives with respect to each of two variables" {
 
 test "a polynomial is evaluated with and without its remainder" {
   field = field_of("x' = x")
-  series = expand(field, [interval.one], 2)
+  series = expand(field, [interval.one], 2, interval.one)
   half = Interval.point(0.5)
   expect_tight(series.at(half)[0], exact("1.625"))
   expect_tight(
-    series.with_remainder_at(expand(field, [Interval.point(6.0)], 3), half)[0],
+    series.with_remainder_at(expand(field, [Interval.point(6.0)], 3, interval.one), half)[0],
     exact("1.75"),
   )
+}
+
+test "the coefficients are scaled by the duration, which keeps them in range" {
+  (rate, duration) = each(("1e100", "1e-100"), ("1e-100", "1e100"))
+  field = field_of("x' = {rate} * x")
+  series = expand(field, [interval.one], 5, Interval.of(exact(duration)))
+  expect_coefficients(series, 0, "1 1 1/2 1/6 1/24 1/120")
+  expect_coefficients(series.derivative(field, 0), 0, "1 1 1/2 1/6 1/24 1/120")
 }
