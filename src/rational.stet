@@ -50,7 +50,18 @@ pub fn Rational.bit_length(self) -> Int {
   max(@numerator.magnitude.bit_length(), @denominator.magnitude.bit_length())
 }
 
+// The order of the fractions' values, for claims.
+pub spec fn at_most(a: Rational, b: Rational) -> Bool {
+  a.numerator.value() * b.denominator.value() <= b.numerator.value() * a.denominator.value()
+}
+
+pub proof fn order_is_transitive(a: Rational, b: Rational, c: Rational) {
+  claim if at_most(a, b) and at_most(b, c) { at_most(a, c) }
+}
+
 pub fn Rational.is_at_most(self, other: Rational) -> Bool {
+  claim result == at_most(self, other)
+
   @numerator.mul(other.denominator).compare(other.numerator.mul(@denominator)) <= 0
 }
 
