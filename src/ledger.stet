@@ -3,7 +3,7 @@
 import ./interval { Interval }
 import ./problem { Problem }
 import ./rational { Rational }
-import ./region { Region }
+import ./region { Region, has_point, lies_inside, lies_outside }
 import ./step { Order }
 import ./tube { Tube }
 
@@ -21,6 +21,9 @@ pub type Flaw =
 // A part of the starting box, and a box outside the target that its solutions end in.
 pub data Counterexample { start: Region, end: List<Interval> }
 
+// The ledger doesn't keep these, but its claims speak of them.
+data Settled { piece: Region, tube: Tube }
+
 pub type Ledger {
   pub readonly problem: Problem,
   order: Order,
@@ -29,6 +32,19 @@ pub type Ledger {
   pub readonly step_count: Size = 0,
   pub readonly ends: List<Interval>? = none,  // holds the settled pieces' solutions at the end
   pub readonly counterexample: Counterexample? = none,
+  settled: ProofOnly<List<Settled>> = proof_only([]),
+}
+  // The waiting pieces and the settled ones cover the starting box exactly.
+  claim every point: List<Rational> {
+    has_point(@problem.start, point)
+      == (any piece in @waiting { has_point(piece, point) }
+        or any done in @settled { has_point(done.piece, point) })
+  }
+
+  claim every done in @settled { done.ends_inside(@problem, @order) }
+
+spec fn Settled.ends_inside(self, problem: Problem, order: Order) -> Bool {
+  @tube.carries(problem, order, @piece) and lies_inside(@tube.last_set().hull(), problem.target)
 }
 
 pub fn Ledger.new(problem: Problem, order: Order) -> Ledger {
@@ -54,6 +70,7 @@ pub fn Ledger.settle(edit self, piece: Region, tube: Tube) {
   if not region.is_inside(end, @problem.target) { fail Flaw.misses_target }
 
   _ = @waiting.pop_front()
+  @settled = proof_only(@settled + [Settled { piece, tube }])
   @piece_count += 1
   @step_count += tube.steps.size
   @ends = if @ends is some(others) { joined(others, end) } else { end }
@@ -61,6 +78,16 @@ pub fn Ledger.settle(edit self, piece: Region, tube: Tube) {
 
 // Disproves the claim, if the tube takes a part of the starting box wholly outside the target.
 pub fn Ledger.refute(edit self, part: Region, tube: Tube) {
+  claim if succeeds {
+    tube.carries(@problem, @order, part)
+      and lies_outside(tube.last_set().hull(), @problem.target)
+      and every point: List<Rational> {
+        if has_point(part, point) { has_point(@problem.start, point) }
+      }
+  }
+
+  claim if fails { identical(self, old self) }
+
   if not region.is_part_of(part, @problem.start) { fail Flaw.starts_elsewhere }
   end = tube.verify(@problem, @order, part) catch flaw { fail Flaw.bad_tube(flaw) }
   if not region.is_outside(end, @problem.target) { fail Flaw.may_reach_target }
@@ -68,6 +95,17 @@ pub fn Ledger.refute(edit self, part: Region, tube: Tube) {
 }
 
 pub fn Ledger.verdict(self) -> Verdict {
+  // No starting point is left without a verified way into the target.
+  claim if result == :proved {
+    every point: List<Rational> {
+      if has_point(@problem.start, point) {
+        any done in @settled {
+          has_point(done.piece, point) and done.ends_inside(@problem, @order)
+        }
+      }
+    }
+  }
+
   if @counterexample is not none { return :disproved }
   if @waiting.is_empty() { :proved } else { :undecided }
 }

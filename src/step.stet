@@ -2,7 +2,7 @@
 import ./field { Field }
 import ./interval { Interval }
 import ./matrix { Floats, Matrix }
-import ./rational { Rational }
+import ./rational { Rational, at_most }
 import ./taylor { Series }
 import ./zonotope { Zonotope }
 
@@ -23,6 +23,13 @@ pub table Flaw  | message: Str {
 
 // Returns why the step can't be accepted from this set, or none if it's verified.
 pub fn flaw(field: Field, order: Order, start: Zonotope, step: Step) -> Flaw? {
+  claim if result is none { not at_most(step.to, step.from) }
+  claim if result is none {
+    Expansion.new(field, order, start, Interval.of(step.to.minus(step.from)))
+        .enclose(field, step.enclosure)
+      is not none
+  }
+
   size = field.dimension()
   if step.enclosure.size != size or not step.end.has_dimension(size) { return :wrong_size }
   if not step.from.is_below(step.to) { return :not_forward }
@@ -60,13 +67,29 @@ pub check Enclosed { pub remainder: Series }
 // hold with its remainder taken over the enclosure. So if that formula is strictly inside at all
 // times, there's no such first time. A solution that stays bounded can't cease to exist.
 pub fn Expansion.enclose(self, field: Field, enclosure: [Interval]) -> Enclosed? {
+  claim if result is some(enclosed) {
+    every axis, side in enclosure {
+      side.low < @swept(enclosed.remainder)[axis].low
+        and @swept(enclosed.remainder)[axis].high < side.high
+    }
+  }
+
+  claim if result is some(enclosed) {
+    identical(enclosed.remainder, taylor.expand(field, enclosure, @order + 1, @duration))
+  }
+
   remainder = taylor.expand(field, enclosure, @order + 1, @duration)
-  swept = @over_hull.with_remainder_at(remainder, taylor.whole_step)
+  swept = @swept(remainder)
   for axis, side in enclosure {
     if not (side.is_bounded() and swept[axis].is_strictly_inside(side)) { return none }
   }
 
   Enclosed { remainder }
+}
+
+// Taylor's formula with this remainder, over all the set and all the step's times.
+fn Expansion.swept(self, remainder: Series) -> List<Interval> {
+  @over_hull.with_remainder_at(remainder, taylor.whole_step)
 }
 
 // Where a zonotope's points go. It reads as a Zonotope does, but with some value from each

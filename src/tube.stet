@@ -1,7 +1,7 @@
 // The chain of steps that takes one piece from time 0 to the problem's time, and its check.
 import ./interval { Interval }
 import ./problem { Problem }
-import ./rational { Rational }
+import ./rational { Rational, at_most }
 import ./region { Region }
 import ./step { Order, Step }
 import ./zonotope { Zonotope }
@@ -12,8 +12,28 @@ pub data Tube { center: List<F64>, radius: List<F64>, steps: List<Step> }
 // A Size is the position of a step.
 pub type Flaw = misses_piece | gap(Size) | bad_step(Size, step.Flaw) | wrong_end_time
 
+// The steps run forward from time 0 to `time`, and each starts just when the one before it ended.
+pub spec fn joins_up(steps: [Step], time: Rational) -> Bool {
+  steps.size > 0
+    and steps[0].from == Rational.from_int(0)
+    and steps[steps.size - 1].to == time
+    and every at in 1..steps.size { steps[at].from == steps[at - 1].to }
+    and every each_step in steps { not at_most(each_step.to, each_step.from) }
+}
+
+// The tube starts around the piece, and each step is verified from the set that the last one left.
+pub spec fn Tube.carries(self, problem: Problem, order: Order, piece: Region) -> Bool {
+  @starts_around(piece) and joins_up(@steps, problem.time) and every at, next in @steps {
+    step.flaw(problem.field, order, @set_after(at), next) is none
+  }
+}
+
 // Returns a box that holds all the piece's solutions at the problem's time.
 pub fn Tube.verify(self, problem: Problem, order: Order, piece: Region) -> List<Interval> {
+  claim if succeeds {
+    @carries(problem, order, piece) and identical(result, @last_set().hull())
+  }
+
   if not @starts_around(piece) { fail Flaw.misses_piece }
   for at, next in @steps {
     if next.from != @time_after(at) { fail Flaw.gap(at) }
@@ -22,7 +42,7 @@ pub fn Tube.verify(self, problem: Problem, order: Order, piece: Region) -> List<
     }
   }
 
-  if @last_time() != problem.time { fail Flaw.wrong_end_time }
+  if @steps.is_empty() or @last_time() != problem.time { fail Flaw.wrong_end_time }
   @last_set().hull()
 }
 
