@@ -29,6 +29,8 @@ pub fn follow(
   tolerable_error: F64,
   edit budget: Size,
 ) -> Attempt {
+  claim result.tube.steps.size <= old budget - budget
+
   var tube = Tube.around(piece), bends = List.filled(piece.size, 0.0), length = F64.infinity()
   loop {
     time = tube.last_time()

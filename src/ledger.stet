@@ -95,6 +95,8 @@ pub fn Ledger.refute(edit self, part: Region, tube: Tube) {
 }
 
 pub fn Ledger.verdict(self) -> Verdict {
+  claim (result == :undecided) == (not @waiting.is_empty() and @counterexample is none)
+
   // No starting point is left without a verified way into the target.
   claim if result == :proved {
     every point: List<Rational> {

@@ -60,6 +60,11 @@ fn check_certificate(problem_path: Path, certificate_path: Path) -> Ledger {
 }
 
 fn run(command: Command) -> u8 {
+  // Neither mode reports success unless the checker has read a whole proof.
+  claim if succeeds and result == 0 {
+    any Checker.finish(_) returned ledger { ledger.verdict() == :proved }
+  }
+
   (ledger, obstacle) = match command {
     :prove(problem, options) => prove_problem(problem.path(), options)
     :check(problem, certificate) => (check_certificate(problem.path(), certificate.path()), none)
