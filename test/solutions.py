@@ -1,0 +1,88 @@
+#!/usr/bin/env python3
+"""Follows single solutions to 50 digits, and tests that they're where the certificates say."""
+import random
+from decimal import Decimal, getcontext
+from fractions import Fraction
+
+from support import Problem, box_of, certificate_for, example, tubes
+
+getcontext().prec = 50
+rng = random.Random(1)
+
+
+def decimal(fraction):
+    return Decimal(fraction.numerator) / fraction.denominator
+
+
+def advance(problem, point, duration):
+    rows = problem.coefficients(point, duration, 26, decimal)
+    if all(abs(row[-1]) + abs(row[-2]) <= Decimal("1e-25") * max(map(abs, row)) for row in rows):
+        return [sum(row) for row in rows]
+    return advance(problem, advance(problem, point, duration / 2), duration / 2)
+
+
+def solve(matrix, vector):
+    rows = [[*map(Decimal, row), value] for row, value in zip(matrix, vector)]
+    for j in range(len(rows)):
+        rows[j:] = sorted(rows[j:], key=lambda row: -abs(row[j]))
+        pivot = [entry / rows[j][j] for entry in rows[j]]
+        rows = [[a - row[j] * b for a, b in zip(row, pivot)] for row in rows]
+        rows[j] = pivot
+    return [row[-1] for row in rows]
+
+
+def follow(problem, piece, steps, start):
+    point = [decimal(value) for value in start]
+    u = [(x - Decimal(c)) / Decimal(r) for x, c, r in zip(point, piece["center"], piece["radius"])]
+    assert all(abs(value) <= 1 for value in u)
+    for step in steps:
+        half = decimal(Fraction(step["to"]) - Fraction(step["from"])) / 2
+        for _ in range(2):
+            point = advance(problem, point, half)
+            for x, side in zip(point, step["enclosure"]):
+                assert Decimal(side["low"]) < x < Decimal(side["high"]), (start, step)
+
+        end = step["end"]
+        rest = [
+            x - Decimal(c) - sum(Decimal(slope) * value for slope, value in zip(row, u))
+            for x, c, row in zip(point, end["center"], end["linear"])
+        ]
+        for error, bound in zip(solve(end["frame"], rest), end["errors"]):
+            assert abs(error) <= Decimal(bound), (start, step)
+
+    sides = zip(point, problem.target)
+    is_inside = all(side is None or side[0] <= Fraction(x) <= side[1] for x, side in sides)
+    assert is_inside == (piece["type"] == "piece"), (start, piece)
+
+
+def try_problem(text, *options):
+    """Follows two corners of some pieces, since the errors are largest there."""
+    records = certificate_for(text, *options)
+    found = list(tubes(records))
+    for piece, steps in found[:1] + found[1:][-1:]:
+        for _ in range(2):
+            follow(Problem(text), piece, steps, [rng.choice(side) for side in box_of(piece)])
+    return records[-1]["verdict"]
+
+
+def random_problem():
+    names = "xyz"[: rng.randint(1, 3)]
+    width = rng.choice(["0", "1e-9", "1e-3", "0.05"])
+
+    def term():
+        factors = [f"{rng.choice(names)}^{rng.randint(0, 2)}" for _ in range(2)]
+        return f"({rng.randint(-6, 6)}/7 - {factors[0]}/3)*{factors[1]}"
+
+    lines = [f"target x in [{rng.randint(-20, 0)}/7, 3]", f"time {rng.randint(1, 5)}/3"]
+    for name in names:
+        low = f"{rng.randint(-9, 9)}/9"
+        lines += [f"{name}' = {term()} - {term()}", f"start {name} in [{low}, {low} + {width}]"]
+    return "\n".join(lines)
+
+
+assert try_problem(example("van-der-pol")) == "proved"
+assert try_problem(example("lorenz")) == "proved"
+assert try_problem(example("lotka-volterra")) == "disproved"
+
+verdicts = [try_problem(random_problem(), "--order", rng.choice(["4", "7", "16", "30"])) for _ in range(60)]
+assert verdicts.count("proved") >= 30 and verdicts.count("disproved") >= 3, verdicts

@@ -1,0 +1,123 @@
+"""What the scripts share: running the program, reading its files, and lazy power series."""
+import json
+import os
+import re
+import subprocess
+from fractions import Fraction
+from pathlib import Path
+
+EXIT_CODES = {"proved": 0, "undecided": 1, "disproved": 3}
+
+
+def example(name):
+    return (Path(__file__).resolve().parent.parent / "examples" / f"{name}.txt").read_text()
+
+
+def certificate_for(problem_text, *options):
+    """Runs both modes, which have to agree, and returns the certificate's records."""
+    Path("problem.txt").write_text(problem_text)
+    runs = [["prove", "problem.txt", "--out", "proof", *options], ["check", "problem.txt", "proof"]]
+    results = [subprocess.run([os.environ["PROGRAM"], *run], capture_output=True) for run in runs]
+    assert not any(result.stderr for result in results), (problem_text, results)
+    lines = Path("proof").read_text().splitlines()
+    records = [json.loads(line) for line in lines]
+    assert all(result.returncode == EXIT_CODES[records[-1]["verdict"]] for result in results)
+    return records
+
+
+def evaluate(expression, variables={}):
+    exact = re.sub(r"(?<![\w.])(\d+\.?\d*(?:e[-+]?\d+)?)", r"Fraction('\1')", expression)
+    return eval(exact.replace("^", "**"), {"Fraction": Fraction}, variables)
+
+
+class Problem:
+    def __init__(self, text):
+        text = re.sub(r"#.*", "", text)
+        self.equations = dict(re.findall(r"(\w+)' = (.*)", text))
+        start, target = (
+            {name: evaluate(side) for name, side in re.findall(word + r" (\w+) in (.*)", text)}
+            for word in ["start", "target"]
+        )
+        self.start = [tuple(start[name]) for name in self.equations]
+        self.target = [target.get(name) for name in self.equations]
+        self.time = evaluate(re.search(r"time (.*)", text)[1])
+
+    def coefficients(self, point, duration, degree, number):
+        """Each variable's Taylor coefficients, times the powers of the duration. `number` makes
+        the kind of number that the point has from a Fraction."""
+        rows = [[value] for value in point]
+        variables = {name: Series(row.__getitem__, number) for name, row in zip(self.equations, rows)}
+        zero = Series(lambda k: number(Fraction(0)), number)
+        slopes = [zero.lift(evaluate(text, variables)) for text in self.equations.values()]
+        for k in range(degree):
+            for row, slope in zip(rows, slopes):
+                row.append(slope[k] * duration * number(Fraction(1, k + 1)))
+        return rows
+
+
+class Series:
+    """A power series whose coefficients are worked out when they're asked for."""
+
+    def __init__(self, rule, number):
+        self.rule, self.number, self.known = rule, number, {}
+
+    def __getitem__(self, k):
+        if k not in self.known:
+            self.known[k] = self.rule(k)
+        return self.known[k]
+
+    def lift(self, other):
+        if isinstance(other, Series):
+            return other
+        return Series(lambda k: self.number(other if k == 0 else Fraction(0)), self.number)
+
+    def total(self, terms):
+        return sum(terms, self.number(Fraction(0)))
+
+    def __add__(self, other):
+        other = self.lift(other)
+        return Series(lambda k: self[k] + other[k], self.number)
+
+    def __mul__(self, other):
+        if not isinstance(other, Series):
+            return Series(lambda k: self[k] * self.number(other), self.number)
+        if other is self:
+            return Series(self.square_coefficient, self.number)
+        return Series(lambda k: self.total(self[j] * other[k - j] for j in range(k + 1)), self.number)
+
+    def square_coefficient(self, k):
+        pairs = self.total(self[j] * self[k - j] for j in range((k + 1) // 2))
+        return pairs + pairs if k % 2 else pairs + pairs + self[k // 2] ** 2
+
+    def __pow__(self, exponent):
+        if exponent <= 1:
+            return self if exponent == 1 else Fraction(1)
+        half = self ** (exponent // 2)
+        return half * half * self if exponent % 2 else half * half
+
+    __radd__ = __add__
+    __rmul__ = __mul__
+
+    def __neg__(self):
+        return self * Fraction(-1)
+
+    def __sub__(self, other):
+        return self + -other
+
+    def __rsub__(self, other):
+        return -self + other
+
+    def __truediv__(self, divisor):
+        return self * (1 / divisor)
+
+
+def tubes(records):
+    """Yields each piece or counterexample, with its steps."""
+    for at, record in enumerate(records):
+        if record["type"] in ["piece", "counterexample"]:
+            end = next(i for i in range(at + 1, len(records)) if records[i]["type"] != "step")
+            yield record, records[at + 1 : end]
+
+
+def box_of(piece):
+    return [(Fraction(side["low"]), Fraction(side["high"])) for side in piece["box"]]
