@@ -1,0 +1,57 @@
+#!/bin/sh
+# Runs the built program on problems that are large in each direction.
+set -e
+
+# Both modes have to give the verdict, with its exit code.
+expect_verdict() {
+  verdict=$1 expected_code=$2
+  shift 2
+  for arguments in "prove problem --out proof $*" "check problem proof"; do
+    code=0
+    "$PROGRAM" $arguments > out || code=$?
+    if [ "$code" != "$expected_code" ] || ! grep -q "^$verdict:" out; then
+      echo "$arguments: expected $verdict, but got exit code $code and: $(cat out)"
+      exit 1
+    fi
+  done
+}
+
+# One piece takes nearly all of the default budget.
+cat > problem <<END
+x' = y
+y' = -x
+start x in [0.9, 1.1]
+start y in [0, 0]
+target x in [-1.11, 1.11]
+time 230000
+END
+expect_verdict proved 0
+
+# This is true, but only just, along a whole edge. So the pieces multiply until the budget is gone.
+cat > problem <<END
+x' = 1
+y' = y^2
+start x in [0, 1]
+start y in [0, 0.5]
+target x in [0, 2]
+time 1
+END
+expect_verdict undecided 1
+
+# Forty variables, in Lorenz's model of 1996, at the highest order.
+for i in $(seq 0 39); do
+  echo "x$i' = (x$(((i + 1) % 40)) - x$(((i + 38) % 40)))*x$(((i + 39) % 40)) - x$i + 8"
+  echo "start x$i in [$i/10, $i/10 + 1e-9]"
+  echo "target x$i in [-20, 20]"
+done > problem
+echo "time 1" >> problem
+expect_verdict proved 0 --order 60
+
+# Corners with as many digits as a problem may have are split, written and read back.
+cat > problem <<END
+x' = -x^2
+start x in [1/2 + (1/3)^2580, 4 - (1/7)^1450]
+target x in [0.333, 0.801]
+time 1 + 0.5^4090
+END
+expect_verdict proved 0
