@@ -55,10 +55,6 @@ pub spec fn at_most(a: Rational, b: Rational) -> Bool {
   a.numerator.value() * b.denominator.value() <= b.numerator.value() * a.denominator.value()
 }
 
-pub proof fn order_is_transitive(a: Rational, b: Rational, c: Rational) {
-  claim if at_most(a, b) and at_most(b, c) { at_most(a, c) }
-}
-
 pub fn Rational.is_at_most(self, other: Rational) -> Bool {
   claim result == at_most(self, other)
 
