@@ -24,7 +24,10 @@ pub data Piece { box: Region, center: List<F64>, radius: List<F64> }
 
 pub data Conclusion { verdict: Verdict }
 
-pub Record is Json { tag = :member("type") }
+pub Record is Json {
+  tag = :member("type")
+  is_saved = true
+}
 
 pub fn Piece.of(box: Region, tube: Tube) -> Piece {
   Piece { box, center: tube.center, radius: tube.radius }
