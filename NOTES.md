@@ -4,6 +4,8 @@
 - SPEC.md says both that a trajectory "reaches" the target and that a piece "ends inside" it. The
   claim is taken to be about the given time exactly. A trajectory that only passes through the
   target earlier doesn't count.
+- SPEC.md names only "proved" and "undecided". There's a third verdict, "disproved", which needs a
+  verified counterexample, so that a false claim doesn't look like one that lacks budget.
 
 ## Rules that must always hold
 1. The true solution is never outside a box that the program gives for it.
@@ -13,3 +15,21 @@
 4. A piece's steps run from time 0 to the claim's time, with no gap and no overlap.
 5. No step is accepted without a verified enclosure, whoever wrote the certificate.
 6. A certificate that the program writes passes its checking mode, with the same verdict.
+
+## Other rules
+- Boxes are closed. But every bound is widened, so a claim is undecided if a solution ends exactly
+  on the target's edge, even that of a variable that never changes.
+- Each bound is widened by at least 1e-120, and the search doesn't resolve sizes below 1e-100.
+- The time has to be above 0. To go backward, negate the equations.
+- A problem needs at least one `target`. Its lines may come in any order, and none may be repeated.
+- So that a short file can't fill the memory, a number in a problem has to fit a float's range, with
+  a numerator and a denominator of up to 4,096 bits. A written number has up to 10,000 digits, and
+  parentheses nest less than 1,000 deep.
+- The budget also pays for the steps of pieces that were given up, and of points that were tried as
+  counterexamples. Shortening a step until it's accepted costs nothing more.
+- The search ends undecided as soon as one point can't be followed to the end, though another point
+  might have disproved the claim.
+- Every verdict has a certificate. An undecided one holds the pieces that were finished.
+- A certificate doesn't name its problem, so it also serves for any target that its pieces end in.
+- A certificate is saved whole or not at all. It replaces the file at `--out`, unless that's the
+  problem.
