@@ -71,6 +71,8 @@ pub fn product(left: Matrix, right: Matrix) -> Matrix {
 // Let D = I - BᵀB, and let d be the largest sum of magnitudes in a row of D. If d < 1/2, then B has
 // the inverse (I + D + D² + …) Bᵀ, and no entry of D + D² + … is larger than d / (1 - d) < 2d.
 pub fn inverse_of_orthogonal(rows: Floats) -> Matrix? {
+  claim if result is some(inverse) { inverse.size == rows.size }
+
   frame = exact(rows)
   transpose = transposed(frame)
   unit = exact(identity(rows.size))

@@ -24,10 +24,17 @@ pub table Flaw  | message: Str {
 // Returns why the step can't be accepted from this set, or none if it's verified.
 pub fn flaw(field: Field, order: Order, start: Zonotope, step: Step) -> Flaw? {
   claim if result is none { not at_most(step.to, step.from) }
+
+  // An accepted step leaves no variable out.
   claim if result is none {
-    Expansion.new(field, order, start, Interval.of(step.to.minus(step.from)))
-        .enclose(field, step.enclosure)
-      is not none
+    step.enclosure.size == field.dimension() and step.end.has_dimension(field.dimension())
+  }
+
+  // Its enclosure is verified, and its end set holds the image of the set that it starts from.
+  claim if result is none {
+    expansion = Expansion.new(field, order, start, Interval.of(step.to.minus(step.from)))
+    expansion.enclose(field, step.enclosure) is some(enclosed)
+      and expansion.image(field, enclosed).fits_in(step.end)
   }
 
   size = field.dimension()
@@ -69,7 +76,9 @@ pub check Enclosed { pub remainder: Series }
 pub fn Expansion.enclose(self, field: Field, enclosure: [Interval]) -> Enclosed? {
   claim if result is some(enclosed) {
     every axis, side in enclosure {
-      side.low < @swept(enclosed.remainder)[axis].low
+      side.low.is_finite()
+        and side.high.is_finite()
+        and side.low < @swept(enclosed.remainder)[axis].low
         and @swept(enclosed.remainder)[axis].high < side.high
     }
   }
@@ -113,9 +122,42 @@ pub fn Expansion.image(self, field: Field, enclosed: Enclosed) -> Image {
   }
 }
 
+// Test 4 of CERTIFICATE.md, for every variable. It mustn't call `errors_around`, or a slip there
+// would change the claims too.
+spec fn Image.fits_in(self, end: Zonotope) -> Bool {
+  @offsets(end.center, end.linear, end.frame) is some(offsets)
+    and offsets.size == end.errors.size
+    and every axis, error in end.errors {
+      -error <= offsets[axis].low and offsets[axis].high <= error
+    }
+}
+
+// V (z - c' + (J C - C') U) + (V (J B)) R, as that page writes it.
+spec fn Image.offsets(self, center: [F64], linear: Floats, frame: Floats) -> List<Interval>? {
+  inverse = try matrix.inverse_of_orthogonal(frame)
+  moved = matrix.add(
+    matrix.subtract(@center, matrix.points(center)),
+    matrix.spread(matrix.difference(@linear, matrix.exact(linear))),
+  )
+
+  matrix.add(
+    matrix.apply(inverse, moved),
+    matrix.apply(matrix.product(inverse, @frame), @error_box),
+  )
+}
+
 // Returns errors that are enough for a zonotope with these other parts to hold the image, or none
 // if the frame can't be inverted.
 pub fn Image.errors_around(self, center: [F64], linear: Floats, frame: Floats) -> List<F64>? {
+  claim if result is some(errors) {
+    errors.size == frame.size
+      and @offsets(center, linear, frame) is some(offsets)
+      and offsets.size == errors.size
+      and every axis, error in errors {
+        identical(error, max(offsets[axis].low.abs(), offsets[axis].high.abs()))
+      }
+  }
+
   inverse = try matrix.inverse_of_orthogonal(frame)
   shift = matrix.subtract(@center, matrix.points(center))
   bend = matrix.spread(matrix.difference(@linear, matrix.exact(linear)))

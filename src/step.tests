@@ -1,6 +1,8 @@
-import ./helpers { exact, problem_of }
+import random { Rng }
+import ./fractions { Vector }
+import ./helpers { exact, holds, problem_of }
 
-// These tests are about x' = x², whose solution x0 / (1 - x0 t) blows up at time 1 / x0.
+// The first tests are about x' = x², whose solution x0 / (1 - x0 t) blows up at time 1 / x0.
 fn flaw_from(start: Zonotope, step: Step, order: Order = 12) -> Flaw? {
   flaw(
     problem_of("x' = x^2; start x in [0, 0]; target x in [0, 0]; time 1").field,
@@ -73,3 +75,175 @@ test "the remainder is counted" {
 
 expect flaw_from(near_one(), with_end(Zonotope { ..good_step().end, frame: [[each(0.0, 9.0)]] }))
   == :skewed_frame
+
+fn field_in_xyz(equations: Str) -> Field {
+  boxes = "start x in [0, 0]; start y in [0, 0]; start z in [0, 0]; target x in [0, 0]"
+  problem_of("{equations}; {boxes}; time 1").field
+}
+
+// In a time of 1, these equations take (x, y, z) to (x + y + z/2, y + z, z).
+fn shear_flaw(step: Step) -> Flaw? {
+  start = Zonotope {
+    center: [1.0, 2.0, 3.0],
+    linear: [[0.125, 0.25, 0.0], [0.0, 0.125, -0.25], [0.5, 0.0, 0.125]],
+    frame: [[0.0, 1.0, 0.0], [0.0, 0.0, 1.0], [1.0, 0.0, 0.0]],
+    errors: [0.001, 0.002, 0.004],
+  }
+
+  flaw(field_in_xyz("x' = y; y' = z; z' = 0"), 4, start, step)
+}
+
+// This was worked out by hand. Each bound has 1e-12 to spare.
+fn shear_step() -> Step {
+  Step {
+    from: exact("0"),
+    to: exact("1"),
+    enclosure: [(0.623, 5.569), (1.621, 6.005), (2.374, 3.626)].map(((low, high)) => {
+      Interval { low: low - 1e-12, high: high + 1e-12 }
+    }),
+    end: Zonotope {
+      center: [4.5, 5.0, 3.0],
+      linear: [[0.375, 0.375, -0.1875], [0.5, 0.125, -0.125], [0.5, 0.0, 0.125]],
+      frame: [[0.0, 0.0, -1.0], [1.0, 0.0, 0.0], [0.0, 1.0, 0.0]],
+      errors: [0.005, 0.001, 0.0065].map(error => error + 1e-12),
+    },
+  }
+}
+
+expect shear_flaw(shear_step()) is none
+
+test "an enclosure that's wrong in any one variable is refused" {
+  var step = shear_step()
+  edit side = step.enclosure[each(0..3)]
+  side = each(
+    Interval { ..side, low: side.low + 2e-12 },
+    Interval { ..side, high: side.high - 2e-12 },
+    Interval { ..side, low: -F64.infinity() },
+    Interval { ..side, high: F64.infinity() },
+    Interval { ..side, low: F64.nan() },
+    Interval { ..side, high: F64.nan() },
+  )
+
+  expect shear_flaw(step) == :not_enclosed
+}
+
+test "errors that are too small in any one direction are refused" {
+  var step = shear_step()
+  edit error = step.end.errors[each(0..3)]
+  error = each(error - 2e-12, -error, F64.nan())
+  expect shear_flaw(step) == :end_too_small
+}
+
+test "a center that's wrong in any one variable is refused" {
+  var step = shear_step()
+  step.end.center[each(0..3)] += each(2e-12, -2e-12, F64.nan())
+  expect shear_flaw(step) == :end_too_small
+}
+
+test "a linear part that's wrong in any one entry is refused" {
+  var step = shear_step()
+  step.end.linear[each(0..3)][each(0..3)] += each(2e-12, -2e-12, F64.nan())
+  expect shear_flaw(step) == :end_too_small
+}
+
+test "a frame that's wrong in any one entry is refused" {
+  (change, expected) = each(
+    (1e-8, Flaw.end_too_small),
+    (-1e-8, Flaw.end_too_small),
+    (0.6, Flaw.skewed_frame),
+    (F64.nan(), Flaw.skewed_frame),
+  )
+
+  var step = shear_step()
+  step.end.frame[each(0..3)][each(0..3)] += change
+  expect shear_flaw(step) == expected
+}
+
+test "a transposed matrix is refused" {
+  var step = shear_step()
+  edit rows = if each(true, false) { step.end.linear } else { step.end.frame }
+  rows = List.filled_by(3, j => rows.map(row => row[j]))
+  expect shear_flaw(step) == :end_too_small
+}
+
+fn resize<T: Copy>(edit items: List<T>, size: Size) {
+  items = List.filled_by(size, i => copy items[i % items.size])
+}
+
+test "a step with any one list too short or too long is refused" {
+  var step = shear_step()
+  size = each(2, 4)
+  match each(0..7) {
+    0 => resize(edit step.enclosure, size)
+    1 => resize(edit step.end.center, size)
+    2 => resize(edit step.end.errors, size)
+    3 => resize(edit step.end.linear, size)
+    4 => resize(edit step.end.frame, size)
+    5 => resize(edit step.end.linear[each(0..3)], size)
+    else => resize(edit step.end.frame[each(0..3)], size)
+  }
+
+  expect shear_flaw(step) == :wrong_size
+}
+
+const coupled = "x' = x*y; y' = -y^2; z' = 3*x^2 - 1/3"
+
+// With g = 1 + y t, it's (x g, y / g, z + x² t (1 + g + g²) - t/3).
+fn coupled_solution(start: Vector, time: Rational) -> Vector {
+  [x, y, z] = start else panic("there are three variables")
+  growth = exact("1").plus(y.times(time))
+  rate = x.times(x).times(exact("1").plus(growth).plus(growth.times(growth))).minus(exact("1/3"))
+  [
+    x.times(growth),
+    y.times(growth.reciprocal() else panic("it's near 1")),
+    z.plus(rate.times(time)),
+  ]
+}
+
+// The sizes are far apart, so that each source of error is sometimes the only one that counts.
+fn random_size(edit rng: Rng) -> F64 { [0.0, 1e-9, 1e-4, 0.03][rng.below(4)] }
+
+// The search only writes frames that are orthogonal to 15 digits, and the best center and linear
+// part. Someone else's certificate needn't.
+test "whatever its shape, an end set that's accepted holds the exact solutions" (seed: u64) {
+  var rng = random.new(seed)
+  field = field_in_xyz(coupled)
+  order = Order(4 + rng.below(12))
+  time = exact("{1 + rng.below(7)}/70")
+  start = Zonotope {
+    center: fractions.random_floats(edit rng, 3, 1.0),
+    linear: fractions.random_square(edit rng, 3, random_size(edit rng)),
+    frame: fractions.random_frame(edit rng, 3, random_size(edit rng)),
+    errors: List.filled_by(3, _ => random_size(edit rng)),
+  }
+
+  expansion = Expansion.new(field, order, start, Interval.of(time))
+  enclosure =
+    expansion.over_hull.at(taylor.whole_step).map(side => side.plus(Interval.within(1e-3)))
+  image =
+    expansion.image(field, expansion.enclose(field, enclosure) else panic("the step is short"))
+  (center_miss, linear_miss) = (random_size(edit rng), random_size(edit rng))
+  center = image.center.map(side => side.middle() + center_miss * rng.float())
+  linear = image.linear.map(row => row.map(entry => entry.middle() + linear_miss * rng.float()))
+  frame = fractions.random_frame(edit rng, 3, random_size(edit rng))
+  errors = image.errors_around(center, linear, frame) else panic("the frame is near enough")
+  end = Zonotope { center, linear, frame, errors }
+  expect flaw(field, order, start, Step { from: exact("0"), to: time, enclosure, end }) is none
+
+  inverse = fractions.inverse(fractions.of_rows(frame))
+  for _ in 0..6 {
+    u = fractions.of(fractions.random_signs(edit rng, 3))
+    signs = fractions.random_signs(edit rng, 3)
+    r = fractions.of(List.filled_by(3, axis => signs[axis] * start.errors[axis]))
+    point = fractions.add(linear_part(start, u), fractions.apply(fractions.of_rows(start.frame), r))
+    reached = coupled_solution(point, time)
+    for axis, offset in fractions.apply(inverse, fractions.subtract(reached, linear_part(end, u))) {
+      expect holds(Interval.within(errors[axis]), offset)
+    }
+  }
+}
+
+// c + C u, exactly.
+fn linear_part(set: Zonotope, u: Vector) -> Vector {
+  fractions.add(fractions.of(set.center), fractions.apply(fractions.of_rows(set.linear), u))
+}
