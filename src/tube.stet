@@ -21,10 +21,20 @@ pub spec fn joins_up(steps: [Step], time: Rational) -> Bool {
     and every each_step in steps { not at_most(each_step.to, each_step.from) }
 }
 
+// In every variable, both ends of the piece are within the radius of the center.
+spec fn Tube.reaches_ends_of(self, piece: Region) -> Bool {
+  @center.size == piece.size and @radius.size == piece.size and every axis, side in piece {
+    offsets = Interval.enclosing(side.low, side.high).minus(Interval.point(@center[axis]))
+    offsets.low >= -@radius[axis] and offsets.high <= @radius[axis]
+  }
+}
+
 // The tube starts around the piece, and each step is verified from the set that the last one left.
+// This mustn't call the helpers of `verify`, or a slip in one would change the claims too.
 pub spec fn Tube.carries(self, problem: Problem, order: Order, piece: Region) -> Bool {
-  @starts_around(piece) and joins_up(@steps, problem.time) and every at, next in @steps {
-    step.flaw(problem.field, order, @set_after(at), next) is none
+  @reaches_ends_of(piece) and joins_up(@steps, problem.time) and every at, next in @steps {
+    start = if at == 0 { Zonotope.of_box(@center, @radius) } else { @steps[at - 1].end }
+    step.flaw(problem.field, order, start, next) is none
   }
 }
 
@@ -55,7 +65,11 @@ pub fn Tube.around(piece: Region) -> Tube {
 
 pub fn Tube.last_time(self) -> Rational { @time_after(@steps.size) }
 
-pub fn Tube.last_set(self) -> Zonotope { @set_after(@steps.size) }
+pub fn Tube.last_set(self) -> Zonotope {
+  claim if @steps.last() is some(last) { identical(result, last.end) }
+
+  @set_after(@steps.size)
+}
 
 fn Tube.time_after(self, count: Size) -> Rational {
   if count == 0 { Rational.from_int(0) } else { @steps[count - 1].to }
@@ -66,6 +80,8 @@ fn Tube.set_after(self, count: Size) -> Zonotope {
 }
 
 fn Tube.starts_around(self, piece: Region) -> Bool {
+  claim if result { @reaches_ends_of(piece) }
+
   if @center.size != piece.size or @radius.size != piece.size { return false }
   for axis, side in piece {
     if not (zonotope.radius_to_cover(side, @center[axis]) <= @radius[axis]) { return false }

@@ -60,7 +60,46 @@ expect flaw_of(Tube { ..good_tube(), steps: [] }) == Flaw.wrong_end_time
 expect flaw_of(Tube { ..good_tube(), radius: [] }) == Flaw.misses_piece
 expect flaw_of(Tube { ..good_tube(), radius: [F64.nan()] }) == Flaw.misses_piece
 
-fn flaw_of(tube: Tube) -> Flaw? {
-  _ = verified(tube) catch Flaw(flaw) { return flaw }
+fn flaw_of(tube: Tube, problem: Problem = sample()) -> Flaw? {
+  _ = tube.verify(problem, 16, problem.start) catch Flaw(flaw) { return flaw }
   none
+}
+
+// Each variable moves another, and the sides have unlike widths.
+fn coupled() -> Problem {
+  start = "start x in [1, 1.01]; start y in [1/3, 0.3334]; start z in [-2, -1.999]"
+  problem_of("x' = y*z; y' = -x; z' = x - y^2; {start}; target x in [-9, 9]; time 1")
+}
+
+fn coupled_tube() -> Tube {
+  var budget: Size = 1000
+  follow.follow(coupled(), 16, coupled().start, 1.0, edit budget).tube
+}
+
+expect flaw_of(coupled_tube(), coupled()) is none and coupled_tube().steps.size > 2
+
+test "a first set that misses the piece in any one variable is refused" {
+  var tube = coupled_tube()
+  axis = each(0..3)
+  if each(true, false) {
+    tube.center[axis] += each(1e-14, -1e-14, F64.nan())
+  } else {
+    tube.radius[axis] *= each(1.0 - 1e-9, -1.0, F64.nan())
+  }
+
+  expect flaw_of(tube, coupled()) == Flaw.misses_piece
+}
+
+test "a first set with a variable too few or too many is refused" {
+  var tube = coupled_tube()
+  edit numbers = if each(true, false) { tube.center } else { tube.radius }
+  if each(true, false) { numbers.truncate(2) } else { numbers.push(1.0) }
+  expect flaw_of(tube, coupled()) == Flaw.misses_piece
+}
+
+test "each step starts from the whole of the set before it, in every variable" {
+  var tube = coupled_tube()
+  (at, axis) = (each(0..tube.steps.size), each(0..3))
+  if at == 0 { tube.radius[axis] += 1e-9 } else { tube.steps[at - 1].end.errors[axis] += 1e-9 }
+  expect flaw_of(tube, coupled()) == Flaw.bad_step(at, :end_too_small)
 }

@@ -10,6 +10,14 @@ import ./region { Side }
 pub data Zonotope { center: List<F64>, linear: Floats, frame: Floats, errors: List<F64> }
 
 pub fn Zonotope.of_box(center: [F64], radius: [F64]) -> Zonotope {
+  // Each variable has its own center and radius, and nothing else moves it.
+  claim identical(result.center[..], center) and result.errors.all(error => error == 0.0)
+  claim result.linear.size == radius.size and every i, row in result.linear {
+    row.size == radius.size and every j, entry in row {
+      identical(entry, if i == j { radius[i] } else { 0.0 })
+    }
+  }
+
   Zonotope {
     center: copy center,
     linear: matrix.diagonal(radius),
