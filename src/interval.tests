@@ -48,6 +48,18 @@ test "widening passes the next float, on each side of every power of two" {
   }
 }
 
+test "widening passes the next float, at the small sizes that its claims leave out" (bits: u64) {
+  for exponent in 0..=F64(1e-50).bits() >> 52 {
+    size = F64.from_bits((exponent << 52) | (bits >> 12))
+    for x in [size, -size] { expect down(x) < x < up(x) }
+  }
+}
+
+test "a fraction that's too large or too small for a float is inside its interval" {
+  number = exact(each("1e400", "-1e400", "1e-400", "-1e-400"))
+  expect holds(Interval.of(number), number)
+}
+
 test "a fraction is inside its interval, which is narrow" (top: Int, bottom: u32) {
   number = exact("{top}/{Int(bottom) + 1}")
   bounds = Interval.of(number)

@@ -23,10 +23,9 @@ pub spec fn joins_up(steps: [Step], time: Rational) -> Bool {
 
 // In every variable, both ends of the piece are within the radius of the center.
 spec fn Tube.reaches_ends_of(self, piece: Region) -> Bool {
-  @center.size == piece.size and @radius.size == piece.size and every axis, side in piece {
-    offsets = Interval.enclosing(side.low, side.high).minus(Interval.point(@center[axis]))
-    offsets.low >= -@radius[axis] and offsets.high <= @radius[axis]
-  }
+  @center.size == piece.size
+    and @radius.size == piece.size
+    and every axis, side in piece { zonotope.reaches_ends(@center[axis], @radius[axis], side) }
 }
 
 // The tube starts around the piece, and each step is verified from the set that the last one left.

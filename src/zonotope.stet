@@ -46,7 +46,18 @@ pub fn Zonotope.hull(self) -> List<Interval> {
   matrix.add(matrix.points(@center), matrix.add(@linear_spread(), @error_spread()))
 }
 
+// Both ends of the side are within the radius of the center, with the distances rounded outward.
+pub spec fn reaches_ends(center: F64, radius: F64, side: Side) -> Bool {
+  opaque
+  offsets = Interval.enclosing(side.low, side.high).minus(Interval.point(center))
+  -radius <= offsets.low and offsets.high <= radius
+}
+
 // A radius that's enough to reach both ends of the side from `center`.
 pub fn radius_to_cover(side: Side, center: F64) -> F64 {
+  claim every radius: F64 {
+    if result <= radius { reaches_ends(center, radius, side) }
+  }
+
   side.bounds().minus(Interval.point(center)).magnitude()
 }
