@@ -22,7 +22,7 @@ pub type Flaw =
 pub data Counterexample { start: Region, end: List<Interval> }
 
 // The ledger doesn't keep these, but its claims speak of them.
-data Settled { piece: Region, tube: Tube }
+data Settled { piece: Region, tube: Tube, end: List<Interval> }
 
 pub type Ledger {
   pub readonly problem: Problem,
@@ -33,6 +33,7 @@ pub type Ledger {
   pub readonly ends: List<Interval>? = none,  // holds the settled pieces' solutions at the end
   pub readonly counterexample: Counterexample? = none,
   settled: ProofOnly<List<Settled>> = proof_only([]),
+  refuting_tube: ProofOnly<Tube?> = proof_only(none),
 }
   // The waiting pieces and the settled ones cover the starting box exactly.
   claim every point: List<Rational> {
@@ -43,11 +44,41 @@ pub type Ledger {
 
   claim every done in @settled { done.ends_inside(@problem, @order) }
 
+  // The box that's reported holds each settled piece's last box, and the counts are theirs.
+  claim every done in @settled { @ends is some(ends) and covers(ends, done.end) }
+  claim if @ends is some(ends) { ends.size == @problem.target.size }
+  claim @piece_count == @settled.size and @step_count == @settled.sum(done => done.tube.steps.size)
+
+  // The counterexample that's reported is one that was verified.
+  claim if @counterexample is some(found) {
+    @refuting_tube is some(tube) and found.is_shown_by(tube, @problem, @order)
+  }
+
+  claim every method { identical(@problem, old @problem) }
+
 spec fn Settled.ends_inside(self, problem: Problem, order: Order) -> Bool {
-  @tube.carries(problem, order, @piece) and lies_inside(@tube.last_set().hull(), problem.target)
+  @tube.carries(problem, order, @piece)
+    and identical(@end, @tube.last_set().hull())
+    and lies_inside(@end, problem.target)
+}
+
+spec fn Counterexample.is_shown_by(self, tube: Tube, problem: Problem, order: Order) -> Bool {
+  opaque
+  tube.carries(problem, order, @start)
+    and identical(@end, tube.last_set().hull())
+    and lies_outside(@end, problem.target)
+    and every point: List<Rational> {
+      if has_point(@start, point) { has_point(problem.start, point) }
+    }
+}
+
+spec fn covers(outer: [Interval], inner: [Interval]) -> Bool {
+  outer.size == inner.size and every axis, side in outer { side.covers(inner[axis]) }
 }
 
 pub fn Ledger.new(problem: Problem, order: Order) -> Ledger {
+  claim identical(result.problem, problem)
+
   var waiting = Deque<Region>()
   waiting.push_back(problem.start)
   Ledger { problem, order, waiting }
@@ -70,7 +101,7 @@ pub fn Ledger.settle(edit self, piece: Region, tube: Tube) {
   if not region.is_inside(end, @problem.target) { fail Flaw.misses_target }
 
   _ = @waiting.pop_front()
-  @settled = proof_only(@settled + [Settled { piece, tube }])
+  @settled = proof_only(@settled + [Settled { piece, tube, end }])
   @piece_count += 1
   @step_count += tube.steps.size
   @ends = if @ends is some(others) { joined(others, end) } else { end }
@@ -92,9 +123,11 @@ pub fn Ledger.refute(edit self, part: Region, tube: Tube) {
   end = tube.verify(@problem, @order, part) catch flaw { fail Flaw.bad_tube(flaw) }
   if not region.is_outside(end, @problem.target) { fail Flaw.may_reach_target }
   @counterexample = Counterexample { start: part, end }
+  @refuting_tube = proof_only(tube)
 }
 
 pub fn Ledger.verdict(self) -> Verdict {
+  claim (result == :disproved) == (@counterexample is not none)
   claim (result == :undecided) == (not @waiting.is_empty() and @counterexample is none)
 
   // No starting point is left without a verified way into the target.
@@ -113,6 +146,13 @@ pub fn Ledger.verdict(self) -> Verdict {
 }
 
 fn joined(first: [Interval], second: [Interval]) -> List<Interval> {
+  require first.size == second.size
+
+  claim covers(result, second)
+  claim every box: List<Interval> {
+    if covers(first, box) { covers(result, box) }
+  }
+
   List.filled_by(first.size, axis => Interval {
     low: min(first[axis].low, second[axis].low),
     high: max(first[axis].high, second[axis].high),

@@ -71,3 +71,17 @@ test "a counterexample has to start in the box, and end wholly outside the targe
   ledger.refute(missing, missing_tube)
   expect ledger.verdict() == :disproved
 }
+
+test "the ends hold every piece's, whichever variable was cut" {
+  start = "start x in [0, 1]; start y in [0, 1]"
+  var ledger = Ledger.new(problem_of("x' = 1; y' = -4*x; {start}; target x in [0, 3]; time 1"), 8)
+  ledger.split(each(0, 1), exact("1/3"))
+  while ledger.waiting.first() is some(piece) {
+    tube = ledger.tube_for(piece)
+    ledger.settle(piece, tube)
+  }
+
+  some([x, y]) = ledger.ends else panic("there are two variables")
+  expect holds(x, exact("1")) and holds(x, exact("2")) and x.radius() < 0.500001
+  expect holds(y, exact("-6")) and holds(y, exact("-1")) and y.radius() < 2.500001
+}
