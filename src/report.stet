@@ -1,5 +1,5 @@
 // What's printed about a checked certificate.
-import ./interval
+import ./interval { Interval }
 import ./ledger { Ledger, Verdict }
 import ./search { Obstacle }
 
@@ -10,6 +10,15 @@ pub table exit_code(verdict: Verdict) -> u8 {
 }
 
 pub fn summary(ledger: Ledger) -> Text {
+  // The box that's printed is the one that the ledger's claims are about.
+  claim if ledger.verdict() == :proved {
+    ledger.ends is some(ends) and result.ends_with(box_lines(ledger.problem.variables, ends))
+  }
+
+  claim if ledger.counterexample is some(found) {
+    result.ends_with(box_lines(ledger.problem.variables, found.end))
+  }
+
   time = ledger.problem.time
   pieces = "{ledger.piece_count.with_noun("piece", "pieces")} in {ledger.step_count.with_noun("step", "steps")}"
   match ledger.verdict() {
@@ -43,12 +52,19 @@ pub fn explanation(obstacle: Obstacle) -> Text {
   }
 }
 
-// A float is printed as a nearby decimal, so each end is widened once more to stay a true bound.
-fn box_lines(variables: [Text], box: [interval.Interval]) -> Text {
+fn box_lines(variables: [Text], box: [Interval]) -> Text {
   var lines = ""
-  for axis, side in box {
-    lines.add("  {variables[axis]} in [{interval.down(side.low)}, {interval.up(side.high)}]\n")
+  for axis, bounds in box.map(printed_bounds) {
+    lines.add("  {variables[axis]} in [{bounds.low}, {bounds.high}]\n")
   }
 
   lines
+}
+
+// A float is printed as a nearby decimal, so each end is widened once more to stay a true bound.
+fn printed_bounds(side: Interval) -> Interval {
+  claim result.covers(side)
+  claim if side.low <= side.high { result.surrounds(side.low) and result.surrounds(side.high) }
+
+  Interval { low: interval.down(side.low), high: interval.up(side.high) }
 }

@@ -1,0 +1,108 @@
+import ./follow
+import ./helpers { exact, exact_float, problem_of, side }
+import ./region { Region, Side }
+import ./tube { Tube }
+
+// Reads "  x in [1, 2]" as someone who quotes it would: as exact decimals.
+fn printed_side(line: Str, variable: Str) -> Side {
+  range = line.strip_prefix("  {variable} in [")?.strip_suffix("]") else panic("{line}")
+  (low, some(high)) = range.cut_text(", ") else panic("{line}")
+  side(low, high)
+}
+
+fn expect_true_bounds(box: [Interval]) {
+  variables = List.filled_by(box.size, axis => "x{axis}")
+  text = box_lines(variables, box)
+  expect text.lines().size == box.size
+  for axis, line in text.lines() {
+    (low, high) = (exact_float(box[axis].low), exact_float(box[axis].high))
+    slack = exact_float(box[axis].magnitude() * 1e-15 + 1e-119)
+    printed = printed_side(line, variables[axis])
+    expect printed.contains(Side { low, high })
+    expect Side { low: low.minus(slack), high: high.plus(slack) }.contains(printed)
+  }
+}
+
+test "the printed decimals hold the box, and little more" (bits: [u64; 3], numbers: [F64; 3]) {
+  box = List.filled_by(3, axis => {
+    (a, b) = (F64.from_bits(bits[axis]), numbers[axis])
+    Interval { low: min(a, b), high: max(a, b) }
+  })
+
+  // The other sides don't print as decimals.
+  expect_true_bounds(box.filter(bounds => bounds.magnitude() < F64.max_value()))
+}
+
+// The float that prints as 0.1 is above a tenth, and the one that prints as 0.3 is below 3/10.
+test "a float isn't printed as the decimal that it's nearest to" {
+  x = each(0.1, 0.3, 1e23, 5e-324, 0.0, 1.0)
+  expect_true_bounds([Interval.point(x), Interval.point(-x)])
+}
+
+expect box_lines(["x"], [Interval.within(each(F64.max_value(), F64.infinity()))])
+  == "  x in [-Infinity, Infinity]\n"
+
+// The solutions end at (x + 1/2, y - 1).
+fn drift(target: Str) -> Ledger {
+  start = "start x in [0, 1]; start y in [4, 5]"
+  Ledger.new(problem_of("x' = 1; y' = -2; {start}; target y in [{target}]; time 1/2"), 8)
+}
+
+fn tube_for(ledger: Ledger, piece: Region) -> Tube {
+  var budget: Size = 1
+  follow.follow(ledger.problem, 8, piece, 1.0, edit budget).tube
+}
+
+fn settle_next(edit ledger: Ledger) {
+  piece = ledger.waiting[0]
+  tube = tube_for(ledger, piece)
+  ledger.settle(piece, tube)
+}
+
+fn is_just_around(printed: Side, reached: Side) -> Bool {
+  slack = exact("1e-13")
+  printed.contains(reached)
+    and Side { low: reached.low.minus(slack), high: reached.high.plus(slack) }.contains(printed)
+}
+
+test "a summary counts all the pieces, and a proof's bounds hold all their solutions" {
+  var ledger = drift("2, 5")
+  ledger.split(1, exact("4.25"))
+  ledger.split(0, exact("0.5"))
+  settle_next(edit ledger)
+  expect summary(ledger).lines() == [
+    "undecided: the claim may be true or false",
+    "verified 1 piece in 1 step, with 2 pieces left open",
+  ]
+
+  settle_next(edit ledger)
+  settle_next(edit ledger)
+  text = summary(ledger)
+  [verdict, counts, x, y] = text.lines() else panic("{text}")
+  expect verdict == "proved: every trajectory from the starting box is in the target at time 0.5"
+  expect counts == "verified 3 pieces in 3 steps, ending in"
+  expect is_just_around(printed_side(x, "x"), side("0.5", "1.5"))
+  expect is_just_around(printed_side(y, "y"), side("3", "4"))
+}
+
+test "a counterexample's start is printed exactly, and its end holds its solutions" {
+  var ledger = drift("2, 3.25")
+  part: Region = [side("0", "1/3"), side("4.5", "5")]
+  tube = tube_for(ledger, part)
+  ledger.refute(part, tube)
+  text = summary(ledger)
+  (start, some(end)) = text.cut_text("and ends in\n") else panic("{text}")
+  expect start.lines() == [
+    "disproved: a trajectory is outside the target at time 0.5",
+    "it starts in",
+    "  x in [0, 1/3]",
+    "  y in [4.5, 5]",
+  ]
+
+  [x, y] = end.lines() else panic("{text}")
+  expect is_just_around(printed_side(x, "x"), side("1/2", "5/6"))
+  expect is_just_around(printed_side(y, "y"), side("3.5", "4"))
+}
+
+expect explanation(:too_close).contains("too near the target's edge")
+expect explanation(:stalled(exact("2/3"))).contains("can't be followed past time 2/3:")
