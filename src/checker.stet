@@ -17,12 +17,15 @@ fn OpenPiece.new(line: Int, piece: Piece, is_counterexample: Bool) -> OpenPiece 
 }
 
 pub type Checker {
-  problem: Problem,
+  pub readonly problem: Problem,
   line: Int = 0,
   ledger: Ledger? = none,  // The header makes it.
   open_piece: OpenPiece? = none,
   has_verdict: Bool = false,
 }
+  // No line of a certificate can change what's claimed.
+  claim if @ledger is some(ledger) { identical(ledger.problem, @problem) }
+  claim every method { identical(@problem, old @problem) }
 
 pub fn Checker.new(problem: Problem) -> Checker { Checker { problem } }
 
@@ -67,6 +70,8 @@ pub fn Checker.read_line(edit self, text: [u8]) {
 
 // Returns the account of a certificate that has been read to its end.
 pub fn Checker.finish(self) -> Ledger {
+  claim if succeeds { identical(result.problem, @problem) }
+
   if @has_verdict and @ledger is some(ledger) { return ledger }
   fail Rejection { line: @line + 1, message: "the certificate ends without a verdict" }
 }

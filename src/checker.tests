@@ -1,5 +1,11 @@
 import tasks
-import ./helpers { problem_of }
+import ./certificate { Conclusion, Record, Split }
+import ./helpers { exact, problem_of, side }
+import ./interval { Interval }
+import ./matrix
+import ./region { Side }
+import ./step { Step }
+import ./zonotope { Zonotope }
 
 const drift = "x' = 1; start x in [0, 1]; target x in [0.5, 2.5]; time 1"
 
@@ -122,3 +128,156 @@ test "a counterexample disproves only a claim that it breaks" {
 
 expect ending_with(1, "disproved")
   == "2: the verdict is disproved, but the lines above it show undecided"
+
+// In a time of 1, these equations take (x, y, z) to (x + y + z/2, y + z, z).
+const shear = """
+  x' = y; y' = z; z' = 0
+  start x in [0, 2]; start y in [1, 2]; start z in [0, 8]
+  target x in [0, 23]; target y in [0, 19]; target z in [-1, 9]
+  time 2
+  """
+
+// This was worked out by hand, for the piece whose z is within 2 of `middle`. Each radius has 0.002
+// to spare, each error 0.001, and each end of an enclosure from 0.05 to 0.1.
+fn shear_piece(middle: Int) -> List<Record> {
+  z = F64(middle)
+  box: Region = [side("0", "2"), side("1", "2"), side("{middle - 2}", "{middle + 2}")]
+  first = Step {
+    from: exact("0"),
+    to: exact("1"),
+    enclosure: padded([(0.0, 5.0 + z / 2.0), (1.0, 4.0 + z), (z - 2.0, z + 2.0)]),
+    end: Zonotope {
+      center: [2.5 + z / 2.0, 1.5 + z, z],
+      linear: [[1.002, 0.502, 1.001], [0.0, 0.502, 2.002], [0.0, 0.0, 2.002]],
+      frame: matrix.identity(3),
+      errors: [0.001, 0.001, 0.001],
+    },
+  }
+
+  second = Step {
+    from: exact("1"),
+    to: exact("2"),
+    enclosure: padded([(z / 2.0, 10.0 + 2.0 * z), (z - 1.0, 6.0 + 2.0 * z), (z - 2.0, z + 2.0)]),
+    end: Zonotope {
+      center: [4.0 + 2.0 * z, 1.5 + 2.0 * z, z],
+      linear: [[1.002, 1.004, 4.004], [0.0, 0.502, 4.004], [0.0, 0.0, 2.002]],
+      frame: [[0.0, 1.0, 0.0], [0.0, 0.0, -1.0], [1.0, 0.0, 0.0]],
+      errors: [0.002, 0.0035, 0.003],
+    },
+  }
+
+  piece = Piece { box, center: [1.0, 1.5, z], radius: [1.002, 0.502, 2.002] }
+  [:piece(piece), :step(first), :step(second)]
+}
+
+fn padded(ranges: [(F64, F64)]) -> List<Interval> {
+  ranges.map(((low, high)) => Interval { low: low - 0.1, high: high + 0.1 })
+}
+
+fn shear_proof() -> List<Record> {
+  opening: List<Record> = [
+    :header(Header { format: 1, variables: ["x", "y", "z"], order: 4 }),
+    :split(Split { axis: 2, at: exact("4") }),
+  ]
+
+  opening + shear_piece(2) + shear_piece(6) + [Record.verdict(Conclusion { verdict: :proved })]
+}
+
+fn shear_outcome(records: [Record], problem_text: Str = shear) -> Text {
+  outcome(records.map(record => record.line()), problem_text)
+}
+
+fn expect_piece_rejected(message: Str, change: fn(edit Piece)) {
+  var records = shear_proof()
+  line = each(3, 6)
+  if edit records[line - 1] is :piece(piece) { change(edit piece) }
+  expect shear_outcome(records) == "{line}: {message}"
+}
+
+fn expect_step_rejected(flaw: step.Flaw, change: fn(edit Step)) {
+  var records = shear_proof()
+  line = each(4, 5, 7, 8)
+  if edit records[line - 1] is :step(found) { change(edit found) }
+  expect shear_outcome(records) == "{line}: {flaw.message}"
+}
+
+expect shear_outcome(shear_proof()) == "proved"
+
+test "a piece whose box is short in any one variable is rejected" {
+  expect_piece_rejected("this isn't the piece that's next", (edit piece) => {
+    edit cut = piece.box[each(0..3)]
+    cut = each(
+      Side { ..cut, low: cut.low.plus(exact("1e-40")) },
+      Side { ..cut, high: cut.high.minus(exact("1e-40")) },
+    )
+  })
+}
+
+test "a piece whose center or radius is wrong in any one variable is rejected" {
+  expect_piece_rejected("the center and the radius don't cover the piece", (edit piece) => {
+    axis = each(0..3)
+    (shift, loss) = each((0.003, 0.0), (-0.003, 0.0), (0.0, 0.003))
+    piece.center[axis] += shift
+    piece.radius[axis] -= loss
+  })
+}
+
+test "an enclosure that's wrong at any one end is rejected on its line" {
+  expect_step_rejected(:not_enclosed, (edit found) => {
+    edit bounds = found.enclosure[each(0..3)]
+    if each(true, false) { bounds.low += 0.1 } else { bounds.high -= 0.1 }
+  })
+}
+
+test "an end set that's wrong in any one number is rejected on its line" {
+  expect_step_rejected(:end_too_small, (edit found) => {
+    axis = each(0..3)
+    match each(0..3) {
+      0 => found.end.errors[axis] -= 0.0011
+      1 => found.end.center[axis] += each(0.0011, -0.0011)
+      else => found.end.linear[axis][each(0..3)] += each(0.0011, -0.0011)
+    }
+  })
+}
+
+test "a frame that's skewed in any one entry is rejected on its line" {
+  expect_step_rejected(
+    :skewed_frame,
+    (edit found) => found.end.frame[each(0..3)][each(0..3)] += 0.6,
+  )
+}
+
+test "a target that's missed in any one variable, on either side, isn't proved" {
+  (target, narrower, line) = each(
+    ("[0, 23]", "[2, 23]", 3),
+    ("[0, 23]", "[0, 22]", 6),
+    ("[0, 19]", "[1, 19]", 3),
+    ("[0, 19]", "[0, 18]", 6),
+    ("[-1, 9]", "[0, 9]", 3),
+    ("[-1, 9]", "[-1, 8]", 6),
+  )
+
+  expect shear_outcome(shear_proof(), shear.replace(target, narrower))
+    == "{line}: the piece doesn't end inside the target"
+}
+
+test "a proof doesn't serve if any one equation differs" {
+  equation = each("x' = y", "y' = z", "z' = 0")
+  expect shear_outcome(
+    shear_proof(),
+    shear.replace(equation, "{equation} + {each("x", "y", "z")}/500"),
+  ) == "4: the solutions may miss the step's end set"
+}
+
+test "a split along another axis, or the variables in another order, is rejected" {
+  var split = shear_proof(), renamed = shear_proof()
+  split[1] = :split(Split { axis: each(0, 1, 3), at: exact("4") })
+  expect shear_outcome(split) == "2: the split isn't strictly inside the piece that's next"
+  renamed[0] = :header(Header { format: 1, variables: ["x", "z", "y"], order: 4 })
+  expect shear_outcome(renamed) == "1: the variables aren't the problem's, in the same order"
+}
+
+// Another checker might read such a line differently.
+test "a field that's unknown or repeated is rejected" {
+  expect edited(2, `"axis"`, each(`"also":1,"axis"`, `"at":"1/2","axis"`)).starts_with("2: ")
+}

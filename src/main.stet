@@ -65,6 +65,17 @@ fn run(command: Command) -> u8 {
     any Checker.finish(_) returned ledger { ledger.verdict() == :proved }
   }
 
+  // Each verdict has its own exit code, and is about the problem that was read.
+  claim if succeeds {
+    any Checker.finish(_) returned ledger {
+      result == match ledger.verdict() {
+        :proved => 0
+        :undecided => 1
+        :disproved => 3
+      } and any read_problem(_) returned problem { identical(ledger.problem, problem) }
+    }
+  }
+
   (ledger, obstacle) = match command {
     :prove(problem, options) => prove_problem(problem.path(), options)
     :check(problem, certificate) => (check_certificate(problem.path(), certificate.path()), none)
