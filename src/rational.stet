@@ -7,12 +7,24 @@ const max_digits = 10_000
 // It's kept in lowest terms so that it stays small, but no comparison relies on that.
 pub type Rational { numerator: Integer, denominator: Integer } where denominator.sign() > 0
 
+// Its value is top / bottom.
+spec fn Rational.is_ratio(self, top: Int, bottom: Int) -> Bool {
+  bottom != 0 and @top() * bottom == top * @bottom()
+}
+
+spec fn Rational.top(self) -> Int { @numerator.value() }
+spec fn Rational.bottom(self) -> Int { @denominator.value() }
+
 pub fn Rational.from_int(number: Int) -> Rational {
+  claim result.is_ratio(number, 1)
+
   Rational { numerator: Integer.from_int(number), denominator: Integer.from_int(1) }
 }
 
 fn lowest_terms(numerator: Integer, denominator: Integer) -> Rational {
   require not denominator.is_zero()
+
+  claim result.is_ratio(numerator.value(), denominator.value())
 
   common = numerator.magnitude.gcd(denominator.magnitude)
   divisor = Integer.from_sign_and_magnitude(denominator.negative, common)
@@ -23,6 +35,8 @@ fn lowest_terms(numerator: Integer, denominator: Integer) -> Rational {
 }
 
 fn divide_exactly(number: Integer, divisor: Integer) -> Integer {
+  claim result.value() * divisor.value() == number.value()
+
   division = number.div_rem_truncated(divisor) else panic("a common divisor isn't 0")
   if not division.remainder.is_zero() { panic("a common divisor leaves no remainder") }
   division.quotient
@@ -64,22 +78,40 @@ pub fn Rational.is_at_most(self, other: Rational) -> Bool {
 pub fn Rational.is_below(self, other: Rational) -> Bool { not other.is_at_most(self) }
 
 pub fn Rational.negated(self) -> Rational {
+  claim result.top() == -@top() and result.bottom() == @bottom()
+
   Rational { numerator: @numerator.neg(), denominator: copy @denominator }
 }
 
 pub fn Rational.plus(self, other: Rational) -> Rational {
+  claim result.is_ratio(
+    @top() * other.bottom() + other.top() * @bottom(),
+    @bottom() * other.bottom(),
+  )
+
   sum = @numerator.mul(other.denominator).add(other.numerator.mul(@denominator))
   lowest_terms(sum, @denominator.mul(other.denominator))
 }
 
-pub fn Rational.minus(self, other: Rational) -> Rational { @plus(other.negated()) }
+pub fn Rational.minus(self, other: Rational) -> Rational {
+  claim result.is_ratio(
+    @top() * other.bottom() - other.top() * @bottom(),
+    @bottom() * other.bottom(),
+  )
+
+  @plus(other.negated())
+}
 
 pub fn Rational.times(self, other: Rational) -> Rational {
+  claim result.is_ratio(@top() * other.top(), @bottom() * other.bottom())
+
   lowest_terms(@numerator.mul(other.numerator), @denominator.mul(other.denominator))
 }
 
 // Returns none for 0.
 pub fn Rational.reciprocal(self) -> Rational? {
+  claim if result is some(inverse) { inverse.is_ratio(@bottom(), @top()) } else { @top() == 0 }
+
   if @numerator.is_zero() { none } else { lowest_terms(@denominator, @numerator) }
 }
 

@@ -43,3 +43,18 @@ test "a float comes back from its exact value" (bits: u64, number: F64) {
     if float.is_finite() { expect Rational.from_float(float)?.nearest_float() == float }
   }
 }
+
+// The other tests judge floats by `from_float`, so this one reads the bits itself.
+test "a float's exact value is what its bits say" (bits: u64, number: F64) {
+  for float in [number, F64.from_bits(bits), F64.from_bits(bits >> 12)] {
+    if not float.is_finite() { continue }
+    (stored, significand) = (Int(float.abs().bits() >> 52), Int(float.bits() % (1 << 52)))
+    top = Integer.from_int(if stored == 0 { significand } else { significand + (1 << 52) })
+    two = Integer.from_int(2)
+    size = Rational { numerator: top.mul(two.pow(max(stored, 1))), denominator: two.pow(1075) }
+    expected = if float < 0.0 { size.negated() } else { size }
+    expect Rational.from_float(float) is some(value)
+      and value.is_at_most(expected)
+      and expected.is_at_most(value)
+  }
+}

@@ -1,4 +1,4 @@
-import ./helpers { exact, side }
+import ./helpers { exact, exact_float, side }
 
 fn square() -> Region { [side("0", "1"), side("0", "1")] }
 
@@ -34,3 +34,18 @@ expect not is_outside([Interval.point(9.0), Interval.point(0.5)], [none, side("0
 expect is_part_of([side("1", "1"), side("0", "1")], square())
 expect not is_part_of([side("0", "1"), each(side("-0.1", "1"), side("1", "1.1"))], square())
 expect not is_part_of([side("0", "1")], square())
+
+// The claims on `is_inside` and `is_outside` call this too, so they wouldn't show a slip in it.
+test "bounds become a side exactly, unless they're unbounded or reversed" (a: F64, b: F64) {
+  ends = [a, b, F64.max_value(), -F64.max_value(), F64.infinity(), -F64.infinity(), F64.nan()]
+  for low in ends {
+    for high in ends {
+      found = Side.from_bounds(Interval { low, high })
+      if low.is_finite() and high.is_finite() and low <= high {
+        expect found == Side { low: exact_float(low), high: exact_float(high) }
+      } else {
+        expect found is none
+      }
+    }
+  }
+}
