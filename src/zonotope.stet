@@ -27,6 +27,12 @@ pub fn Zonotope.of_box(center: [F64], radius: [F64]) -> Zonotope {
 }
 
 pub fn Zonotope.has_dimension(self, size: Size) -> Bool {
+  claim if result {
+    @center.size == size and @errors.size == size and every rows in [@linear, @frame] {
+      rows.size == size and every row in rows { row.size == size }
+    }
+  }
+
   @center.size == size
     and @errors.size == size
     and matrix.is_square(@linear, size)

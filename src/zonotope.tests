@@ -1,3 +1,5 @@
+import random
+import ./fractions
 import ./helpers { exact, exact_float, holds, side }
 
 test "the hull reaches the farthest corners, and hardly any further" {
@@ -19,4 +21,28 @@ test "a radius reaches both ends, from any center" (low: i32, width: u16, center
   covered = side("{low}/7", "{Int(low) + width}/7")
   reach = Interval.within(radius_to_cover(covered, center))
   for end in [covered.low, covered.high] { expect holds(reach, end.minus(exact_float(center))) }
+}
+
+test "each side of a hull just holds the exact corners that are farthest along it" (seed: u64) {
+  var rng = random.new(seed)
+  size = 1 + rng.below(5)
+  set = Zonotope {
+    center: fractions.random_floats(edit rng, size, 3.0),
+    linear: fractions.random_square(edit rng, size, 1.0),
+    frame: fractions.random_square(edit rng, size, 1.0),
+    errors: List.filled_by(size, _ => rng.float()),
+  }
+
+  hull = set.hull()
+  for axis, center in fractions.of(set.center) {
+    var reach = exact("0")
+    for j, error in fractions.of(set.errors) {
+      reach = reach.plus(exact_float(set.linear[axis][j].abs()))
+      reach = reach.plus(exact_float(set.frame[axis][j].abs()).times(error))
+    }
+
+    beyond = reach.plus(exact("1e-13"))
+    expect holds(hull[axis], center.plus(reach)) and not holds(hull[axis], center.plus(beyond))
+    expect holds(hull[axis], center.minus(reach)) and not holds(hull[axis], center.minus(beyond))
+  }
 }
