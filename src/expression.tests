@@ -1,4 +1,4 @@
-import ./helpers { exact }
+import ./helpers { exact, holds }
 
 fn constant(text: Str) -> Rational {
   var input = scan.new(text)
@@ -45,3 +45,9 @@ expect refusal("1e400") == "6: a number here is too large for floating point"
 expect refusal("0.5^999999999") == "14: a number here takes over 4096 bits to hold exactly"
 expect nodes(each("2x", "x y", "x^0.5", "x^2^3", "(x")) fails scan.ParseError { .. }
 expect nodes("(".repeat(2000)) fails TooDeep {}
+
+test "a constant that no float equals is kept inside an interval" (top: Int, bottom: u32) {
+  text = "{top}/{Int(bottom) + 1}"
+  expect nodes(text) is [:constant(bounds)] and holds(bounds, exact(text))
+  expect nodes("{text} * y") is [:scaled(factor, 1)] and holds(factor, exact(text))
+}

@@ -1,3 +1,4 @@
+import ./field { Field }
 import ./interval { Interval }
 import ./problem { Problem }
 import ./rational { Rational }
@@ -28,3 +29,8 @@ pub fn side(low: Str, high: Str) -> Side { Side { low: exact(low), high: exact(h
 
 // Takes semicolons in place of line breaks.
 pub fn problem_of(text: Str) -> Problem { problem.parse(text.replace(";", "\n")) }
+
+pub fn field_in_xyz(equations: Str) -> Field {
+  boxes = "start x in [0, 0]; start y in [0, 0]; start z in [0, 0]; target x in [0, 0]"
+  problem_of("{equations}; {boxes}; time 1").field
+}

@@ -1,6 +1,6 @@
 import random { Rng }
 import ./fractions { Vector }
-import ./helpers { exact, holds, problem_of }
+import ./helpers { exact, field_in_xyz, holds, problem_of }
 
 // The first tests are about x' = x², whose solution x0 / (1 - x0 t) blows up at time 1 / x0.
 fn flaw_from(start: Zonotope, step: Step, order: Order = 12) -> Flaw? {
@@ -75,11 +75,6 @@ test "the remainder is counted" {
 
 expect flaw_from(near_one(), with_end(Zonotope { ..good_step().end, frame: [[each(0.0, 9.0)]] }))
   == :skewed_frame
-
-fn field_in_xyz(equations: Str) -> Field {
-  boxes = "start x in [0, 0]; start y in [0, 0]; start z in [0, 0]; target x in [0, 0]"
-  problem_of("{equations}; {boxes}; time 1").field
-}
 
 // In a time of 1, these equations take (x, y, z) to (x + y + z/2, y + z, z).
 fn shear_flaw(step: Step) -> Flaw? {

@@ -1,4 +1,6 @@
-import ./helpers { exact, holds, problem_of }
+import random
+import ./helpers { exact, field_in_xyz, holds, problem_of }
+import ./polynomials
 import ./rational { Rational }
 
 // The equations have to include one for x, and may have one for y.
@@ -71,4 +73,43 @@ test "the coefficients are scaled by the duration, which keeps them in range" {
   series = expand(field, [interval.one], 5, Interval.of(exact(duration)))
   expect_coefficients(series, 0, "1 1 1/2 1/6 1/24 1/120")
   expect_coefficients(series.derivative(field, 0), 0, "1 1 1/2 1/6 1/24 1/120")
+}
+
+// The k-th coefficient is the k-th rate of change along the solutions, times duration^k / k!.
+test "random equations have the coefficients that differentiating them gives" (seed: u64) {
+  var rng = random.new(seed)
+  written = List.filled_by(3, _ => polynomials.random_expression(edit rng, 2))
+  equations = written.map(each_one => each_one.1)
+  field = field_in_xyz("x' = {written[0].0}; y' = {written[1].0}; z' = {written[2].0}")
+  point = List.filled_by(3, _ => exact("{rng.below(19) - 9}/9"))
+  series = expand(field, point.map(x => Interval.of(x)), 4, Interval.of(exact("1/3")))
+  slopes = List.filled_by(3, axis => series.derivative(field, axis))
+  for axis in 0..3 {
+    var rate = polynomials.variable(axis), scale = exact("1")
+    for power in 1..=4 {
+      rate = rate.rate_along(equations)
+      scale = scale.times(exact("1/{3 * power}"))
+      expect_tight(series.coefficient(axis, power), rate.at(point).times(scale))
+      for along, slope in slopes {
+        expect_tight(slope.coefficient(axis, power), rate.derivative(along).at(point).times(scale))
+      }
+    }
+  }
+}
+
+// A real problem's constants are so narrow that later widening would hide the loss of their width.
+// The solution of x' = a x + b from 0 begins with b t + a b t² / 2.
+test "the whole of a constant's interval counts, and the whole of the duration's" {
+  wide = Interval { low: 1.0, high: 2.0 }
+  field = Field {
+    nodes: [:variable, :scaled(wide, 0), :constant(wide), :sum(1, 2)],
+    derivatives: [3],
+  }
+
+  series = expand(field, [interval.zero], 2, wide)
+  slopes = series.derivative(field, 0)
+  (a, b, duration) = (each(1, 2), each(1, 2), each(1, 2))
+  expect holds(series.coefficient(0, 1), exact("{b * duration}"))
+  expect holds(series.coefficient(0, 2), exact("{a * b * duration * duration}/2"))
+  expect holds(slopes.coefficient(0, 1), exact("{a * duration}"))
 }
