@@ -1,3 +1,4 @@
+import random
 import ./checker { Checker }
 import ./helpers { exact, holds, problem_of, side }
 import ./ledger { Ledger }
@@ -91,4 +92,31 @@ test "the verdict is the truth, unless a solution ends on the target's edge" (
     :disproved => expect not is_true
     :undecided => expect is_on_edge
   }
+}
+
+const extremes = ["0", "1e-400", "1e-130", "1e-9", "1/3", "1", "7", "1e20", "1e154", "1.79e308"]
+
+fn extreme(edit rng: random.Rng) -> Rational {
+  size = exact(extremes[rng.below(extremes.size)])
+  if rng.below(2) == 0 { size } else { size.negated() }
+}
+
+fn extreme_range(edit rng: random.Rng) -> Text {
+  (a, b) = (extreme(edit rng), extreme(edit rng))
+  if a.is_below(b) { "[{a}, {b}]" } else if rng.below(2) == 0 { "[{b}, {a}]" } else { "[{a}, {a}]" }
+}
+
+test "numbers that overflow or underflow still give a certificate that checks" (seed: u64) {
+  var rng = random.new(seed)
+  terms = ["1", "x", "y", "x*y", "y^2"]
+  var text =
+    "time {extremes[1 + rng.below(extremes.size - 1)]}; target x in {extreme_range(edit rng)}"
+  for name in ["x", "y"] {
+    text.add("; {name}' = {extreme(edit rng)} * {terms[rng.below(terms.size)]}")
+    text.add("; start {name} in {extreme_range(edit rng)}")
+  }
+
+  (ledger, obstacle) = run(text, budget: 30, order: Order(4 + rng.below(8)))
+  expect (ledger.verdict() == :undecided) == (obstacle is not none)
+  expect ledger.step_count <= 30
 }
