@@ -1,160 +1,20 @@
 #!/usr/bin/env python3
-"""A second checker, which follows CERTIFICATE.md in 40-digit intervals with directed rounding.
-It shares no code with the program, and has to accept the program's certificates."""
-from collections import deque
-from decimal import ROUND_CEILING, ROUND_FLOOR, Context, Decimal
+"""The second checker has to accept the program's certificates, and end inside its printed bounds."""
+import re
 from fractions import Fraction
 
-from support import Problem, box_of, certificate_for, example, tubes
-
-DOWN, UP = Context(prec=40, rounding=ROUND_FLOOR), Context(prec=40, rounding=ROUND_CEILING)
-
-
-class Interval:
-    def __init__(self, low, high=None):
-        self.low, self.high = Decimal(low), Decimal(low if high is None else high)
-
-    @staticmethod
-    def of(fraction):
-        return Interval(*(way.divide(fraction.numerator, fraction.denominator) for way in [DOWN, UP]))
-
-    def __add__(self, other):
-        return Interval(DOWN.add(self.low, other.low), UP.add(self.high, other.high))
-
-    def __sub__(self, other):
-        return Interval(DOWN.subtract(self.low, other.high), UP.subtract(self.high, other.low))
-
-    def __mul__(self, other):
-        pairs = [(a, b) for a in [self.low, self.high] for b in [other.low, other.high]]
-        return Interval(min(DOWN.multiply(*p) for p in pairs), max(UP.multiply(*p) for p in pairs))
-
-    def __pow__(self, _two):
-        product = self * self
-        return Interval(max(product.low, 0), product.high)
-
-    def magnitude(self):
-        return max(self.low.copy_abs(), self.high.copy_abs())
-
-
-ZERO, UNIT = Interval(0), Interval(-1, 1)
-
-
-class Dual:
-    """An interval and its derivative in one direction."""
-
-    def __init__(self, value, slope=ZERO):
-        self.value, self.slope = value, slope
-
-    def __add__(self, other):
-        return Dual(self.value + other.value, self.slope + other.slope)
-
-    def __mul__(self, other):
-        return Dual(self.value * other.value, self.value * other.slope + self.slope * other.value)
-
-    def __pow__(self, _two):
-        return Dual(self.value**2, Interval(2) * self.value * self.slope)
-
-
-def points(rows):
-    return [[Interval(entry) for entry in row] for row in rows]
-
-
-def apply(matrix, vector):
-    return [sum((a * b for a, b in zip(row, vector)), ZERO) for row in matrix]
-
-
-def product(left, right):
-    return [apply(zip(*right), row) for row in left]
-
-
-def spread_of_difference(left, right):
-    return [sum(((a - b) * UNIT for a, b in zip(*rows)), ZERO) for rows in zip(left, right)]
-
-
-def diagonal(entries):
-    return [[entry if i == j else 0 for j in range(len(entries))] for i, entry in enumerate(entries)]
-
-
-class Set:
-    def __init__(self, center, linear, frame, errors):
-        self.center, self.linear, self.frame = points([center])[0], points(linear), points(frame)
-        self.errors = [Interval(-error, error) for error in errors]
-        spreads = apply(self.linear, [UNIT] * len(center)), apply(self.frame, self.errors)
-        self.hull = [c + a + b for c, a, b in zip(self.center, *spreads)]
-
-
-def check_step(problem, order, start, step):
-    size, end = len(start.center), Set(**step["end"])
-    duration = Interval.of(Fraction(step["to"]) - Fraction(step["from"]))
-    assert duration.low > 0
-
-    def expand(box, degree=order):
-        return problem.coefficients(box, duration, degree, Interval.of)
-
-    def jacobian_column(axis):
-        seeds = [Dual(side, Interval(int(i == axis))) for i, side in enumerate(start.hull)]
-        rows = problem.coefficients(seeds, Dual(duration), order, lambda x: Dual(Interval.of(x)))
-        return [sum((term.slope for term in row), ZERO) for row in rows]
-
-    enclosure = [Interval(side["low"], side["high"]) for side in step["enclosure"]]
-    remainders = [row[-1] for row in expand(enclosure, order + 1)]
-    for row, swept, side in zip(expand(start.hull), remainders, enclosure):
-        for term in reversed(row):
-            swept = swept * Interval(0, 1) + term
-        assert side.low < swept.low and swept.high < side.high
-
-    image = [sum(row, remainder) for row, remainder in zip(expand(start.center), remainders)]
-    jacobian = list(zip(*map(jacobian_column, range(size))))
-
-    identity, transpose = points(diagonal([1] * size)), list(zip(*end.frame))
-    defect = max(row.magnitude() for row in spread_of_difference(identity, product(transpose, end.frame)))
-    assert defect < Decimal("0.5")
-    tail = Interval(defect) * Interval(-2, 2)
-    inverse = product([[entry + tail for entry in row] for row in identity], transpose)
-
-    bends = spread_of_difference(product(jacobian, start.linear), end.linear)
-    added = apply(inverse, [z - c + bend for z, c, bend in zip(image, end.center, bends)])
-    carried = apply(product(inverse, product(jacobian, start.frame)), start.errors)
-    assert all((a + b).magnitude() <= bound.high for a, b, bound in zip(added, carried, end.errors))
-    return end
-
-
-def check_tube(problem, order, piece, steps):
-    """Returns each side of the target with that of the hull that the steps end in."""
-    for (low, high), center, radius in zip(box_of(piece), piece["center"], piece["radius"]):
-        assert Fraction(center) - Fraction(radius) <= low <= high <= Fraction(center) + Fraction(radius)
-    size = len(problem.start)
-    current = Set(piece["center"], diagonal(piece["radius"]), diagonal([1] * size), [0] * size)
-    time = 0
-    for step in steps:
-        assert Fraction(step["from"]) == time
-        current, time = check_step(problem, order, current, step), Fraction(step["to"])
-    assert time == problem.time
-    ends = [(Fraction(side.low), Fraction(side.high)) for side in current.hull]
-    return [(wanted, end) for wanted, end in zip(problem.target, ends) if wanted]
+from second_checker import check_certificate
+from support import Problem, certificate_for, example, run_check
 
 
 def recheck(text, *options):
     problem, records = Problem(text), certificate_for(text, *options)
-    waiting, each_tube, is_disproved = deque([problem.start]), tubes(records), False
-    for record in records:
-        if record["type"] == "split":
-            box, axis, at = waiting.popleft(), record["axis"], Fraction(record["at"])
-            low, high = box[axis]
-            assert low < at < high
-            waiting.extend(box[:axis] + [side] + box[axis + 1 :] for side in [(low, at), (at, high)])
-        elif record["type"] == "piece":
-            assert box_of(record) == waiting.popleft()
-            sides = check_tube(problem, records[0]["order"], *next(each_tube))
-            assert all(wanted[0] <= end[0] and end[1] <= wanted[1] for wanted, end in sides)
-        elif record["type"] == "counterexample":
-            assert all(a[0] <= b[0] and b[1] <= a[1] for a, b in zip(problem.start, box_of(record)))
-            sides = check_tube(problem, records[0]["order"], *next(each_tube))
-            assert any(end[1] < wanted[0] or wanted[1] < end[0] for wanted, end in sides)
-            is_disproved = True
-
-    verdict = "disproved" if is_disproved else "undecided" if waiting else "proved"
-    assert verdict == records[-1]["verdict"]
+    hulls, verdict = check_certificate(problem, records), records[-1]["verdict"]
+    printed = re.findall(r"  (\w+) in \[(.*), (.*)\]", run_check(records).stdout)[-len(problem.start) :]
+    for hull in {"proved": hulls, "disproved": hulls[-1:], "undecided": []}[verdict]:
+        assert [name for name, _, _ in printed] == list(problem.equations)
+        for (_, low, high), end in zip(printed, hull):
+            assert Fraction(low) <= end[0] and end[1] <= Fraction(high), (text, printed)
     return verdict
 
 

@@ -25,6 +25,12 @@ def certificate_for(problem_text, *options):
     return records
 
 
+def run_check(records):
+    """Has the program check these records against the problem that it last decided."""
+    Path("copy").write_text("".join(json.dumps(record) + "\n" for record in records))
+    return subprocess.run([os.environ["PROGRAM"], "check", "problem.txt", "copy"], capture_output=True, text=True)
+
+
 def evaluate(expression, variables={}):
     exact = re.sub(r"(?<![\w.])(\d+\.?\d*(?:e[-+]?\d+)?)", r"Fraction('\1')", expression)
     return eval(exact.replace("^", "**"), {"Fraction": Fraction}, variables)

@@ -1,0 +1,60 @@
+#!/usr/bin/env python3
+"""Changes each number in a real certificate, one at a time. The program has to reject just the
+copies that the second checker does."""
+from second_checker import check_certificate
+from support import EXIT_CODES, Problem, certificate_for, run_check
+
+REJECTED = 4
+
+
+def places(value):
+    """Yields the list or object that holds each number, with its key there."""
+    for key, item in value.items() if isinstance(value, dict) else enumerate(value):
+        if isinstance(item, (dict, list)):
+            yield from places(item)
+        elif not isinstance(item, str):
+            yield value, key
+
+
+def expected_code(problem, records):
+    try:
+        check_certificate(problem, records)
+    except AssertionError:
+        return REJECTED
+    return EXIT_CODES[records[-1]["verdict"]]
+
+
+def forge(text, verdict):
+    problem, records = Problem(text), certificate_for(text, "--order", "5")
+    assert records[-1]["verdict"] == verdict
+    assert sum(record["type"] == "step" for record in records) > 1
+    codes = set()
+    for line, record in enumerate(records, 1):
+        if record["type"] not in ["piece", "counterexample", "step"]:
+            continue
+        for holder, key in places(record):
+            original = holder[key]
+            # These are far above the rounding by which the two checkers differ.
+            for change in [1e-6, -1e-6, 0.01, -0.01]:
+                holder[key] = original + change
+                result = run_check(records)
+                assert result.returncode == expected_code(problem, records), (line, key, change, record, result)
+                codes.add(result.returncode)
+            holder[key] = original
+
+    # Some changes are harmless, such as a wider enclosure or larger errors at the very end.
+    assert codes == {REJECTED, EXIT_CODES[verdict]}
+
+
+COUPLED = """
+x' = y*z - x/3
+y' = z - x^2
+z' = x*y + 1
+start x in [1, 1.01]
+start y in [1/3, 0.35]
+start z in [-2, -1.995]
+time 1/8
+"""
+
+forge(COUPLED + "target z in [-2, -1.5]", "proved")
+forge(COUPLED + "target z in [0, 1]", "disproved")
