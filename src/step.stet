@@ -75,11 +75,12 @@ pub check Enclosed { pub remainder: Series }
 // times, there's no such first time. A solution that stays bounded can't cease to exist.
 pub fn Expansion.enclose(self, field: Field, enclosure: [Interval]) -> Enclosed? {
   claim if result is some(enclosed) {
+    formula = @over_hull.with_remainder_at(enclosed.remainder, Interval { low: 0.0, high: 1.0 })
     every axis, side in enclosure {
       side.low.is_finite()
         and side.high.is_finite()
-        and side.low < @swept(enclosed.remainder)[axis].low
-        and @swept(enclosed.remainder)[axis].high < side.high
+        and side.low < formula[axis].low
+        and formula[axis].high < side.high
     }
   }
 

@@ -181,6 +181,30 @@ test "a step with any one list too short or too long is refused" {
   expect shear_flaw(step) == :wrong_size
 }
 
+// One variable is t and another is t⁵, all of which is left to the remainder at order 4.
+test "the remainder is counted in any one variable, for the enclosure and for the end set" {
+  (equations, axis, center) = each(
+    ("x' = 5*y^4; y' = 1; z' = 0", 0, [0.0, 1.0, 0.0]),
+    ("x' = 0; y' = 5*z^4; z' = 1", 1, [0.0, 0.0, 1.0]),
+    ("x' = 1; y' = 0; z' = 5*x^4", 2, [1.0, 0.0, 0.0]),
+  )
+
+  field = field_in_xyz(equations)
+  origin = Zonotope.of_box([0.0; 3], [0.0; 3])
+  var step = Step {
+    from: exact("0"),
+    to: exact("1"),
+    enclosure: List.filled(3, Interval.within(1.001)),
+    end: Zonotope { ..origin, center: copy center[..], errors: [1e-9, 1e-9, 1e-9] },
+  }
+
+  expect flaw(field, 4, origin, step) == :end_too_small
+  step.end.center[axis] = 1.0
+  expect flaw(field, 4, origin, step) is none
+  step.enclosure[axis].high = 0.999
+  expect flaw(field, 4, origin, step) == :not_enclosed
+}
+
 const coupled = "x' = x*y; y' = -y^2; z' = 3*x^2 - 1/3"
 
 // With g = 1 + y t, it's (x g, y / g, z + x² t (1 + g + g²) - t/3).
