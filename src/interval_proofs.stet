@@ -30,8 +30,6 @@ proof fn product_is_between(left: Interval, right: Interval, x: F64, y: F64) {
   multiple_is_between(left, x, y)
   multiple_is_between(right, y, left.low)
   multiple_is_between(right, y, left.high)
-  prove min(a, b) <= left.low * y <= max(a, b)
-  prove min(c, d) <= left.high * y <= max(c, d)
 }
 
 proof fn square_is_between(nearest: F64, x: F64, farthest: F64) {
