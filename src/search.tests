@@ -97,7 +97,7 @@ test "the verdict is the truth, unless a solution ends on the target's edge" (
 test "a step whose Jacobian overflows isn't taken" {
   text = "x' = 1e308 * y; y' = 0; start x in [0, 0]; start y in [0, 0]; target y in [-1, 1]; time 7"
   (ledger, obstacle) = run(text)
-  expect ledger.verdict() == :undecided and obstacle is some(:stalled(_))
+  expect ledger.verdict() == :undecided and obstacle == Obstacle.stalled(exact("0"))
 }
 
 const extremes = ["0", "1e-400", "1e-130", "1e-9", "1/3", "1", "7", "1e20", "1e154", "1.79e308"]
