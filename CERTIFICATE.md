@@ -1,5 +1,5 @@
 # The certificate
-This page has all that's needed to write a checker. test/recheck.py is one, in Python.
+This page has all that's needed to write a checker. test/second_checker.py is one, in Python.
 
 A certificate is checked against a problem file, which alone says what's claimed. It has one JSON
 object on each line. A string such as `"0.25"` or `"8/3"` is an exact rational. A JSON number in a

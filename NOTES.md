@@ -8,7 +8,8 @@
   verified counterexample, so that a false claim doesn't look like one that lacks budget.
 
 ## Rules that must always hold
-1. The true solution is never outside a box that the program gives for it.
+1. The true solution is never outside a box that the program gives for it, in any variable. That
+   includes a printed box, with its decimals read exactly.
 2. A claim is called proved only when every piece ends inside the target. Running out of budget is
    called undecided.
 3. The pieces cover the starting box exactly: no starting point is left out, and none is added.
@@ -31,5 +32,6 @@
   might have disproved the claim.
 - Every verdict has a certificate. An undecided one holds the pieces that were finished.
 - A certificate doesn't name its problem, so it also serves for any target that its pieces end in.
+- A certificate is rejected if a line has a field that's unknown or repeated.
 - A certificate is saved whole or not at all. It replaces the file at `--out`, unless that's the
   problem.

@@ -48,20 +48,46 @@ no `target` may end anywhere. For equations that depend on time, add `t' = 1`, a
 parameter, add `p' = 0` with its range as its start.
 
 ## How sure it is
-**Proved,** of the checker that gives the verdict in both modes:
+The proofs are about the checker, which gives the verdict in both modes. They show that it applies
+the tests in CERTIFICATE.md to every piece, step and variable. That the true solution is then in the
+boxes is argued on that page, and only tested.
+
+**Proved,** for the runs that give a verdict:
 - The pieces, finished or still open, cover the starting box exactly, however it's split.
 - The verdict is "proved" only if every starting point is in a piece whose steps were all accepted,
-  and whose last box is inside the target. A run that gives a verdict exits with 0 only for that one.
+  and whose last box is inside the target.
+- It's "disproved" only with a counterexample that starts in the starting box, whose steps were all
+  accepted, and whose last box is outside the target. Without one, an open piece means "undecided".
+- The verdict is about the problem as it was read, whatever the certificate says, and the exit code
+  is that verdict's.
 - A piece's steps run forward from time 0 to the problem's time, with no gap and no overlap.
-- A counterexample is accepted only if it starts in the starting box, its steps were all accepted,
-  and its last box is outside the target.
+- A piece's first set passed the test that it holds the piece, in every variable. Each step is
+  checked from the set that the last one ended in.
+- An accepted step passed two tests, in every variable: Taylor's formula is strictly inside its
+  bounded enclosure, and its end set holds the image. The formula, the image, the frame's inverse
+  and a set's box are as the program works them out, which is only tested.
+- The box that's reported for a proof holds every piece's last box, and a counterexample's is its
+  own. The widening for printing moves each end outward. Writing the lines of decimals is only tested.
+- On bounded intervals, a sum, a difference, a product, a square or a division by a count has each
+  end strictly beyond the rounded result for any floats in the operands, or else unknown (NaN).
+  Results that overflow, or whose size is between 0 and 1e-50, are only tested.
+- Adding, subtracting, multiplying, inverting and ordering fractions is exact. Converting them from
+  and to text and floats is only tested.
 
-**Checked on every run:** each step's enclosure and end set, and that a piece's first set contains
-it. It's proved that no step is accepted without passing the enclosure test. `prove` passes each
-line that it writes through the checker, so a fault in the search can't make a false verdict.
+A checker that rejected everything would meet these too. That it accepts a good certificate, and
+that the bounds are tight, is only tested.
 
-**Only tested:** that those tests mean what CERTIFICATE.md argues, so that the true solution is in
-the boxes. That covers outward rounding, the Taylor coefficients, the matrix bounds, and arithmetic
-and conversions of fractions. The tests compare with exact fractions, closed-form solutions,
-solutions to 50 digits and a second checker in Python. Reading problems and certificates, printing
-the report, and whether the search finds a proof are also only tested.
+**Checked on every run:** `prove` passes each line that it writes through the checker, and panics
+if one is rejected. So a fault in the search can't make a false verdict or a bad certificate.
+
+**Only tested:**
+
+| What | Against |
+|-|-|
+| The true solution is in the boxes | Closed-form solutions, also with skewed and off-center end sets, and solutions to 50 digits |
+| Reading equations, and their Taylor coefficients and Jacobians | Random polynomials that are differentiated exactly |
+| Matrices, inverses, a set's box, conversions and the rest of the rounding | Exact fractions, in up to five variables |
+| A wrong certificate is rejected, and a good one accepted | Certificates in three variables with each number changed in turn, and a second checker in Python |
+| The printed decimals are true bounds | Exact fractions, and the second checker's boxes |
+| The search finds a proof or a counterexample, within its budget | Problems whose answer is known |
+| A certificate is saved whole or not at all | Simulated crashes and failing disks |

@@ -30,7 +30,7 @@ spec fn Interval.has(self, x: F64) -> Bool {
   @low.is_finite() and @high.is_finite() and @low <= x <= @high
 }
 
-// The prover's account of rounding is too coarse for the sizes below these, so they're only tested.
+// The prover's account of rounding is too coarse for smaller sizes, so those are only tested.
 spec fn is_ordinary(x: F64) -> Bool { x == 0.0 or (x.is_finite() and x.abs() >= 1e-50) }
 
 // Each end is unknown or strictly beyond this float, and so beyond every number that rounds to it.
