@@ -94,7 +94,7 @@ test "the verdict is the truth, unless a solution ends on the target's edge" (
   }
 }
 
-test "a step whose Jacobian overflows isn't taken" {
+test "a rate near the largest float stalls the search at its start" {
   text = "x' = 1e308 * y; y' = 0; start x in [0, 0]; start y in [0, 0]; target y in [-1, 1]; time 7"
   (ledger, obstacle) = run(text)
   expect ledger.verdict() == :undecided and obstacle == Obstacle.stalled(exact("0"))

@@ -72,3 +72,12 @@ test "the unit of time doesn't matter" {
   [x] = end_of(text, Zonotope.of_box([1.0], [0.0])) else panic("it ends")
   expect holds(x, exact("0.367879441171442321595523770")) and x.radius() < 1e-13
 }
+
+test "an image that has overflowed in any one entry gets no end set" {
+  unit = matrix.exact(matrix.identity(2))
+  origin = matrix.points([0.0, 0.0])
+  var image = Image { center: origin, linear: unit, frame: unit, error_box: origin }
+  expect zonotope_around(image) is not none
+  image.linear[each(0, 1)][each(0, 1)].high = F64.infinity()
+  expect zonotope_around(image) is none
+}
