@@ -83,3 +83,12 @@ test "whatever fails, the certificate is the old one or the whole new one" with 
     check_all_or_nothing("prove decay -o proof", reads: ["check decay proof"])
   })
 }
+
+// Terminals and most editors show the second target as a line of its own, and y ends far from it.
+test "a target that follows a comment and a lone carriage return isn't passed over" with scenarios {
+  with_tool(() => {
+    write_file("mixed", "{decay}y' = 1\nstart y in [0, 0]\n# and y\rtarget y in [5, 6]\n")
+    expect run_command("prove mixed -o proof")
+      == refusal(2, "bad problem: line 7, column 8: the control character U+000D isn't allowed")
+  })
+}
