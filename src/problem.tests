@@ -49,3 +49,26 @@ test "a damaged problem is read or refused, without a panic" (position: u16, byt
   if byte is some(replacement) { damaged[at] = replacement } else { damaged.truncate(at) }
   _ = refusal(damaged.utf8_lossy())
 }
+
+// Unicode's controls, its line and paragraph separators, and what overrides the text's direction.
+fn can_change_layout(code: u32) -> Bool {
+  code is 0..=8 | 0xb..=0x1f | 0x7f..=0x9f | 0x2028..=0x202e | 0x2066..=0x2069
+}
+
+test "nothing can make a problem look different to its reader, wherever it's put" (position: u16) {
+  text = "{sample} # the end".replace("\n", "\r\n")
+  at = Int(position) % (text.size + 1)
+  line = text[..at].count("\n") + 1
+  for code in 0..0x2100 {
+    if not can_change_layout(u32(code)) { continue }
+    hidden = Char.of(u32(code)) else panic("it's no surrogate")
+    message = refusal("{text[..at]}{hidden}{text[at..]}")
+    expect message.starts_with("line {line}, ")
+  }
+}
+
+test "tabs, and comments in any script, don't change a problem" {
+  expect parse(
+    sample.replace("velocity", "Poincaré ẋ ≤ π, скорость, 速度, מהירות").replace(" ", "\t")
+  ) == parse(sample)
+}
