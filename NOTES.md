@@ -23,6 +23,8 @@
 - Each bound is widened by at least 1e-120, and the search doesn't resolve sizes below 1e-100.
 - The time has to be above 0. To go backward, negate the equations.
 - A problem needs at least one `target`. Its lines may come in any order, and none may be repeated.
+- So that a problem means what its reader sees, its lines end in LF or CR LF. Any other control
+  character but a tab is refused, even in a comment, and so is a mark that turns the text's direction.
 - So that a short file can't fill the memory, a number in a problem has to fit a float's range, with
   a numerator and a denominator of up to 4,096 bits. A written number has up to 10,000 digits, and
   parentheses nest less than 1,000 deep.

@@ -28,6 +28,7 @@ type Draft {
 
 pub fn parse(text: Str) -> Problem {
   lines = text.trim_prefix("\u{feff}").lines()
+  refuse_controls(lines)
   var draft = Draft.new(declared_variables(lines))
   for index, line in lines {
     var input = scanner_for(line)
@@ -42,6 +43,17 @@ pub fn parse(text: Str) -> Problem {
   }
 
   draft.finish()
+}
+
+// Even in a comment, one of these could show a reader a claim other than the one that's decided.
+fn refuse_controls(lines: [Str]) {
+  for index, line in lines {
+    chars = line.char_list()
+    at = chars.find_where(char => char.is_unsafe_to_print() and char != '\t') else continue
+    place = "line {index + 1}, column {at + 1}"
+    code = Int(chars[at]).hex(4).upper_ascii()
+    fail ProblemError { message: "{place}: the control character U+{code} isn't allowed" }
+  }
 }
 
 fn scanner_for(line: Str) -> Scanner { scan.new(line, scan.Comments { line: "#" }) }

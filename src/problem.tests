@@ -67,6 +67,10 @@ test "nothing can make a problem look different to its reader, wherever it's put
   }
 }
 
+// The first line isn't blamed for the equation that the character hides.
+expect refusal("start x in [0, 1];x\u{7f}' = 1")
+  == "line 2, column 2: the control character U+007F isn't allowed"
+
 test "tabs, and comments in any script, don't change a problem" {
   expect parse(
     sample.replace("velocity", "Poincaré ẋ ≤ π, скорость, 速度, מהירות").replace(" ", "\t")
