@@ -37,6 +37,12 @@ test "an axis that doesn't matter isn't split" {
   expect ledger.verdict() == :proved and ledger.piece_count <= 2 * alone.piece_count
 }
 
+// The rounding errors in t are larger than the target, and no split can make them smaller.
+test "adding a clock doesn't lose the proof for a narrow target" {
+  text = "x' = -x; t' = 1; start x in [1, 2]; start t in [0, 0]; target x in [0, 1e-15]; time 40"
+  expect run(text, budget: 300).0.verdict() == :proved
+}
+
 test "a solution that ends on the target's edge is too close to call" {
   (ledger, obstacle) = run("x' = 1; start x in [{each("0", "1")}, 1]; target x in [0, 2]; time 1")
   expect ledger.verdict() == :undecided and obstacle == Obstacle.too_close
