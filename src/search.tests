@@ -43,6 +43,20 @@ test "adding a clock doesn't lose the proof for a narrow target" {
   expect run(text, budget: 300).0.verdict() == :proved
 }
 
+// In smaller units, x's errors leak into y and it takes thousands of steps. test/large.sh has one.
+type Power = Int where -15 <= it <= 20
+
+// `crowding`, beside a variable y that has no bearing on it and whose unit is 10^power.
+fn with_bystander(power: Power, width: Str) -> Text {
+  unit = "1e{power}"
+  rate = each("0", "{unit}", "y", "-y^2 / {unit}")
+  "{crowding}; y' = {rate}; start y in [{unit}, (1 + {width}) * {unit}]"
+}
+
+test "a variable that starts at a point doesn't lose a proof, whatever its size" (power: Power) {
+  expect run(with_bystander(power, "0"), budget: 400).0.verdict() == :proved
+}
+
 test "a solution that ends on the target's edge is too close to call" {
   (ledger, obstacle) = run("x' = 1; start x in [{each("0", "1")}, 1]; target x in [0, 2]; time 1")
   expect ledger.verdict() == :undecided and obstacle == Obstacle.too_close

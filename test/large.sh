@@ -55,3 +55,14 @@ target x in [0.333, 0.801]
 time 1 + 0.5^4090
 END
 expect_verdict proved 0
+
+# The variables' sizes are twenty powers of ten apart.
+cat > problem <<END
+x' = -x^2
+y' = -1e20*y^2
+start x in [1/2, 4]
+start y in [1e-20, 1e-20]
+target x in [0.333, 0.801]
+time 1
+END
+expect_verdict proved 0
