@@ -20,6 +20,13 @@ pub fn Attempt.end_box(self) -> List<Interval>? {
   if @ending == :arrived { @tube.last_set().hull() } else { none }
 }
 
+// The largest in any variable, after any step.
+pub fn Attempt.largest_error(self) -> F64 {
+  require not @tube.steps.is_empty()
+
+  largest(@tube.steps.flat_map(step => step.end.error_spread()))
+}
+
 // Each step that's tried takes one from the budget. The bounds count as loose once their errors
 // are above `tolerable_error`, and outweigh the piece's own image.
 pub fn follow(

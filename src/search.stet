@@ -21,10 +21,14 @@ type Outcome = proved | disproved | undecided(Obstacle)
 // A side that's this share of its starting size, or of its own numbers, is as fine as floats go.
 const finest_share = 1e-14
 
+// A piece may have this many times the errors of a single point, which no splitting can remove.
+const point_error_factor = 10.0
+
 type Search {
   problem: Problem,
   order: Order,
   budget: Size,
+  tolerable_error: F64,  // No piece is given up for errors below this.
   waiting: Deque<Region> = Deque(),
   unfinished_count: Size = 0,  // how many pieces didn't get as far as the problem's time
 }
@@ -37,7 +41,7 @@ pub fn search<E>(
   emit: fn(Record) fails E,
 ) -> Obstacle? {
   emit(:header(Header { format: certificate.format_version, variables: problem.variables, order }))
-  var state = Search { problem, order, budget }
+  var state = Search { problem, order, budget, tolerable_error: target_radius(problem) }
   outcome = state.run(emit)
   verdict: Verdict = match outcome {
     :proved => :proved
@@ -53,7 +57,7 @@ fn Search.run<E>(edit self, emit: fn(Record) fails E) -> Outcome {
   @waiting.push_back(@problem.start)
   while @waiting.pop_front() is some(piece) {
     axes = splittable_axes(piece, @problem.start)
-    tolerable_error = if axes.is_empty() { F64.infinity() } else { target_radius(@problem) }
+    tolerable_error = if axes.is_empty() { F64.infinity() } else { @tolerable_error }
     attempt = follow.follow(@problem, @order, piece, tolerable_error, edit @budget)
     if attempt.ending == :out_of_budget { return :undecided(:out_of_budget) }
     if attempt.end_box() is some(end) and region.is_inside(end, @problem.target) {
@@ -92,6 +96,7 @@ fn Search.suspect_in(edit self, piece: Region, attempt: Attempt) -> Region? {
 fn Search.try_point<E>(edit self, point: Region, emit: fn(Record) fails E) -> Outcome? {
   attempt = follow.follow(@problem, @order, point, F64.infinity(), edit @budget)
   end = attempt.end_box() else return :undecided(obstacle_of(attempt))
+  @tolerable_error = max(@tolerable_error, point_error_factor * attempt.largest_error())
   if not region.is_outside(end, @problem.target) { return none }
 
   emit(:counterexample(Piece.of(point, attempt.tube)))
