@@ -57,6 +57,12 @@ test "a variable that starts at a point doesn't lose a proof, whatever its size"
   expect run(with_bystander(power, "0"), budget: 400).0.verdict() == :proved
 }
 
+// This is `crowding` in units of 1e-9, where y's errors are larger numbers but do no harm.
+test "a variable in small units still gets its splits" {
+  small = "x' = -1e9 * x^2; start x in [0.5e-9, 4e-9]; target x in [0.333e-9, 0.801e-9]; time 1"
+  expect run("{small}; y' = -y^2; start y in [1, 1.1]", budget: 400).0.verdict() == :proved
+}
+
 test "a solution that ends on the target's edge is too close to call" {
   (ledger, obstacle) = run("x' = 1; start x in [{each("0", "1")}, 1]; target x in [0, 2]; time 1")
   expect ledger.verdict() == :undecided and obstacle == Obstacle.too_close
