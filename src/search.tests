@@ -63,6 +63,12 @@ test "a variable in small units still gets its splits" {
   expect run("{small}; y' = -y^2; start y in [1, 1.1]", budget: 400).0.verdict() == :proved
 }
 
+test "a variable that has some width doesn't take all the splits, whatever its size" (
+  power: Power,
+) {
+  expect run(with_bystander(power, "0.1"), budget: 1000).0.verdict() == :proved
+}
+
 test "a solution that ends on the target's edge is too close to call" {
   (ledger, obstacle) = run("x' = 1; start x in [{each("0", "1")}, 1]; target x in [0, 2]; time 1")
   expect ledger.verdict() == :undecided and obstacle == Obstacle.too_close
