@@ -53,10 +53,11 @@ pub fn propose(
     }
 
     image = expansion.image(field, enclosed)
+    end = try zonotope_around(image)
     return Proposal {
-      step: Step { from, to, enclosure, end: try zonotope_around(image) },
+      step: Step { from, to, enclosure, end },
       next_length: min(0.9 * allowed, 1.5 * length),
-      bends: matrix.transposed(image.linear).map(column => column.sum(entry => entry.radius())),
+      bends: bends_of(image, end.hull()),
     }
   }
 
@@ -97,6 +98,17 @@ fn accurate_stretch(
   }
 
   stretch
+}
+
+// An error counts as its share of its variable's width, so that the units don't matter.
+fn bends_of(image: Image, hull: [Interval]) -> List<F64> {
+  var bends = List.filled(hull.size, 0.0)
+  for variable, row in image.linear {
+    width = hull[variable].radius() + negligible
+    for axis, entry in row { bends[axis] += entry.radius() / width }
+  }
+
+  bends
 }
 
 // Returns none if the numbers have overflowed.
