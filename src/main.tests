@@ -92,3 +92,19 @@ test "a target that follows a comment and a lone carriage return isn't passed ov
       == refusal(2, "bad problem: line 7, column 8: the control character U+000D isn't allowed")
   })
 }
+
+// The solution stays at 1, in the middle of the target, while its rounding errors grow as e^t.
+fn balanced(time: Int) -> Text {
+  "x' = x - 1\nstart x in [1, 1]\ntarget x in [0, 2]\ntime {time}\n"
+}
+
+test "bounds that have outgrown the target aren't just blamed on its edge" with scenarios {
+  with_tool(() => {
+    write_file("balanced", balanced(40))
+    result = run_command("prove balanced -o proof")
+    expect result.exit_code == 1
+    expect result.stdout.ends_with(
+      "a trajectory's bounds cross the target's edge: it may end too near the edge, or have outgrown its precision\n"
+    )
+  })
+}
