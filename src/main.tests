@@ -108,3 +108,11 @@ test "bounds that have outgrown the target aren't just blamed on its edge" with 
     )
   })
 }
+
+test "however far its precision is outgrown, the run names that" with scenarios {
+  with_tool(() => {
+    write_file("balanced", balanced(40 * each(1..=20)))
+    result = run_command("prove balanced -o proof")
+    expect result.exit_code == 1 and result.stdout.contains("outgrown its precision")
+  })
+}
