@@ -22,7 +22,7 @@ Build it with `stet build`, which writes tmp/main. Then:
 | Exit code | Meaning |
 |-|-|
 | 0 | proved: every piece of the starting box ends inside the target |
-| 1 | undecided: the budget ran out, or a trajectory blew up or ended too near the target's edge |
+| 1 | undecided: the budget ran out, or a trajectory blew up, outgrew its precision or ended too near the target's edge |
 | 2 | the command line, the problem or a file couldn't be used |
 | 3 | disproved: the certificate has a starting point that ends outside the target |
 | 4 | the certificate is rejected, and the message names the line |

@@ -47,7 +47,7 @@ pub fn summary(ledger: Ledger) -> Text {
 pub fn explanation(obstacle: Obstacle) -> Text {
   match obstacle {
     :out_of_budget => "the budget ran out, and a larger --budget may decide it\n"
-    :too_close => "a trajectory ends too near the target's edge for its bounds to tell the side\n"
+    :too_close => "a trajectory's bounds cross the target's edge: it may end too near the edge, or have outgrown its precision\n"
     :stalled(time) => "a trajectory can't be followed past time {time}: it may blow up there, or have outgrown its precision\n"
   }
 }

@@ -104,5 +104,5 @@ test "a counterexample's start is printed exactly, and its end holds its solutio
   expect is_just_around(printed_side(y, "y"), side("3.5", "4"))
 }
 
-expect explanation(:too_close).contains("too near the target's edge")
+expect explanation(:too_close).contains("cross the target's edge: it may end too near")
 expect explanation(:stalled(exact("2/3"))).contains("can't be followed past time 2/3:")
