@@ -58,3 +58,14 @@ time 1/8
 
 forge(COUPLED + "target z in [-2, -1.5]", "proved")
 forge(COUPLED + "target z in [0, 1]", "disproved")
+
+# With no errors listed, there's nothing for a careless checker to compare a far-off center with.
+FAR = "x' = 1\nstart x in [0, 1]\ntarget x in [50, 60]\ntime 1"
+end = {"center": [55], "linear": [[0.6]], "frame": [[1]], "errors": []}
+forged = certificate_for(FAR)[:1] + [
+    {"type": "piece", "box": [{"low": "0", "high": "1"}], "center": [0.5], "radius": [0.6]},
+    {"type": "step", "from": "0", "to": "1", "enclosure": [{"low": -5, "high": 5}], "end": end},
+    {"type": "verdict", "verdict": "proved"},
+]
+assert run_check(forged).returncode == REJECTED
+assert expected_code(Problem(FAR), forged) == REJECTED
