@@ -1,6 +1,6 @@
 #!/usr/bin/env python3
-"""Changes each number in a real certificate, one at a time. The program has to reject just the
-copies that the second checker does."""
+"""Changes each number, list, field and line of a real certificate, one at a time. The program has
+to reject just the copies that the second checker does."""
 from second_checker import check_certificate
 from support import EXIT_CODES, Problem, certificate_for, run_check
 
@@ -46,6 +46,36 @@ def forge(text, verdict):
     assert codes == {REJECTED, EXIT_CODES[verdict]}
 
 
+def misshapen(value):
+    """Yields copies that have one item or field too few or too many, or one text changed."""
+    if isinstance(value, list):
+        for at, item in enumerate(value):
+            for items in [[], [item, item], *([other] for other in misshapen(item))]:
+                yield value[:at] + items + value[at + 1 :]
+    elif isinstance(value, dict):
+        yield {**value, "also": 1}
+        for key, item in value.items():
+            yield {name: value[name] for name in value if name != key}
+            yield from ({**value, key: other} for other in misshapen(item))
+            if key in ["format", "order", "axis"]:
+                yield from ({**value, key: other} for other in [-1, 3, 61])
+    elif isinstance(value, str):
+        yield from ["-9", "9"]
+
+
+def misshape(text, verdict):
+    problem, records = Problem(text), certificate_for(text, "--order", "5")
+    assert records[-1]["verdict"] == verdict
+    assert any(record["type"] == "split" for record in records)
+    strays = [records[:at] + [records[-2]] + records[at:] for at in range(len(records) + 1)]
+    unsplit = [record for record in records if record["type"] != "split"]
+    for forged in [*strays, *misshapen(records)]:
+        # A counterexample doesn't rest on the split before it.
+        code = EXIT_CODES[verdict] if verdict == "disproved" and forged == unsplit else REJECTED
+        assert run_check(forged).returncode == code, forged
+        assert expected_code(problem, forged) == code, forged
+
+
 COUPLED = """
 x' = y*z - x/3
 y' = z - x^2
@@ -58,6 +88,12 @@ time 1/8
 
 forge(COUPLED + "target z in [-2, -1.5]", "proved")
 forge(COUPLED + "target z in [0, 1]", "disproved")
+
+# y ends as x²/8, so the box has to be split for either verdict.
+BOWL = "x' = 0\ny' = x^2\nstart x in [-1, 1]\nstart y in [0, 0]\ntime 1/8\n"
+
+misshape(BOWL + "target y in [-0.2, 0.2]", "proved")
+misshape(BOWL + "target y in [-0.2, 0.05]", "disproved")
 
 # With no errors listed, there's nothing for a careless checker to compare a far-off center with.
 FAR = "x' = 1\nstart x in [0, 1]\ntarget x in [50, 60]\ntime 1"
