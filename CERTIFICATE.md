@@ -1,25 +1,30 @@
 # The certificate
-This page has all that's needed to write a checker. test/second_checker.py is one, in Python.
+This page has all that's needed to write a checker. test/second_checker.py makes these checks in
+Python, for the tests. It reads a problem with `eval`, so don't give it one from someone else.
 
 A certificate is checked against a problem file, which alone says what's claimed. It has one JSON
 object on each line. A string such as `"0.25"` or `"8/3"` is an exact rational. A JSON number in a
 center, a radius, an enclosure or a set stands for the nearest IEEE 754 double. Vectors are in the
 order of the problem's equations, and matrices are lists of rows.
 
+A record has just the fields that are named here. Every box, enclosure, vector, matrix and row has
+one entry for each variable. Check that first, or a short list would leave a variable untested.
+
 ## Records
 The checker keeps a queue of waiting pieces, which at first holds the starting box.
 
 | `type` | Other fields | What's checked |
 |-|-|-|
-| `header` | `format` (1), `variables`, `order` | It's the first line, and the variables are the problem's. |
+| `header` | `format` (1), `variables`, `order` | It's the first line, the variables are the problem's, and the order is from 4 to 60. |
 | `split` | `axis` (from 0), `at` | The cut is strictly inside the first waiting piece. That leaves the queue, and its lower and then its upper part join the back. |
 | `piece` | `box`, `center`, `radius` | `box` is the first waiting piece, and its steps end inside the target. It leaves the queue. |
 | `counterexample` | `box`, `center`, `radius` | `box` is inside the starting box, and its steps end wholly outside the target. |
 | `step` | `from`, `to`, `enclosure`, `end` | It belongs to the piece or counterexample above it, and passes the tests below. |
 | `verdict` | `verdict` | It's the last line. It's `disproved` if there was a counterexample, or else `proved` if the queue is empty, or else `undecided`. |
 
-A box and an enclosure are lists of `{"low": …, "high": …}`. A piece's first step is from 0, each
-other is from where the last one ended, and the last is to the problem's time. Each has from < to.
+A box and an enclosure are lists of `{"low": …, "high": …}`, with low ≤ high. A piece's steps follow
+it directly. The first is from 0, each other is from where the last one ended, and the last is to
+the problem's time. Each has from < to.
 
 ## Sets
 A step's `end` has a `center` c, matrices `linear` C and `frame` B, and `errors` e. It's the set
@@ -51,4 +56,5 @@ enclosure and p the order. Write aₖ(x) for hᵏ times the k-th Taylor coeffici
 
 The program's certificates leave little slack. A checker with more precision accepts them if it
 keeps these groupings, and evaluates each polynomial as it's written, with powers by repeated
-squaring and with squares that are never negative.
+squaring and with squares that are never negative. `x*x` counts as a square, and a part that has no
+variable is worked out exactly.

@@ -136,18 +136,54 @@ def with_target(problem, hull):
     return [(wanted, end) for wanted, end in zip(problem.target, hull) if wanted]
 
 
+def has_shape(value, shape):
+    if isinstance(shape, dict):
+        has_fields = isinstance(value, dict) and value.keys() == shape.keys()
+        return has_fields and all(has_shape(value[key], shape[key]) for key in shape)
+    if isinstance(shape, list):
+        return isinstance(value, list) and len(value) == len(shape) and all(map(has_shape, value, shape))
+    return type(value) in shape
+
+
+def check_form(problem, records):
+    """The other checks pair lists off, so they'd pass over whatever a short one leaves out."""
+    size, whole, number, text = len(problem.start), {int}, {int, float}, {str}
+    vector = [number] * size
+    piece = {"box": [{"low": text, "high": text}] * size, "center": vector, "radius": vector}
+    end = {"center": vector, "linear": [vector] * size, "frame": [vector] * size, "errors": vector}
+    shapes = {
+        "header": {"format": whole, "variables": [text] * size, "order": whole},
+        "split": {"axis": whole, "at": text},
+        "piece": piece,
+        "counterexample": piece,
+        "step": {"from": text, "to": text, "enclosure": [{"low": number, "high": number}] * size, "end": end},
+        "verdict": {"verdict": text},
+    }
+
+    kinds = [record.get("type") for record in records]
+    for at, (kind, record) in enumerate(zip(kinds, records)):
+        assert kind in shapes and has_shape(record, {"type": text, **shapes[kind]})
+        assert (kind == "header") == (at == 0) and (kind == "verdict") == (at == len(records) - 1)
+        assert kind != "step" or kinds[at - 1] in ["piece", "counterexample", "step"]
+
+    assert records and records[0]["format"] == 1 and 4 <= records[0]["order"] <= 60
+    assert records[0]["variables"] == list(problem.equations)
+
+
 def check_certificate(problem, records):
     """Returns the last hull of each piece or counterexample."""
+    check_form(problem, records)
     hulls = []
     waiting, each_tube, is_disproved = deque([problem.start]), tubes(records), False
     for record in records:
         if record["type"] == "split":
+            assert waiting and 0 <= record["axis"] < len(problem.start)
             box, axis, at = waiting.popleft(), record["axis"], Fraction(record["at"])
             low, high = box[axis]
             assert low < at < high
             waiting.extend(box[:axis] + [side] + box[axis + 1 :] for side in [(low, at), (at, high)])
         elif record["type"] == "piece":
-            assert box_of(record) == waiting.popleft()
+            assert waiting and box_of(record) == waiting.popleft()
             hulls.append(check_tube(problem, records[0]["order"], *next(each_tube)))
             sides = with_target(problem, hulls[-1])
             assert all(wanted[0] <= end[0] and end[1] <= wanted[1] for wanted, end in sides)
