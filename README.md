@@ -58,8 +58,8 @@ boxes is argued on that page, and only tested.
   and whose last box is inside the target.
 - It's "disproved" only with a counterexample that starts in the starting box, whose steps were all
   accepted, and whose last box is outside the target. Without one, an open piece means "undecided".
-- The verdict is about the problem as it was read, whatever the certificate says, and the exit code
-  is that verdict's.
+- The verdict is about the problem as it was read, whatever the certificate says. The first word
+  that's printed and the exit code are that verdict's.
 - A piece's steps run forward from time 0 to the problem's time, with no gap and no overlap.
 - A piece's first set passed the test that it holds the piece, in every variable. Each step is
   checked from the set that the last one ended in.

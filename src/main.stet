@@ -76,6 +76,11 @@ fn run(command: Command) -> u8 {
     }
   }
 
+  // What's printed is that ledger's summary.
+  claim before io.write_stdout(printed) {
+    any Checker.finish(_) returned ledger { printed.starts_with(report.summary(ledger)) }
+  }
+
   (ledger, obstacle) = match command {
     :prove(problem, options) => prove_problem(problem.path(), options)
     :check(problem, certificate) => (check_certificate(problem.path(), certificate.path()), none)

@@ -10,6 +10,13 @@ pub table exit_code(verdict: Verdict) -> u8 {
 }
 
 pub fn summary(ledger: Ledger) -> Text {
+  // The first word is the verdict.
+  claim result.starts_with(match ledger.verdict() {
+    :proved => "proved: "
+    :disproved => "disproved: "
+    :undecided => "undecided: "
+  })
+
   // The box that's printed is the one that the ledger's claims are about.
   claim if ledger.verdict() == :proved {
     ledger.ends is some(ends) and result.ends_with(box_lines(ledger.problem.variables, ends))
