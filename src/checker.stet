@@ -21,7 +21,7 @@ pub type Checker {
   line: Int = 0,
   ledger: Ledger? = none,  // The header makes it.
   open_piece: OpenPiece? = none,
-  has_verdict: Bool = false,
+  pub readonly has_verdict: Bool = false,
 }
   // No line of a certificate can change what's claimed.
   claim if @ledger is some(ledger) { identical(ledger.problem, @problem) }

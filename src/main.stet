@@ -48,9 +48,12 @@ fn prove_problem(problem_path: Path, options: Prove) -> (Ledger, Obstacle?) {
 
       add("{line}\n")
     })
+
+    // After this, the old certificate is replaced.
+    if not checker.has_verdict { panic("the search wrote no verdict") }
   })
 
-  (checker.finish() catch _ { panic("the search ends with a verdict") }, obstacle)
+  (checker.finish() catch _ { panic("it has read the verdict") }, obstacle)
 }
 
 fn check_certificate(problem_path: Path, certificate_path: Path) -> Ledger {
