@@ -67,6 +67,26 @@ test "a fraction is inside its interval, which is narrow" (top: Int, bottom: u32
   expect bounds.radius() <= 1e-15 * bounds.magnitude() + 2.0 * least_widening
 }
 
+// The claims only speak of bounded operands, but a result that has overflowed is used again.
+test "results hold the exact ones, where an operand has an end that's infinite or unknown" {
+  numbers = [-F64.max_value(), -3.0, -1e-200, 0.0, 1e-200, 3.0, F64.max_value()]
+  (x, y) = (numbers[each(0..numbers.size)], numbers[each(0..numbers.size)])
+  (a, b) = (exact_float(x), exact_float(y))
+  for left in intervals_around(x) {
+    expect holds(left.squared(), a.times(a)) and holds(left.divided_by(7), a.times(exact("1/7")))
+    for right in intervals_around(y) {
+      expect holds(left.plus(right), a.plus(b)) and holds(left.minus(right), a.minus(b))
+      expect holds(left.times(right), a.times(b))
+    }
+  }
+}
+
+fn intervals_around(x: F64) -> List<Interval> {
+  [x, -F64.infinity(), F64.nan()].flat_map(low => {
+    [x, F64.infinity(), F64.nan()].map(high => Interval { low, high })
+  })
+}
+
 test "an unknown end is never forgotten" {
   unknown = each(Interval { low: F64.nan(), high: 1.0 }, Interval { low: 1.0, high: F64.nan() })
   for result in [unknown.plus(one), one.minus(unknown), zero.times(unknown), unknown.squared()] {
