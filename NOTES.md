@@ -6,6 +6,15 @@
   target earlier doesn't count.
 - SPEC.md names only "proved" and "undecided". There's a third verdict, "disproved", which needs a
   verified counterexample, so that a false claim doesn't look like one that lacks budget.
+- Should the certificate's format change, so that units matter less? Its frames are orthogonal, and
+  their inverse passes about 1e-15 of each variable's errors to the others. So examples/van-der-pol.txt
+  runs out of budget if y's numbers are ten times as large, sizes over 1e15 apart cost many pieces,
+  and `x' = 6e23*y` is undecided even where y stays 0. A scale for each variable and a tighter inverse
+  would help, but collaborators' checkers would have to follow. For now, README.md says to rescale.
+- Should the search go on when one point can't be followed to the end? It ends undecided at once,
+  since a proof is then out of reach, though another point might disprove the claim. `x' = x^2` from
+  [0, 2] to [0.5, 1] at time 2 is undecided, and x = 0 would disprove it. Going on could spend the
+  whole budget on each problem that blows up.
 
 ## Rules that must always hold
 1. The true solution is never outside a box that the program gives for it, in any variable. That
@@ -30,8 +39,7 @@
   parentheses nest less than 1,000 deep.
 - The budget also pays for the steps of pieces that were given up, and of points that were tried as
   counterexamples. Shortening a step until it's accepted costs nothing more.
-- The search ends undecided as soon as one point can't be followed to the end, though another point
-  might have disproved the claim.
+- The search takes no step that's shorter than 1e-60 of the time that's left.
 - Every verdict has a certificate. An undecided one holds the pieces that were finished.
 - A certificate doesn't name its problem, so it also serves for any target that its pieces end in.
 - A certificate is rejected if a line has a field that's unknown or repeated.

@@ -29,7 +29,7 @@ Build it with `stet build`, which writes tmp/main. Then:
 
 `prove` takes `--budget STEPS`, the most steps to try over all the pieces (200,000 by default), and
 `--order N`, the degree of the Taylor polynomials (4 to 60, and 16 by default). With two or three
-variables, the default budget lasts about 3 to 10 seconds, and a certificate takes 500 to 800 bytes
+variables, the default budget usually lasts 3 to 10 seconds, and a certificate takes 500 to 800 bytes
 a step. The number of pieces grows quickly with the box's width and dimension.
 
 ## A problem file
@@ -45,7 +45,8 @@ a step. The number of pieces grows quickly with the box's width and dimension.
 Expressions have `+`, `-`, `*`, parentheses, `^` with a whole exponent, and `/` by a number. Numbers
 such as `0.1`, `1e-9` and `8/3` are exact. Each variable needs an equation and a `start`. One with
 no `target` may end anywhere. For equations that depend on time, add `t' = 1`, and for an uncertain
-parameter, add `p' = 0` with its range as its start.
+parameter, add `p' = 0` with its range as its start. Choose units in which the variables are of like
+size, since even a factor of ten can multiply the number of pieces by twenty.
 
 ## How sure it is
 The proofs are about the checker, which gives the verdict in both modes. They show that it applies
@@ -70,9 +71,10 @@ boxes is argued on that page, and only tested.
   own. The widening for printing moves each end outward. Writing the lines of decimals is only tested.
 - On bounded intervals, a sum, a difference, a product, a square or a division by a count has each
   end strictly beyond the rounded result for any floats in the operands, or else unknown (NaN).
-  Results that overflow, or whose size is between 0 and 1e-50, are only tested.
-- Adding, subtracting, multiplying, inverting and ordering fractions is exact. Converting them from
-  and to text and floats is only tested.
+  Unbounded operands, and results that overflow or have a size between 0 and 1e-50, are only tested.
+- Adding, subtracting, multiplying, inverting and ordering fractions is exact. That reducing one
+  leaves no remainder is checked on every call. Converting them from and to text and floats, as when
+  a last box is compared with the target, is only tested.
 
 A checker that rejected everything would meet these too. That it accepts a good certificate, and
 that the bounds are tight, is only tested.
@@ -86,8 +88,9 @@ if one is rejected. So a fault in the search can't make a false verdict or a bad
 |-|-|
 | The true solution is in the boxes | Closed-form solutions, also with skewed and off-center end sets, and solutions to 50 digits |
 | Reading equations, and their Taylor coefficients and Jacobians | Random polynomials that are differentiated exactly |
+| No control character hides a part of a problem | Each one, at random places in a sample |
 | Matrices, inverses, a set's box, conversions and the rest of the rounding | Exact fractions, in up to five variables |
-| A wrong certificate is rejected, and a good one accepted | Certificates in three variables with each number changed in turn, and a second checker in Python |
+| A wrong certificate is rejected, and a good one accepted | Certificates in three variables with each number changed in turn, ones with a part missing or added, and a second checker in Python |
 | The printed decimals are true bounds | Exact fractions, and the second checker's boxes |
-| The search finds a proof or a counterexample, within its budget | Problems whose answer is known |
+| The search finds a proof or a counterexample, within its budget | Problems whose answer is known, also beside a variable in other units |
 | A certificate is saved whole or not at all | Simulated crashes and failing disks |

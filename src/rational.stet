@@ -4,7 +4,7 @@ import big { Integer, Nat }
 // A few characters, such as 1e999999999, could otherwise ask for more memory than there is.
 const max_digits = 10_000
 
-// It's kept in lowest terms so that it stays small, but no comparison relies on that.
+// It's kept in lowest terms so that it stays small, and so that `==` finds equal values equal.
 pub type Rational { numerator: Integer, denominator: Integer } where denominator.sign() > 0
 
 // Its value is top / bottom.
