@@ -116,3 +116,46 @@ test "however far its precision is outgrown, the run names that" with scenarios 
     expect result.exit_code == 1 and result.stdout.contains("outgrown its precision")
   })
 }
+
+const swing = """
+  x' = y
+  y' = -x - x^2
+  start x in [0.99, 1.01]
+  start y in [0, 0]
+  target x in [0.7, 0.8]
+  time 0.5
+  """
+
+// The program wrote this in format 1, with no slack. It stands for those that have been shared.
+const shared_proof = [
+  `{"type":"header","format":1,"variables":["x","y"],"order":16}`,
+  `{"type":"piece","box":[{"low":"0.99","high":"1.01"},{"low":"0","high":"0"}],"center":[1,0],"radius":[0.010000000000000233,2.0000000000000003e-120]}`,
+  `{"type":"step","from":"0","to":"0.17","enclosure":[{"low":0.9598941964843639,"high":1.010770858515636},{"low":-0.35050945312500426,"high":0.0053924531250034635}],"end":{"center":[0.9713074028354529,-0.3351363021298096],"linear":[[0.009570983326658221,3.3513630443846976e-121],[-0.004994988004067807,1.9147455408704384e-120]],"frame":[[0.8865304626731312,0.4626702267842227],[-0.4626702267842227,0.8865304626731312]],"errors":[0.00001904564555563599,0.00003284305455306129]}}`,
+  `{"type":"step","from":"0.17","to":"0.34","enclosure":[{"low":0.8741554530834984,"high":0.9825528510279259},{"low":-0.6758141327483509,"high":-0.3247847590297133}],"end":{"center":[0.8876528306074818,-0.6422370073709367],"linear":[[0.008335823389989542,6.422370286829604e-121],[-0.009393190560936408,1.675580631831253e-120]],"frame":[[0.6860219019186855,-0.7275808890342499],[0.7275808890342499,0.6860219019186855]],"errors":[0.000058283601186269865,0.00004867271220603493]}}`,
+  `{"type":"step","from":"0.34","to":"0.5","enclosure":[{"low":0.7509896024505134,"high":0.8982959657551607},{"low":-0.9280885610388213,"high":-0.6282246272934893}],"end":{"center":[0.764758396288219,-0.8852283364971398],"linear":[[0.006563472177442655,8.85228404506402e-121],[-0.012586405211070656,1.3496142178371928e-120]],"frame":[[-0.5225833738933372,-0.8525881874212524],[0.8525881874212524,-0.5225833738933372]],"errors":[0.00008330397888634477,0.00006764031278711389]}}`,
+  `{"type":"verdict","verdict":"proved"}`,
+]
+
+test "a certificate in format 1 checks with the report that it always had" with scenarios {
+  with_tool(() => {
+    write_file("swing", swing)
+    write_file("proof", shared_proof.join("\n"))
+    stdout = "proved: every trajectory from the starting box is in the target at time 0.5\n"
+      + "verified 1 piece in 3 steps, ending in\n"
+      + "  x in [0.758093721504755, 0.771423071071683]\n"
+      + "  y in [-0.8979211133994421, -0.8725355595948375]\n"
+    expect run_command("check swing proof") == CommandResult { exit_code: 0, stdout }
+  })
+}
+
+test "a certificate in format 1 whose last center has been moved is rejected" with scenarios {
+  with_tool(() => {
+    write_file("swing", swing)
+    write_file(
+      "proof",
+      shared_proof.join("\n").replace("-0.8852283364971398", "-0.7852283364971399"),
+    )
+    expect run_command("check swing proof")
+      == refusal(4, "certificate rejected: line 5: the solutions may miss the step's end set")
+  })
+}
