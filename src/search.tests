@@ -163,3 +163,36 @@ test "numbers that overflow or underflow still give a certificate that checks" (
   expect (ledger.verdict() == :undecided) == (obstacle is not none)
   expect ledger.step_count <= 30
 }
+
+const spring = """
+  x' = v; v' = -100*(x + x^3) - v
+  start x in [0.95, 1.05]; start v in [-0.5, 0.5]; target x in [-1, 1]; time 2
+  """
+
+const tall_lorenz = """
+  x' = 10*(y - x); y' = x*(28 - z/10) - y; z' = 10*x*y - 8/3*z
+  start x in [14.99, 15.01]; start y in [14.99, 15.01]; start z in [359.9, 360.1]
+  target x in [3, 4]; time 2
+  """
+
+const tall_van_der_pol = """
+  x' = y/1000; y' = (1 - x^2)*y - 1000*x
+  start x in [1.25, 1.55]; start y in [2350, 2450]
+  target x in [1.75, 1.95]; target y in [750, 1350]; time 7
+  """
+
+const molecules = """
+  m' = -m; n' = 6e23*m
+  start m in [1, 2]; start n in [0, 0]; target n in [5e23, 13e23]; time 10
+  """
+
+const at_rest =
+  "x' = 6e23*y; y' = 0; start x in [0, 0]; start y in [0, 0]; target x in [-1, 1]; time 1"
+
+test "a true claim is proved in the units of its field" {
+  expect run(each(spring, tall_lorenz, tall_van_der_pol, molecules, at_rest)).0.verdict() == :proved
+}
+
+test "a false claim is disproved in the units of its field" {
+  expect run(molecules.replace("13e23", "11.99e23")).0.verdict() == :disproved
+}
