@@ -43,8 +43,7 @@ test "adding a clock doesn't lose the proof for a narrow target" {
   expect run(text, budget: 300).0.verdict() == :proved
 }
 
-// In smaller units, x's errors leak into y and it takes thousands of steps. test/large.sh has one.
-type Power = Int where -15 <= it <= 20
+type Power = Int where -20 <= it <= 20
 
 // `crowding`, beside a variable y that has no bearing on it and whose unit is 10^power.
 fn with_bystander(power: Power, width: Str) -> Text {
@@ -66,12 +65,7 @@ test "a variable in small units still gets its splits" {
 test "a variable that has some width doesn't take all the splits, whatever its size" (
   power: Power,
 ) {
-  text = with_bystander(power, "0.1")
-  (ledger, obstacle) = run(text, budget: 1000)
-
-  // A step passes on about 1e-15 of y's errors to x, so here y does need splitting.
-  spoils_x = power > 15 and text.contains("y^2")
-  expect ledger.verdict() == :proved or (spoils_x and obstacle == Obstacle.out_of_budget)
+  expect run(with_bystander(power, "0.1"), budget: 1000).0.verdict() == :proved
 }
 
 test "a solution that ends on the target's edge is too close to call" {
@@ -195,4 +189,52 @@ test "a true claim is proved in the units of its field" {
 
 test "a false claim is disproved in the units of its field" {
   expect run(molecules.replace("13e23", "11.99e23")).0.verdict() == :disproved
+}
+
+// Rewrites a problem in x, y and z, so that each one's numbers are multiplied by its factor.
+fn in_units(text: Str, factors: [Text]) -> Text {
+  names = ["x", "y", "z"]
+  var lines = List<Text>()
+  for line in text.split(';') {
+    axis = names.find_where(name => line.contains("{name}' =") or line.contains("{name} in")) else {
+      lines.push(line)
+      continue
+    }
+
+    if line.cut('=') is (left, some(right)) {
+      var rate = copy right
+      for other, name in names { rate = rate.replace(name, "({name} / {factors[other]})") }
+      lines.push("{left}= {factors[axis]} * ({rate})")
+    } else {
+      lines.push(line.replace(",", " * {factors[axis]},").replace("]", " * {factors[axis]}]"))
+    }
+  }
+
+  lines.join(";")
+}
+
+expect in_units("x' = y; y' = 1; start y in [1, 2]; time 3", ["4", "5", "6"])
+  == "x' = 4 * ( (y / 5)); y' = 5 * ( 1); start y in [1 * 5, 2 * 5]; time 3"
+
+// Each variable moves another, and most of these need splits.
+const coupled_claims = [
+  "x' = y; y' = -x - x^3; start x in [0.8, 1.2]; start y in [-0.2, 0.2]; target x in [-1.3, -0.5]; time 2",
+  "x' = y; y' = (1 - x^2)*y - x; start x in [1, 1.5]; start y in [2, 2.5]; target y in [-1, 0]; time 3/2",
+  "x' = y*z; y' = -x*z; z' = x*y; start x in [0.9, 1.1]; start y in [0, 0]; start z in [0.9, 1.1]; target z in [0.35, 0.9]; time 1",
+  "x' = -x; y' = x; start x in [1, 2]; start y in [0, 0]; target y in [0.8, 1.999]; time 10",
+  "x' = -x; y' = x - y^3; start x in [-2, 2]; start y in [0, 0]; target y in [-1, 1]; time 2",
+  "x' = 0; y' = x^2; start x in [-1, 2]; start y in [0, 0]; target y in [1e-3, 5]; time 1",
+]
+
+test "a claim has the same verdict in any units, from about as many steps" (
+  powers: [Power; 3],
+  digits: [u8; 3],
+  pick: u8,
+) {
+  text = coupled_claims[Int(pick) % coupled_claims.size]
+  factors = List.filled_by(3, axis => "{1 + digits[axis] % 9}e{powers[axis]}")
+  (plain, _) = run(text, budget: 1000)
+  (scaled, _) = run(in_units(text, factors), budget: 1000)
+  expect plain.verdict() != :undecided and scaled.verdict() == plain.verdict()
+  expect 4 * (scaled.step_count - plain.step_count).abs() <= plain.step_count
 }
