@@ -4,22 +4,25 @@ Python, for the tests. It reads a problem with `eval`, so don't give it one from
 
 A certificate is checked against a problem file, which alone says what's claimed. It has one JSON
 object on each line. A string such as `"0.25"` or `"8/3"` is an exact rational. A JSON number in a
-center, a radius, an enclosure or a set stands for the nearest IEEE 754 double. Vectors are in the
-order of the problem's equations, and matrices are lists of rows.
+center, a radius, an enclosure, a set or the weights stands for the nearest IEEE 754 double, which
+has to be finite. Vectors are in the order of the problem's equations, and matrices are lists of rows.
 
 A record has just the fields that are named here. Every box, enclosure, vector, matrix and row has
 one entry for each variable. Check that first, or a short list would leave a variable untested.
+
+There are two formats, and a checker accepts both. They differ only in test 3 below, and in the
+`weights` that it uses: every step of format 2 has them, and no step of format 1 does.
 
 ## Records
 The checker keeps a queue of waiting pieces, which at first holds the starting box.
 
 | `type` | Other fields | What's checked |
 |-|-|-|
-| `header` | `format` (1), `variables`, `order` | It's the first line, the variables are the problem's, and the order is from 4 to 60. |
+| `header` | `format` (1 or 2), `variables`, `order` | It's the first line, the variables are the problem's, and the order is from 4 to 60. |
 | `split` | `axis` (from 0), `at` | The cut is strictly inside the first waiting piece. That leaves the queue, and its lower and then its upper part join the back. |
 | `piece` | `box`, `center`, `radius` | `box` is the first waiting piece, and its steps end inside the target. It leaves the queue. |
 | `counterexample` | `box`, `center`, `radius` | `box` is inside the starting box, and its steps end wholly outside the target. |
-| `step` | `from`, `to`, `enclosure`, `end` | It belongs to the piece or counterexample above it, and passes the tests below. |
+| `step` | `from`, `to`, `enclosure`, `end`, and in format 2 `weights` | It belongs to the piece or counterexample above it, and passes the tests below. |
 | `verdict` | `verdict` | It's the last line. It's `disproved` if there was a counterexample, or else `proved` if the queue is empty, or else `undecided`. |
 
 A box and an enclosure are lists of `{"low": …, "high": …}`, with low ≤ high. A piece's steps follow
@@ -49,8 +52,11 @@ enclosure and p the order. Write aₖ(x) for hᵏ times the k-th Taylor coeffici
 2. **The image.** Let z = a₀(c) + … + aₚ(c) + aₚ₊₁(E), and J = Da₀(X) + … + Daₚ(X). By the mean
    value theorem, the solution from c + C u + B r ends in z + (J C) u + (J B) r.
 
-3. **The inverse.** The row-sum norm d of I - B'ᵀB' is below 1/2. By the Neumann series, B'⁻¹ is in
-   V = (I + [-2d, 2d]) B'ᵀ, where that interval is added to every entry.
+3. **The inverse.** In format 2, `weights` is a vector of numbers above 0, and W = diag(`weights`).
+   In format 1, W = I. With Q = W B', the row-sum norm d of I - QᵀQ is below 1/2. By the Neumann
+   series, B'⁻¹ = Q⁻¹ W is in V = ((I + [-2d, 2d]) Qᵀ) W, where that interval is added to every entry.
+   This holds for any weights, so it doesn't matter how they were chosen. They're no part of the set,
+   which is in the problem's own units.
 
 4. **The end set.** V (z - c' + (J C - C') U) + (V (J B)) R is inside [-e', e'].
 

@@ -6,7 +6,8 @@ import ./region { Region }
 import ./step { Order, Step }
 import ./tube { Tube }
 
-pub const format_version = 1
+// Format 2 gives each step weights, and is otherwise the same as format 1.
+pub type Format = Int where 1 <= it <= 2
 
 pub type Record =
   | header(Header)

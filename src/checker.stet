@@ -1,6 +1,6 @@
 // Checks a certificate against a problem, a line at a time. It trusts nothing that the certificate
 // says, and uses none of the code that searches for one.
-import ./certificate { Header, Piece }
+import ./certificate { Format, Header, Piece }
 import ./ledger { Ledger }
 import ./problem { Problem }
 import ./region { Region }
@@ -20,6 +20,7 @@ pub type Checker {
   pub readonly problem: Problem,
   line: Int = 0,
   ledger: Ledger? = none,  // The header makes it.
+  format: Format? = none,
   open_piece: OpenPiece? = none,
   pub readonly has_verdict: Bool = false,
 }
@@ -40,6 +41,8 @@ pub fn Checker.read_line(edit self, text: [u8]) {
 
   edit ledger = @ledger else {
     :header(header) = record else fail Rejection { line, message: "expected the header" }
+    @format = Format.of(header.format)
+      else fail Rejection { line, message: "format {header.format} isn't known" }
     @ledger = open_ledger(@problem, header)
     return
   }
@@ -55,6 +58,10 @@ pub fn Checker.read_line(edit self, text: [u8]) {
     :counterexample(piece) => @open_piece = OpenPiece.new(line, piece, is_counterexample: true)
     :step(step) => {
       edit piece = @open_piece else fail Rejection { line, message: "the step belongs to no piece" }
+      if (step.weights is none) != (@format == 1) {
+        fail Rejection { line, message: "a step has weights in format 2, and none in format 1" }
+      }
+
       piece.tube.steps.push(step)
     }
     :verdict(stated) => {
@@ -77,10 +84,6 @@ pub fn Checker.finish(self) -> Ledger {
 }
 
 fn open_ledger(problem: Problem, header: Header) -> Ledger {
-  if header.format != certificate.format_version {
-    fail Rejection { line: 1, message: "format {header.format} isn't known" }
-  }
-
   if header.variables != problem.variables {
     fail Rejection { line: 1, message: "the variables aren't the problem's, in the same order" }
   }

@@ -66,7 +66,8 @@ expect outcome(sample()[..1] + sample()) == "2: there's a second header"
 expect outcome(sample()[..2] + sample()[3..]) == "3: the step belongs to no piece"
 expect outcome(sample()[..7] + sample()[5..]) == "8: the starting box is already covered"
 
-expect edited(1, ":1,", ":2,") == "1: format 2 isn't known"
+expect edited(1, ":1,", ":3,") == "1: format 3 isn't known"
+expect edited(1, ":1,", ":0,") == "1: format 0 isn't known"
 expect edited(1, `"x"`, `"y"`) == "1: the variables aren't the problem's, in the same order"
 expect edited(2, "1/2", "1") == "2: the split isn't strictly inside the piece that's next"
 expect edited(2, "1/2", "0.51") == "3: this isn't the piece that's next"
@@ -76,6 +77,29 @@ expect edited(7, `"high":3`, `"high":2`) == "7: the solutions may leave the step
 expect edited(7, "1.75", "1.752") == "7: the solutions may miss the step's end set"
 expect edited(7, "0.001", "0.5") == "6: the piece doesn't end inside the target"
 expect edited(7, "0.001", each("1e999", `"NaN"`, "null")).starts_with("7: \"end.errors[0]\"")
+
+// The sample in format 2, with these weights on its second step.
+fn weighted(weights: Str) -> Text {
+  var lines = sample().map(line => line.replace("]}}", `]},"weights":[1]}`))
+  lines[0] = lines[0].replace(":1,", ":2,")
+  lines[4] = lines[4].replace(`"weights":[1]`, `"weights":` + weights)
+  outcome(lines)
+}
+
+expect weighted("[1]") == "proved"
+expect weighted("[2]") == "5: the step's frame isn't close enough to orthogonal"
+
+expect weighted(each("[0]", "[-0.0]", "[-1]", "[1e-400]", "[]", "[1,1]"))
+  == "5: the step's weights aren't a positive number for each variable"
+
+expect weighted(each("[1e999]", `["NaN"]`, "[null]", "null", "1")).starts_with("5: \"weights")
+
+test "a step in the other format than its header's is rejected" {
+  message = "a step has weights in format 2, and none in format 1"
+  expect edited(1, ":1,", ":2,") == "4: {message}"
+  expect edited(5, "]}}", `]},"weights":[1]}`) == "5: {message}"
+  expect edited(5, "]}}", `]},"weights":null}`).starts_with("5: \"weights")
+}
 
 test "the problem decides what's claimed, and the certificate doesn't" {
   expect outcome(sample(), drift.replace("2.5", "1.9"))

@@ -71,3 +71,13 @@ pub fn random_frame(edit rng: Rng, size: Size, noise: F64) -> List<List<F64>> {
   rng.shuffle(edit rows)
   rows
 }
+
+// Positive numbers, up to this many powers of ten on either side of 1.
+pub fn random_weights(edit rng: Rng, size: Size, powers: Size) -> List<F64> {
+  random_floats(edit rng, size, F64(powers)).map(power => F64(10).pow(power))
+}
+
+// The matrix that these weights turn into `rows`.
+pub fn unweighted(rows: [List<F64>], weights: [F64]) -> List<List<F64>> {
+  List.filled_by(rows.size, i => rows[i].map(entry => entry / weights[i]))
+}

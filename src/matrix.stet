@@ -66,16 +66,27 @@ pub fn product(left: Matrix, right: Matrix) -> Matrix {
   left.map(row => apply(columns, row))
 }
 
+// Encloses the inverse of a matrix B, or returns none unless it's nearly orthogonal once each row
+// has been multiplied by its weight, if there are any. With W = diag(weights), B⁻¹ = (W B)⁻¹ W.
+pub fn inverse_of_frame(rows: Floats, weights: List<F64>?) -> Matrix? {
+  claim if result is some(inverse) { inverse.size == rows.size }
+
+  // Multiplying by 1 would widen the result, and certificates in format 1 have no slack for that.
+  factors = points(weights else return inverse_of_orthogonal(exact(rows)))
+  weighted = List.filled_by(rows.size, i => points(rows[i]).map(entry => entry.times(factors[i])))
+  inverse = try inverse_of_orthogonal(weighted)
+  inverse.map(row => List.filled_by(row.size, j => row[j].times(factors[j])))
+}
+
 // Encloses the inverse of a matrix B that's nearly orthogonal, or returns none if it isn't.
 //
 // Let D = I - BᵀB, and let d be the largest sum of magnitudes in a row of D. If d < 1/2, then B has
 // the inverse (I + D + D² + …) Bᵀ, and no entry of D + D² + … is larger than d / (1 - d) < 2d.
-pub fn inverse_of_orthogonal(rows: Floats) -> Matrix? {
-  claim if result is some(inverse) { inverse.size == rows.size }
+fn inverse_of_orthogonal(frame: Matrix) -> Matrix? {
+  claim if result is some(inverse) { inverse.size == frame.size }
 
-  frame = exact(rows)
   transpose = transposed(frame)
-  unit = exact(identity(rows.size))
+  unit = exact(identity(frame.size))
   var defect = 0.0
   for sum in spread(difference(unit, product(transpose, frame))) {
     defect = max(defect, sum.magnitude())

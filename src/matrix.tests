@@ -15,7 +15,7 @@ test "the inverse of a rough rotation holds the exact one" (degrees: u8, noise: 
   rotation = [cosine, -sine, sine, cosine]
   entries = List.filled_by(4, i => rotation[i] + F64(noise[i]) / 2000.0)
   inverse =
-    inverse_of_orthogonal([copy entries[..2], copy entries[2..]]) else panic("it's near enough")
+    inverse_of_frame([copy entries[..2], copy entries[2..]], none) else panic("it's near enough")
 
   [a, b, c, d] = entries.map(entry => exact_float(entry)) else panic("there are four")
   scale = a.times(d).minus(b.times(c)).reciprocal() else panic("it's invertible")
@@ -23,8 +23,8 @@ test "the inverse of a rough rotation holds the exact one" (degrees: u8, noise: 
   expect holds(inverse[1][0], c.negated().times(scale)) and holds(inverse[1][1], a.times(scale))
 }
 
-expect inverse_of_orthogonal([[1.0, 1.0], [1.0, 1.0]]) is none
-expect inverse_of_orthogonal(diagonal([each(0.0, 2.0, F64.nan(), F64.infinity()), 1.0])) is none
+expect inverse_of_frame([[1.0, 1.0], [1.0, 1.0]], none) is none
+expect inverse_of_frame(diagonal([each(0.0, 2.0, F64.nan(), F64.infinity()), 1.0]), none) is none
 
 type Dimension = u8 where 1 <= it <= 5
 
@@ -72,7 +72,7 @@ test "in any dimension, an inverse holds the exact one" (size: Dimension, seed: 
   var rng = random.new(seed)
   for noise in [0.0, 0.01, 0.1, 0.3] {
     rows = fractions.random_frame(edit rng, size, noise)
-    if inverse_of_orthogonal(rows) is some(inverse) {
+    if inverse_of_frame(rows, none) is some(inverse) {
       expect_holds_inverse(inverse, rows)
     } else {
       expect noise > 0.01
@@ -86,7 +86,25 @@ test "a frame is inverted up to a defect of one half, in any one column, and no 
   axis = each(0..3)
   (within, beyond) = each((0.7072, 0.7071), (1.2247, 1.2248))
   rows[axis][axis] = within
-  expect_holds_inverse(inverse_of_orthogonal(rows) else panic("it's near enough"), rows)
+  expect_holds_inverse(inverse_of_frame(rows, none) else panic("it's near enough"), rows)
   rows[axis][axis] = beyond
-  expect inverse_of_orthogonal(rows) is none
+  expect inverse_of_frame(rows, none) is none
+}
+
+test "an inverse holds the exact one, however far apart the weights are" (
+  size: Dimension,
+  seed: u64,
+) {
+  var rng = random.new(seed)
+  weights = fractions.random_weights(edit rng, size, each(3, 150))
+  rows = fractions.unweighted(fractions.random_frame(edit rng, size, each(0.0, 0.01)), weights)
+  expect_holds_inverse(inverse_of_frame(rows, weights) else panic("it's near enough"), rows)
+}
+
+test "a frame isn't inverted with weights that don't make it orthogonal" {
+  rows: Floats = [[0.6, -0.8], [8e-21, 6e-21]]
+  var weights: List<F64> = [1.0, 1e20]
+  expect inverse_of_frame(rows, weights) is not none
+  weights[each(0, 1)] *= each(0.0, 0.5, 2.0, 1e288, F64.infinity(), F64.nan())
+  expect inverse_of_frame(rows, weights) is none
 }

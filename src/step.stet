@@ -1,4 +1,5 @@
 // One validated Taylor step. This is the mathematics that a certificate rests on.
+import json { Json }
 import ./field { Field }
 import ./interval { Interval }
 import ./matrix { Floats, Matrix }
@@ -11,11 +12,20 @@ pub type Order = u8 where 4 <= it <= 60
 
 // Says that the solutions exist from one time to the other, stay inside the enclosure, and end in
 // `end`. They start in the set that the step before it ended in.
-pub data Step { from: Rational, to: Rational, enclosure: List<Interval>, end: Zonotope }
+pub data Step {
+  from: Rational,
+  to: Rational,
+  enclosure: List<Interval>,
+  end: Zonotope,
+  weights: List<F64>? = none,  // These make the end's frame orthogonal. Format 1 has none.
+}
+
+pub Step is Json { null_is_none = false }
 
 pub table Flaw  | message: Str {
   wrong_size    | "the step's sizes don't match the number of variables"
   not_forward   | "the step doesn't go forward in time"
+  bad_weights   | "the step's weights aren't a positive number for each variable"
   not_enclosed  | "the solutions may leave the step's enclosure"
   skewed_frame  | "the step's frame isn't close enough to orthogonal"
   end_too_small | "the solutions may miss the step's end set"
@@ -30,22 +40,31 @@ pub fn flaw(field: Field, order: Order, start: Zonotope, step: Step) -> Flaw? {
     step.enclosure.size == field.dimension() and step.end.has_dimension(field.dimension())
   }
 
+  claim if result is none and step.weights is some(weights) {
+    weights.size == field.dimension() and every weight in weights { 0.0 < weight < F64.infinity() }
+  }
+
   // Its enclosure is verified, and its end set holds the image of the set that it starts from.
   claim if result is none {
     expansion = Expansion.new(field, order, start, Interval.of(step.to.minus(step.from)))
     expansion.enclose(field, step.enclosure) is some(enclosed)
-      and expansion.image(field, enclosed).fits_in(step.end)
+      and expansion.image(field, enclosed).fits_in(step.end, step.weights)
   }
 
   size = field.dimension()
   if step.enclosure.size != size or not step.end.has_dimension(size) { return :wrong_size }
   if not step.from.is_below(step.to) { return :not_forward }
+  if step.weights is some(weights)
+      and not (weights.size == size
+        and weights.all(weight => weight.is_finite() and weight > 0.0)) {
+    return :bad_weights
+  }
 
   expansion = Expansion.new(field, order, start, Interval.of(step.to.minus(step.from)))
   enclosed = expansion.enclose(field, step.enclosure) else return :not_enclosed
   image = expansion.image(field, enclosed)
-  needed =
-    image.errors_around(step.end.center, step.end.linear, step.end.frame) else return :skewed_frame
+  needed = image.errors_around(step.end.center, step.end.linear, step.end.frame, step.weights)
+    else return :skewed_frame
   for axis, error in needed {
     if not (error <= step.end.errors[axis]) { return :end_too_small }
   }
@@ -125,8 +144,8 @@ pub fn Expansion.image(self, field: Field, enclosed: Enclosed) -> Image {
 
 // Test 4 of CERTIFICATE.md, for every variable. It mustn't call `errors_around`, or a slip there
 // would change the claims too.
-spec fn Image.fits_in(self, end: Zonotope) -> Bool {
-  @offsets(end.center, end.linear, end.frame) is some(offsets)
+spec fn Image.fits_in(self, end: Zonotope, weights: List<F64>?) -> Bool {
+  @offsets(end.center, end.linear, end.frame, weights) is some(offsets)
     and offsets.size == end.errors.size
     and every axis, error in end.errors {
       -error <= offsets[axis].low and offsets[axis].high <= error
@@ -134,8 +153,14 @@ spec fn Image.fits_in(self, end: Zonotope) -> Bool {
 }
 
 // V (z - c' + (J C - C') U) + (V (J B)) R, as that page writes it.
-spec fn Image.offsets(self, center: [F64], linear: Floats, frame: Floats) -> List<Interval>? {
-  inverse = try matrix.inverse_of_orthogonal(frame)
+spec fn Image.offsets(
+  self,
+  center: [F64],
+  linear: Floats,
+  frame: Floats,
+  weights: List<F64>?,
+) -> List<Interval>? {
+  inverse = try matrix.inverse_of_frame(frame, weights)
   moved = matrix.add(
     matrix.subtract(@center, matrix.points(center)),
     matrix.spread(matrix.difference(@linear, matrix.exact(linear))),
@@ -149,17 +174,23 @@ spec fn Image.offsets(self, center: [F64], linear: Floats, frame: Floats) -> Lis
 
 // Returns errors that are enough for a zonotope with these other parts to hold the image, or none
 // if the frame can't be inverted.
-pub fn Image.errors_around(self, center: [F64], linear: Floats, frame: Floats) -> List<F64>? {
+pub fn Image.errors_around(
+  self,
+  center: [F64],
+  linear: Floats,
+  frame: Floats,
+  weights: List<F64>?,
+) -> List<F64>? {
   claim if result is some(errors) {
     errors.size == frame.size
-      and @offsets(center, linear, frame) is some(offsets)
+      and @offsets(center, linear, frame, weights) is some(offsets)
       and offsets.size == errors.size
       and every axis, error in errors {
         identical(error, max(offsets[axis].low.abs(), offsets[axis].high.abs()))
       }
   }
 
-  inverse = try matrix.inverse_of_orthogonal(frame)
+  inverse = try matrix.inverse_of_frame(frame, weights)
   shift = matrix.subtract(@center, matrix.points(center))
   bend = matrix.spread(matrix.difference(@linear, matrix.exact(linear)))
   added = matrix.apply(inverse, matrix.add(shift, bend))

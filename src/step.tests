@@ -161,6 +161,41 @@ test "a transposed matrix is refused" {
   expect shear_flaw(step) == :end_too_small
 }
 
+// The same set, in a frame that's only orthogonal with its weights.
+fn weighted_shear_step() -> Step {
+  var step = shear_step()
+  step.end.frame = [[0.0, 0.0, -0.25], [1.0, 0.0, 0.0], [0.0, 4.0, 0.0]]
+  step.end.errors[1] /= 4.0
+  step.end.errors[2] *= 4.0
+  Step { ..step, weights: [4.0, 1.0, 0.25] }
+}
+
+expect shear_flaw(weighted_shear_step()) is none
+expect shear_flaw(Step { ..weighted_shear_step(), weights: none }) == :skewed_frame
+
+test "a weight that's wrong in any one variable is refused" {
+  (factor, expected) = each(
+    (1.0 + 1e-8, Flaw.end_too_small),
+    (1.0 - 1e-8, Flaw.end_too_small),
+    (1e300, Flaw.skewed_frame),
+    (1e-320, Flaw.skewed_frame),
+    (0.0, Flaw.bad_weights),
+    (-1.0, Flaw.bad_weights),
+    (F64.infinity(), Flaw.bad_weights),
+    (F64.nan(), Flaw.bad_weights),
+  )
+
+  var step = weighted_shear_step()
+  if edit step.weights is some(weights) { weights[each(0..3)] *= factor }
+  expect shear_flaw(step) == expected
+}
+
+test "with weights too, errors that are too small in any one direction are refused" {
+  var step = weighted_shear_step()
+  step.end.errors[each(0..3)] *= 1.0 - 1e-8
+  expect shear_flaw(step) == :end_too_small
+}
+
 fn resize<T: Copy>(edit items: List<T>, size: Size) {
   items = List.filled_by(size, i => copy items[i % items.size])
 }
@@ -244,10 +279,15 @@ test "whatever its shape, an end set that's accepted holds the exact solutions" 
   (center_miss, linear_miss) = (random_size(edit rng), random_size(edit rng))
   center = image.center.map(side => side.middle() + center_miss * rng.float())
   linear = image.linear.map(row => row.map(entry => entry.middle() + linear_miss * rng.float()))
-  frame = fractions.random_frame(edit rng, 3, random_size(edit rng))
-  errors = image.errors_around(center, linear, frame) else panic("the frame is near enough")
+  weights: List<F64>? =
+    each(none, some(fractions.random_weights(edit rng, 3, [1, 25][rng.below(2)])))
+  turn = fractions.random_frame(edit rng, 3, random_size(edit rng))
+  frame = fractions.unweighted(turn, weights else [1.0, 1.0, 1.0])
+  errors =
+    image.errors_around(center, linear, frame, weights) else panic("the frame is near enough")
   end = Zonotope { center, linear, frame, errors }
-  expect flaw(field, order, start, Step { from: exact("0"), to: time, enclosure, end }) is none
+  expect flaw(field, order, start, Step { from: exact("0"), to: time, enclosure, end, weights })
+    is none
 
   inverse = fractions.inverse(fractions.of_rows(frame))
   for _ in 0..6 {

@@ -116,7 +116,13 @@ fn zonotope_around(image: Image) -> Zonotope? {
   center = image.center.map(side => side.middle())
   linear = middles(image.linear)
   frame = frame_along(middles(image.frame), image.error_box.map(side => side.high))
-  set = Zonotope { center, linear, frame, errors: try image.errors_around(center, linear, frame) }
+  set = Zonotope {
+    center,
+    linear,
+    frame,
+    errors: try image.errors_around(center, linear, frame, none),
+  }
+
   if set.hull().all(side => side.is_bounded()) { set } else { none }
 }
 
