@@ -11,7 +11,8 @@ A record has just the fields that are named here. Every box, enclosure, vector, 
 one entry for each variable. Check that first, or a short list would leave a variable untested.
 
 There are two formats, and a checker accepts both. They differ only in test 3 below, and in the
-`weights` that it uses: every step of format 2 has them, and no step of format 1 does.
+`weights` that it uses: every step of format 2 has them, and no step of format 1 does. The program
+writes format 2.
 
 ## Records
 The checker keeps a queue of waiting pieces, which at first holds the starting box.

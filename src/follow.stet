@@ -39,6 +39,7 @@ pub fn follow(
   claim result.tube.steps.size <= old budget - budget
 
   var tube = Tube.around(piece), bends = List.filled(piece.size, 0.0), length = F64.infinity()
+  var ranges = tube.last_set().hull()
   loop {
     time = tube.last_time()
     set = tube.last_set()
@@ -47,10 +48,11 @@ pub fn follow(
     if budget == 0 { return Attempt { tube, ending: :out_of_budget, bends } }
 
     budget -= 1
-    proposal = stepper.propose(problem.field, order, set, time, problem.time, length)
+    proposal = stepper.propose(problem.field, order, set, time, problem.time, length, ranges)
       else return Attempt { tube, ending: :stalled, bends }
     for axis, bend in proposal.bends { bends[axis] += bend }
     length = proposal.next_length
+    ranges = proposal.ranges
     tube.steps.push(proposal.step)
   }
 }

@@ -40,7 +40,7 @@ pub fn search<E>(
   budget: Size,
   emit: fn(Record) fails E,
 ) -> Obstacle? {
-  emit(:header(Header { format: 1, variables: problem.variables, order }))
+  emit(:header(Header { format: 2, variables: problem.variables, order }))
   var state = Search { problem, order, budget, tolerable_error: target_radius(problem) }
   outcome = state.run(emit)
   verdict: Verdict = match outcome {

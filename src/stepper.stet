@@ -19,13 +19,18 @@ const convergence_share: F64 = 0.2
 // No budget would reach the end with steps that are this share of the time that's left.
 const least_progress = 1e-60
 
+// A larger weight would make the least widening count in the frame's inverse.
+const max_weight = 1.0 / negligible
+
 pub data Proposal {
   step: Step,
-  next_length: F64,  // the length to try first for the step after it
-  bends: List<F64>,  // how much error each axis of the piece added
+  ranges: List<Interval>,  // what each variable has covered, with this step
+  next_length: F64,        // the length to try first for the step after it
+  bends: List<F64>,        // how much error each axis of the piece added
 }
 
-// Returns a step toward `until`, or none if even the shortest has no enclosure.
+// Returns a step toward `until`, or none if even the shortest has no enclosure. `ranges` has what
+// each variable has covered since time 0, which is the measure of its errors.
 pub fn propose(
   field: Field,
   order: Order,
@@ -33,6 +38,7 @@ pub fn propose(
   from: Rational,
   until: Rational,
   first_length: F64,
+  ranges: [Interval],
 ) -> Proposal? {
   remaining = Interval.of(until.minus(from)).high
   var length = min(first_length, remaining)
@@ -53,9 +59,12 @@ pub fn propose(
     }
 
     image = expansion.image(field, enclosed)
-    end = try zonotope_around(image)
+    new_ranges = extended(ranges, enclosure)
+    weights = weights_for(new_ranges)
+    end = try zonotope_around(image, weights)
     return Proposal {
-      step: Step { from, to, enclosure, end },
+      step: Step { from, to, enclosure, end, weights },
+      ranges: new_ranges,
       next_length: min(0.9 * allowed, 1.5 * length),
       bends: bends_of(image, end.hull()),
     }
@@ -111,22 +120,42 @@ fn bends_of(image: Image, hull: [Interval]) -> List<F64> {
   bends
 }
 
+fn extended(ranges: [Interval], enclosure: [Interval]) -> List<Interval> {
+  List.filled_by(ranges.size, axis => Interval {
+    low: min(ranges[axis].low, enclosure[axis].low),
+    high: max(ranges[axis].high, enclosure[axis].high),
+  })
+}
+
+// These make every range as wide as the widest, so the frame is the same in any units. The set's
+// own widths would do that too, but they change so fast that each new frame would add errors.
+fn weights_for(ranges: [Interval]) -> List<F64> {
+  widest = ranges.map(range => range.radius()).max() else panic("there's a variable")
+  ranges.map(range => min(widest / range.radius(), max_weight))
+}
+
 // Returns none if the numbers have overflowed.
-fn zonotope_around(image: Image) -> Zonotope? {
+fn zonotope_around(image: Image, weights: List<F64>) -> Zonotope? {
   center = image.center.map(side => side.middle())
   linear = middles(image.linear)
-  frame = frame_along(middles(image.frame), image.error_box.map(side => side.high))
+  directions = scaled_rows(middles(image.frame), weights)
+  orthogonal = frame_along(directions, image.error_box.map(side => side.high))
+  frame = scaled_rows(orthogonal, weights.map(weight => 1.0 / weight))
   set = Zonotope {
     center,
     linear,
     frame,
-    errors: try image.errors_around(center, linear, frame, none),
+    errors: try image.errors_around(center, linear, frame, weights),
   }
 
   if set.hull().all(side => side.is_bounded()) { set } else { none }
 }
 
 fn middles(rows: matrix.Matrix) -> Floats { rows.map(row => row.map(entry => entry.middle())) }
+
+fn scaled_rows(rows: Floats, factors: [F64]) -> Floats {
+  List.filled_by(rows.size, i => rows[i].map(entry => entry * factors[i]))
+}
 
 // Returns the Q of a QR decomposition by Givens rotations. The columns are taken longest first,
 // so that the frame follows the direction in which the errors are largest.

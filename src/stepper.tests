@@ -3,11 +3,12 @@ import ./helpers { exact, holds, problem_of }
 // Steps to the problem's time, and checks each step. Returns none if the steps stop short.
 fn end_of(text: Str, take set: Zonotope, order: Order = 16) -> List<Interval>? {
   problem = problem_of("{text}; target x in [0, 0]")
-  var time = exact("0"), length = F64.infinity()
+  var time = exact("0"), length = F64.infinity(), ranges = set.hull()
   while time != problem.time {
-    proposal = try propose(problem.field, order, set, time, problem.time, length)
+    proposal = try propose(problem.field, order, set, time, problem.time, length, ranges)
     expect step.flaw(problem.field, order, set, proposal.step) is none
     (set, time, length) = (proposal.step.end, proposal.step.to, proposal.next_length)
+    ranges = proposal.ranges
   }
 
   set.hull()
@@ -77,7 +78,24 @@ test "an image that has overflowed in any one entry gets no end set" {
   unit = matrix.exact(matrix.identity(2))
   origin = matrix.points([0.0, 0.0])
   var image = Image { center: origin, linear: unit, frame: unit, error_box: origin }
-  expect zonotope_around(image) is not none
+  expect zonotope_around(image, [1.0, 1.0]) is not none
   image.linear[each(0, 1)][each(0, 1)].high = F64.infinity()
-  expect zonotope_around(image) is none
+  expect zonotope_around(image, [1.0, 1.0]) is none
+}
+
+// With y in units of 1, this is a rotation, and the box comes back to where it started.
+test "a box doesn't grow in ten turns of a rotation, whatever one variable's units are" {
+  power = each(-80, -20, -1, 1, 20, 80)
+  unit = F64(10).powi(power)
+  equations = "x' = y / 1e{power}; y' = -1e{power} * x"
+  text = "{equations}; start x in [0, 0]; start y in [0, 0]; time 62.831853071795864769"
+  [x, y] = end_of(text, Zonotope.of_box([1.0, 0.0], [1e-9, 1e-9 * unit])) else panic("it ends")
+  expect holds(x, exact("1.000000000999")) and holds(y, exact("-0.999e{power - 9}"))
+  expect x.radius() < 1.001e-9 and y.radius() < 1.001e-9 * unit
+}
+
+test "a variable that stays at 0 doesn't stop one that's near the largest float" {
+  text = "x' = x; y' = 0; start x in [1, 1]; start y in [0, 0]; time 690"
+  [x, y] = end_of(text, Zonotope.of_box([1.0, 0.0], [0.0, 0.0])) else panic("it ends")
+  expect x.radius() < 1e-9 * x.low and holds(y, exact("0"))
 }

@@ -3,6 +3,7 @@ It shares no code with the program. It rejects a certificate by failing an asser
 from collections import deque
 from decimal import ROUND_CEILING, ROUND_FLOOR, Context, Decimal
 from fractions import Fraction
+from math import inf
 
 from support import box_of, tubes
 
@@ -105,11 +106,14 @@ def check_step(problem, order, start, step):
     image = [sum(row, remainder) for row, remainder in zip(expand(start.center), remainders)]
     jacobian = list(zip(*map(jacobian_column, range(size))))
 
-    identity, transpose = points(diagonal([1] * size)), list(zip(*end.frame))
-    defect = max(row.magnitude() for row in spread_of_difference(identity, product(transpose, end.frame)))
+    assert all(0 < weight < inf for weight in step.get("weights", []))
+    weights = points(diagonal(step.get("weights", [1] * size)))
+    weighted = product(weights, end.frame)
+    identity, transpose = points(diagonal([1] * size)), list(zip(*weighted))
+    defect = max(row.magnitude() for row in spread_of_difference(identity, product(transpose, weighted)))
     assert defect < Decimal("0.5")
     tail = Interval(defect) * Interval(-2, 2)
-    inverse = product([[entry + tail for entry in row] for row in identity], transpose)
+    inverse = product(product([[entry + tail for entry in row] for row in identity], transpose), weights)
 
     bends = spread_of_difference(product(jacobian, start.linear), end.linear)
     added = apply(inverse, [z - c + bend for z, c, bend in zip(image, end.center, bends)])
@@ -160,13 +164,16 @@ def check_form(problem, records):
         "verdict": {"verdict": text},
     }
 
+    if records and records[0].get("format") == 2:
+        shapes["step"]["weights"] = vector
+
     kinds = [record.get("type") for record in records]
     for at, (kind, record) in enumerate(zip(kinds, records)):
         assert kind in shapes and has_shape(record, {"type": text, **shapes[kind]})
         assert (kind == "header") == (at == 0) and (kind == "verdict") == (at == len(records) - 1)
         assert kind != "step" or kinds[at - 1] in ["piece", "counterexample", "step"]
 
-    assert records and records[0]["format"] == 1 and 4 <= records[0]["order"] <= 60
+    assert records and records[0]["format"] in [1, 2] and 4 <= records[0]["order"] <= 60
     assert records[0]["variables"] == list(problem.equations)
 
 
