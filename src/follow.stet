@@ -1,18 +1,31 @@
 // Builds one piece's tube, a step at a time, for as long as that's worth doing.
 import ./interval { Interval }
 import ./problem { Problem }
-import ./region { Region }
+import ./region { Region, Side }
 import ./step { Order }
 import ./stepper
 import ./tube { Tube }
-import ./zonotope { Zonotope }
+
+// A piece may have this many times the errors of a single point, which no splitting can remove.
+const point_error_factor = 10.0
+
+// A piece that takes this many times a point's steps is slowed by its own growing bounds. Only this
+// shows that a variable with no target has run away, since its errors may be of any size.
+const point_step_factor = 4
+
+// A point at rest takes a single step, which says little about the pieces around it.
+const least_step_limit = 30
+
+// Errors below this share of the range that their variable has covered may well shrink again.
+const harmless_share = 0.125
 
 pub type Ending = arrived | loose | stalled | out_of_budget
 
 pub data Attempt {
   tube: Tube,
   ending: Ending,
-  bends: List<F64>,  // how much error each axis of the piece added, over all the steps
+  bends: List<F64>,        // how much error each axis of the piece added, over all the steps
+  ranges: List<Interval>,  // what each variable has covered
 }
 
 // A box that the solutions are in at the problem's time, if the attempt got that far.
@@ -20,20 +33,51 @@ pub fn Attempt.end_box(self) -> List<Interval>? {
   if @ending == :arrived { @tube.last_set().hull() } else { none }
 }
 
-// The largest in any variable, after any step.
-pub fn Attempt.largest_error(self) -> F64 {
-  require not @tube.steps.is_empty()
-
-  largest(@tube.steps.flat_map(step => step.end.error_spread()))
+// What a piece may come to before it's given up.
+pub data Tolerance {
+  errors: List<F64>,  // for each variable, in its own units
+  steps: Size?,       // There's no limit until a point has been followed.
 }
 
-// Each step that's tried takes one from the budget. The bounds count as loose once their errors
-// are above `tolerable_error`, and outweigh the piece's own image.
+pub fn Tolerance.for_target(target: [Side?]) -> Tolerance {
+  Tolerance { errors: target.map(side => side?.bounds().radius() else F64.infinity()), steps: none }
+}
+
+// Makes room for what a single point needed, and for the ranges that it covered.
+pub fn Tolerance.allow_for(edit self, point: Attempt) {
+  @steps = max(@steps else least_step_limit, point_step_factor * point.tube.steps.size)
+
+  // A piece's own ranges aren't enough: that of y' = x^2 from 0 shrinks as fast as its errors do.
+  for axis, range in point.ranges {
+    @errors[axis] = max(@errors[axis], harmless_share * range.radius())
+  }
+
+  for step in point.tube.steps {
+    for axis, error in step.end.error_spread() {
+      @errors[axis] = max(@errors[axis], point_error_factor * error.magnitude())
+    }
+  }
+}
+
+// Errors are harmless, too, while the piece's own image outweighs them.
+fn Tolerance.is_exceeded_by(self, tube: Tube, ranges: [Interval]) -> Bool {
+  set = tube.last_set()
+  linear = set.linear_spread()
+  for axis, error in set.error_spread() {
+    harmless = max(linear[axis].magnitude(), harmless_share * ranges[axis].radius())
+    if error.magnitude() > max(@errors[axis], harmless) { return true }
+  }
+
+  @steps is some(limit) and tube.steps.size >= limit
+}
+
+// Each step that's tried takes one from the budget. With no tolerance, the bounds never count as
+// loose.
 pub fn follow(
   problem: Problem,
   order: Order,
   piece: Region,
-  tolerable_error: F64,
+  tolerance: read Tolerance?,
   edit budget: Size,
 ) -> Attempt {
   claim result.tube.steps.size <= old budget - budget
@@ -42,25 +86,28 @@ pub fn follow(
   var ranges = tube.last_set().hull()
   loop {
     time = tube.last_time()
-    set = tube.last_set()
-    if time == problem.time { return Attempt { tube, ending: :arrived, bends } }
-    if is_loose(set, tolerable_error) { return Attempt { tube, ending: :loose, bends } }
-    if budget == 0 { return Attempt { tube, ending: :out_of_budget, bends } }
+    if time == problem.time { return Attempt { tube, ending: :arrived, bends, ranges } }
+    if tolerance is some(limits) and limits.is_exceeded_by(tube, ranges) {
+      return Attempt { tube, ending: :loose, bends, ranges }
+    }
+
+    if budget == 0 {
+      return Attempt { tube, ending: :out_of_budget, bends, ranges }
+    }
 
     budget -= 1
-    proposal = stepper.propose(problem.field, order, set, time, problem.time, length, ranges)
-      else return Attempt { tube, ending: :stalled, bends }
+    proposal = stepper.propose(
+      problem.field,
+      order,
+      tube.last_set(),
+      time,
+      problem.time,
+      length,
+      ranges,
+    ) else return Attempt { tube, ending: :stalled, bends, ranges }
     for axis, bend in proposal.bends { bends[axis] += bend }
     length = proposal.next_length
     ranges = proposal.ranges
     tube.steps.push(proposal.step)
   }
-}
-
-fn is_loose(set: Zonotope, tolerable_error: F64) -> Bool {
-  largest(set.error_spread()) > max(largest(set.linear_spread()), tolerable_error)
-}
-
-fn largest(spread: [Interval]) -> F64 {
-  spread.map(side => side.magnitude()).max() else panic("there's a variable")
 }

@@ -3,7 +3,7 @@ import ./helpers { exact, problem_of }
 // Returns the attempt, and how much of the budget is left.
 fn attempt(text: Str, take budget: Size = 10_000) -> (Attempt, Size) {
   problem = problem_of(text)
-  result = follow(problem, 16, problem.start, 1.0, edit budget)
+  result = follow(problem, 16, problem.start, Tolerance.for_target(problem.target), edit budget)
   (result, budget)
 }
 

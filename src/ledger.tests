@@ -8,7 +8,7 @@ fn drift(target: Str = "0.5, 2.5") -> Ledger {
 
 fn Ledger.tube_for(self, piece: Region) -> Tube {
   var budget: Size = 100
-  follow.follow(@problem, @order, piece, 1.0, edit budget).tube
+  follow.follow(@problem, @order, piece, none, edit budget).tube
 }
 
 fn Ledger.settle_range(edit self, low: Str, high: Str) {

@@ -50,7 +50,7 @@ fn drift(target: Str) -> Ledger {
 
 fn tube_for(ledger: Ledger, piece: Region) -> Tube {
   var budget: Size = 1
-  follow.follow(ledger.problem, 8, piece, 1.0, edit budget).tube
+  follow.follow(ledger.problem, 8, piece, none, edit budget).tube
 }
 
 fn settle_next(edit ledger: Ledger) {

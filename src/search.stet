@@ -1,7 +1,7 @@
 // Looks for a certificate: follows each piece, and halves those that don't end inside the target.
 // The widest pieces go first, which is the order that the ledger expects.
 import ./certificate { Conclusion, Header, Piece, Record, Split }
-import ./follow { Attempt }
+import ./follow { Attempt, Tolerance }
 import ./interval
 import ./ledger { Verdict }
 import ./problem { Problem }
@@ -21,14 +21,11 @@ type Outcome = proved | disproved | undecided(Obstacle)
 // A side that's this share of its starting size, or of its own numbers, is as fine as floats go.
 const finest_share = 1e-14
 
-// A piece may have this many times the errors of a single point, which no splitting can remove.
-const point_error_factor = 10.0
-
 type Search {
   problem: Problem,
   order: Order,
   budget: Size,
-  tolerable_error: F64,  // No piece is given up for errors below this.
+  tolerance: Tolerance,
   waiting: Deque<Region> = Deque(),
   unfinished_count: Size = 0,  // how many pieces didn't get as far as the problem's time
 }
@@ -41,7 +38,7 @@ pub fn search<E>(
   emit: fn(Record) fails E,
 ) -> Obstacle? {
   emit(:header(Header { format: 2, variables: problem.variables, order }))
-  var state = Search { problem, order, budget, tolerable_error: target_radius(problem) }
+  var state = Search { problem, order, budget, tolerance: Tolerance.for_target(problem.target) }
   outcome = state.run(emit)
   verdict: Verdict = match outcome {
     :proved => :proved
@@ -57,8 +54,8 @@ fn Search.run<E>(edit self, emit: fn(Record) fails E) -> Outcome {
   @waiting.push_back(@problem.start)
   while @waiting.pop_front() is some(piece) {
     axes = splittable_axes(piece, @problem.start)
-    tolerable_error = if axes.is_empty() { F64.infinity() } else { @tolerable_error }
-    attempt = follow.follow(@problem, @order, piece, tolerable_error, edit @budget)
+    tolerance: read Tolerance? = if axes.is_empty() { none } else { @tolerance }
+    attempt = follow.follow(@problem, @order, piece, tolerance, edit @budget)
     if attempt.ending == :out_of_budget { return :undecided(:out_of_budget) }
     if attempt.end_box() is some(end) and region.is_inside(end, @problem.target) {
       emit(:piece(Piece.of(piece, attempt.tube)))
@@ -94,19 +91,14 @@ fn Search.suspect_in(edit self, piece: Region, attempt: Attempt) -> Region? {
 
 // Returns an outcome if this point ends the search. No piece can go where a point in it can't.
 fn Search.try_point<E>(edit self, point: Region, emit: fn(Record) fails E) -> Outcome? {
-  attempt = follow.follow(@problem, @order, point, F64.infinity(), edit @budget)
+  attempt = follow.follow(@problem, @order, point, none, edit @budget)
   end = attempt.end_box() else return :undecided(obstacle_of(attempt))
-  @tolerable_error = max(@tolerable_error, point_error_factor * attempt.largest_error())
+  @tolerance.allow_for(attempt)
   if not region.is_outside(end, @problem.target) { return none }
 
   emit(:counterexample(Piece.of(point, attempt.tube)))
   for step in attempt.tube.steps { emit(:step(step)) }
   :disproved
-}
-
-// That of its narrowest side.
-fn target_radius(problem: Problem) -> F64 {
-  problem.target.filter_map(side => side?.bounds().radius()).min() else panic("there's a target")
 }
 
 fn splittable_axes(piece: Region, start: Region) -> List<Size> {

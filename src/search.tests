@@ -68,6 +68,28 @@ test "a variable that has some width doesn't take all the splits, whatever its s
   expect run(with_bystander(power, "0.1"), budget: 1000).0.verdict() == :proved
 }
 
+// The bounds on y run away in wide pieces, which would each take hundreds of steps to stall.
+test "a variable with no target doesn't use up the budget on pieces that are too wide" {
+  text = "x' = 1; y' = -y^3; start x in [0, 0]; start y in [-2, 2]; target x in [0, 11]; time 10"
+  expect run(text, budget: 3000).0.verdict() == :proved
+}
+
+// The middle of the box is at rest, and takes one step.
+test "a piece isn't given up for good because a point took far fewer steps" {
+  text =
+    "x' = y; y' = -x - x^3; start x in [-0.5, 0.5]; start y in [0, 0]; target x in [-1, 1]; time 20"
+  expect run(text, budget: 5000).0.verdict() == :proved
+}
+
+test "errors that shrink again aren't held to a narrow target on the way" {
+  text = each(
+    "x' = -2*x; y' = -x*y - y^3; start x in [-1.5, -0.5]; start y in [0.4, 0.6]; time 14",
+    "x' = y^2 - x; y' = -y; start x in [0, 0]; start y in [-1, 1]; time 30",
+  )
+
+  expect run("{text}; target x in [-1e-11, 1e-11]", budget: 2000).0.verdict() == :proved
+}
+
 test "a solution that ends on the target's edge is too close to call" {
   (ledger, obstacle) = run("x' = 1; start x in [{each("0", "1")}, 1]; target x in [0, 2]; time 1")
   expect ledger.verdict() == :undecided and obstacle == Obstacle.too_close

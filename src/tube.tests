@@ -8,7 +8,7 @@ fn sample() -> Problem {
 
 fn good_tube() -> Tube {
   var budget: Size = 1000
-  follow.follow(sample(), 16, sample().start, 1.0, edit budget).tube
+  follow.follow(sample(), 16, sample().start, none, edit budget).tube
 }
 
 fn verified(tube: Tube) -> List<Interval> { tube.verify(sample(), 16, sample().start) }
@@ -73,7 +73,7 @@ fn coupled() -> Problem {
 
 fn coupled_tube() -> Tube {
   var budget: Size = 1000
-  follow.follow(coupled(), 16, coupled().start, 1.0, edit budget).tube
+  follow.follow(coupled(), 16, coupled().start, none, edit budget).tube
 }
 
 expect flaw_of(coupled_tube(), coupled()) is none and coupled_tube().steps.size > 2
