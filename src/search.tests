@@ -209,6 +209,15 @@ test "a true claim is proved in the units of its field" {
   expect run(each(spring, tall_lorenz, tall_van_der_pol, molecules, at_rest)).0.verdict() == :proved
 }
 
+// The rate multiplies the least widening of y, which no shorter step makes any smaller beside x.
+test "a variable at 0 doesn't shorten the steps of one in other units" (
+  first: Power,
+  second: Power,
+) {
+  text = "x' = y; y' = {each("0", "-y", "-x")}; start x in [0, 0]; start y in [0, 0]; target x in [-1, 1]; time 1"
+  expect run(in_units(text, ["1e{first}", "1e{second}", "1"]), budget: 10).0.verdict() == :proved
+}
+
 test "a false claim is disproved in the units of its field" {
   expect run(molecules.replace("13e23", "11.99e23")).0.verdict() == :disproved
 }
