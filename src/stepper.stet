@@ -52,7 +52,7 @@ pub fn propose(
       continue
     }
 
-    allowed = duration.high * accurate_stretch(order, set, enclosure, enclosed.remainder)
+    allowed = duration.high * accurate_stretch(order, set, enclosed.remainder)
     if allowed < length {
       length = max(0.9 * allowed, length / 2.0)
       continue
@@ -89,17 +89,16 @@ fn padded(side: Interval) -> Interval {
 }
 
 // How many times as long the step could be, with a remainder that's small enough in every variable.
-fn accurate_stretch(
-  order: Order,
-  set: Zonotope,
-  enclosure: [Interval],
-  remainder: taylor.Series,
-) -> F64 {
+fn accurate_stretch(order: Order, set: Zonotope, remainder: taylor.Series) -> F64 {
   // A low order would take far too many steps to reach the accuracy of a float.
   accuracy = max(1e-16, F64(0.1).powi(order))
+
+  // The enclosure won't do for a variable's size. Beside one that stays at 0, it can be as small as
+  // the widening in the remainder, which no shorter step removes. These take in that one's padding.
+  sizes = remainder.at(taylor.whole_step)
   var stretch = F64.infinity()
   for axis, side in set.hull() {
-    size = enclosure[axis].magnitude()
+    size = sizes[axis].magnitude()
     wanted = accuracy * size + remainder_share * side.radius()
     tolerance = min(wanted, convergence_share.powi(order + 1) * size) + negligible
     coefficient = remainder.coefficient(axis, order + 1).magnitude()
