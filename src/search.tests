@@ -124,6 +124,14 @@ test "a blow-up in a part of the box is reported, before the budget is gone" {
   expect obstacle is some(:stalled(_))
 }
 
+// No step can be taken from so wide a box, and only a split of x brings a point that stalls too.
+test "a piece that takes no step isn't only split along the variable with the largest numbers" (
+  power: Power,
+) {
+  text = "x' = x^2; y' = 0; start x in [-1e200, 1e200]; start y in [0, 1e{15 * power}]"
+  expect run("{text}; target x in [-1, 1]; time 1", budget: 50).1 is some(:stalled(_))
+}
+
 // x' = -x² takes [a, b] to [a / (1 + a t), b / (1 + b t)], so the truth is known exactly.
 test "the verdict is the truth, unless a solution ends on the target's edge" (
   start: (u8, u8),
