@@ -67,7 +67,8 @@ fn Search.run<E>(edit self, emit: fn(Record) fails E) -> Outcome {
       return outcome
     }
 
-    axis = axis_to_split(axes, piece, attempt) else return :undecided(obstacle_of(attempt))
+    axis = axis_to_split(axes, piece, @problem.start, attempt)
+      else return :undecided(obstacle_of(attempt))
     at = piece[axis].low.midpoint(piece[axis].high)
     (lower, upper) = region.cut(piece, axis, at) else panic("a splittable side has some width")
     emit(:split(Split { axis, at }))
@@ -112,9 +113,12 @@ fn splittable_axes(piece: Region, start: Region) -> List<Size> {
   axes
 }
 
-// Takes the axis that added the most error. If no step was taken, that's the widest.
-fn axis_to_split(axes: [Size], piece: Region, attempt: Attempt) -> Size? {
-  axes.max_by(axis => (attempt.bends[axis], piece[axis].bounds().radius()))
+// Takes the axis that added the most error. If no step was taken, that's the one that has the
+// largest share of its starting side.
+fn axis_to_split(axes: [Size], piece: Region, start: Region, attempt: Attempt) -> Size? {
+  axes.max_by(axis => {
+    (attempt.bends[axis], piece[axis].bounds().radius() / start[axis].bounds().radius())
+  })
 }
 
 fn obstacle_of(attempt: Attempt) -> Obstacle {
