@@ -4,7 +4,7 @@ import re
 from fractions import Fraction
 
 from second_checker import check_certificate
-from support import Problem, certificate_for, example, run_check
+from support import Problem, certificate_for, example, in_units, run_check
 
 
 def recheck(text, *options):
@@ -25,5 +25,7 @@ SHORTER = SHORTER.replace("[0.75, 1.35]", "[0.6, 1.5]")
 assert recheck(example("lorenz")) == "proved"
 assert recheck(example("lotka-volterra")) == "disproved"
 assert recheck(SHORTER, "--order", "5") == "proved"
+assert recheck(in_units(SHORTER, {"y": "6e23"}), "--order", "5") == "proved"
+assert recheck(in_units(example("lorenz"), {"x": "3e-40", "z": "7e40"})) == "proved"
 assert recheck(CUBIC, "--order", "8") == "proved"
 assert recheck(CUBIC, "--budget", "300") == "undecided"

@@ -4,7 +4,7 @@ import random
 from decimal import Decimal, getcontext
 from fractions import Fraction
 
-from support import Problem, box_of, certificate_for, example, tubes
+from support import Problem, box_of, certificate_for, example, in_units, tubes
 
 getcontext().prec = 50
 rng = random.Random(1)
@@ -86,3 +86,16 @@ assert try_problem(example("lotka-volterra")) == "disproved"
 
 verdicts = [try_problem(random_problem(), "--order", rng.choice(["4", "7", "16", "30"])) for _ in range(60)]
 assert verdicts.count("proved") >= 30 and verdicts.count("disproved") >= 3, verdicts
+
+
+def in_random_units(text, powers):
+    return in_units(text, {name: f"{rng.randint(1, 9)}e{rng.randint(-powers, powers)}" for name in "xyz"})
+
+
+assert try_problem(in_units(example("van-der-pol"), {"y": "1000"})) == "proved"
+assert try_problem(in_units(example("lorenz"), {"x": "3e-40", "z": "7e40"})) == "proved"
+
+# The last of these are too far apart for the weights, and the bounds have to hold all the same.
+for powers in [3, 20, 75]:
+    verdicts = [try_problem(in_random_units(random_problem(), powers), "--budget", "3000") for _ in range(20)]
+    assert verdicts.count("proved") >= 10, verdicts

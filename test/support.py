@@ -13,6 +13,15 @@ def example(name):
     return (Path(__file__).resolve().parent.parent / "examples" / f"{name}.txt").read_text()
 
 
+def in_units(text, factors):
+    """Rewrites a problem, so that the numbers of each variable in `factors` are multiplied by its factor."""
+    for name, factor in factors.items():
+        text = re.sub(r"(?<== ).*", lambda rate: re.sub(rf"\b{name}\b", f"({name}/{factor})", rate[0]), text)
+        text = re.sub(rf"\b({name}' = )(.*)", rf"\1({factor})*(\2)", text)
+        text = re.sub(rf"\b({name} in )\[(.*), (.*)\]", rf"\1[(\2)*{factor}, (\3)*{factor}]", text)
+    return text
+
+
 def certificate_for(problem_text, *options):
     """Runs both modes, which have to agree, and returns the certificate's records."""
     Path("problem.txt").write_text(problem_text)
@@ -23,6 +32,12 @@ def certificate_for(problem_text, *options):
     records = [json.loads(line) for line in lines]
     assert all(result.returncode == EXIT_CODES[records[-1]["verdict"]] for result in results)
     return records
+
+
+def certificate_in_format_1(name):
+    """Returns the records of one that the program wrote before format 2."""
+    lines = (Path(__file__).resolve().parent / "format-1" / f"{name}.jsonl").read_text().splitlines()
+    return [json.loads(line) for line in lines]
 
 
 def run_check(records):

@@ -1,0 +1,41 @@
+#!/usr/bin/env python3
+"""Decides whole problems with the default options, and with each variable in turn in other units."""
+from support import Problem, certificate_for, example, in_units
+
+SPRING = """
+x' = v
+v' = -100*(x + x^3) - v
+start x in [0.95, 1.05]
+start v in [-0.5, 0.5]
+target x in [-1, 1]
+time 2
+"""
+
+LORENZ = """
+x' = 10*(y - x)
+y' = x*(28 - z) - y
+z' = x*y - 8/3*z
+start x in [14.99, 15.01]
+start y in [14.99, 15.01]
+start z in [35.99, 36.01]
+target x in [3, 4]
+time 2
+"""
+
+
+def steps_to(verdict, text, *options):
+    records = certificate_for(text, *options)
+    assert records[-1]["verdict"] == verdict, text
+    return sum(record["type"] == "step" for record in records)
+
+
+for text in [SPRING, LORENZ, example("van-der-pol")]:
+    plain = steps_to("proved", text)
+    for name in Problem(text).equations:
+        for factor in ["1e-12", "0.003", "10", "1e12"]:
+            assert steps_to("proved", in_units(text, {name: factor})) <= 1.1 * plain, (name, factor)
+
+# These are twice the steps that the examples took before there were weights.
+assert steps_to("proved", example("lorenz")) <= 136
+assert steps_to("proved", example("van-der-pol")) <= 12756
+steps_to("disproved", example("lotka-volterra"), "--budget", "590")
