@@ -3,7 +3,7 @@ It shares no code with the program. It rejects a certificate by failing an asser
 from collections import deque
 from decimal import ROUND_CEILING, ROUND_FLOOR, Context, Decimal
 from fractions import Fraction
-from math import inf
+from math import isfinite
 
 from support import box_of, tubes
 
@@ -106,7 +106,7 @@ def check_step(problem, order, start, step):
     image = [sum(row, remainder) for row, remainder in zip(expand(start.center), remainders)]
     jacobian = list(zip(*map(jacobian_column, range(size))))
 
-    assert all(0 < weight < inf for weight in step.get("weights", []))
+    assert all(weight > 0 for weight in step.get("weights", []))
     weights = points(diagonal(step.get("weights", [1] * size)))
     weighted = product(weights, end.frame)
     identity, transpose = points(diagonal([1] * size)), list(zip(*weighted))
@@ -146,7 +146,7 @@ def has_shape(value, shape):
         return has_fields and all(has_shape(value[key], shape[key]) for key in shape)
     if isinstance(shape, list):
         return isinstance(value, list) and len(value) == len(shape) and all(map(has_shape, value, shape))
-    return type(value) in shape
+    return type(value) in shape and (type(value) is not float or isfinite(value))
 
 
 def check_form(problem, records):
