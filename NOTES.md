@@ -12,6 +12,7 @@
 7. A certificate that has been shared still checks, with the same report.
 
 ## Other rules
+- Whether a claim is decided doesn't depend on its variables' units, within README.md's limits.
 - A trajectory "reaches" the target if it's inside at exactly the given time. Passing through it
   earlier doesn't count.
 - Beside SPEC.md's two verdicts there's "disproved", which needs a verified counterexample.
@@ -32,6 +33,9 @@
   parentheses nest less than 1,000 deep.
 - The budget also pays for the steps of pieces that were given up, and of points that were tried as
   counterexamples. Shortening a step until it's accepted costs nothing more.
+- A piece is given up and split once a variable's errors outweigh the piece's own image in it, its
+  target's radius and an eighth of its range, or once it takes four times the steps of any point that
+  has been tried, and at least 30. A point's own errors and ranges raise those bounds.
 - The search takes no step that's shorter than 1e-60 of the time that's left.
 - Every verdict has a certificate. An undecided one holds the pieces that were finished.
 - A certificate doesn't name its problem, so it also serves for any target that its pieces end in.

@@ -10,14 +10,15 @@ Build it with `stet build`, which writes tmp/main. Then:
 
     $ tmp/main prove examples/lorenz.txt --out tmp/lorenz.jsonl
     proved: every trajectory from the starting box is in the target at time 2
-    verified 1 piece in 68 steps, ending in
-      x in [3.421814753204485, 3.457628175674513]
-      y in [5.27831485331434, 5.331390315475547]
-      z in [15.6066636713908, 15.641906406642223]
+    verified 1 piece in 67 steps, ending in
+      x in [3.4204664274707297, 3.4589765014089484]
+      y in [5.276096069102066, 5.3336090996888865]
+      z in [15.606069601579927, 15.642500476453646]
     $ tmp/main check examples/lorenz.txt tmp/lorenz.jsonl
 
 `check` verifies each step against the problem file, and prints the same report.
 [CERTIFICATE.md](CERTIFICATE.md) gives the format and the mathematics, for writing your own checker.
+`prove` writes format 2, and `check` also reads format 1.
 
 | Exit code | Meaning |
 |-|-|
@@ -29,7 +30,7 @@ Build it with `stet build`, which writes tmp/main. Then:
 
 `prove` takes `--budget STEPS`, the most steps to try over all the pieces (200,000 by default), and
 `--order N`, the degree of the Taylor polynomials (4 to 60, and 16 by default). With two or three
-variables, the default budget usually lasts 3 to 10 seconds, and a certificate takes 500 to 800 bytes
+variables, the default budget usually lasts 3 to 10 seconds, and a certificate takes 500 to 850 bytes
 a step. The number of pieces grows quickly with the box's width and dimension.
 
 ## A problem file
@@ -45,15 +46,28 @@ a step. The number of pieces grows quickly with the box's width and dimension.
 Expressions have `+`, `-`, `*`, parentheses, `^` with a whole exponent, and `/` by a number. Numbers
 such as `0.1`, `1e-9` and `8/3` are exact. Each variable needs an equation and a `start`. One with
 no `target` may end anywhere. For equations that depend on time, add `t' = 1`, and for an uncertain
-parameter, add `p' = 0` with its range as its start. Choose units in which the variables are of like
-size, since even a factor of ten can multiply the number of pieces by twenty.
+parameter, add `p' = 0` with its range as its start.
+
+## Units
+Write each variable in any units. **The search measures a variable's errors against the range of
+values that it has covered so far,** from the start of the piece, and never against another
+variable's numbers. So a change of units leaves the verdict and the number of steps as they were, but
+for rounding. The boxes in reports and certificates are in the problem's own units.
+
+The rule has these limits, which can cost pieces or leave a claim undecided, but can't make a verdict
+wrong:
+- A range never shrinks. A variable that has made one large swing is still measured by it afterward,
+  so its later, finer motion may take more pieces than well-chosen units would.
+- Each range should be above about 1e-90, and within a factor of about 1e90 of the others.
+- A variable that stays at exactly 0 has no range. A constant above about 1e20 beside it can make the
+  steps very short, as in `x' = 1e24*y^2` from y = 0.
 
 ## How sure it is
 The proofs are about the checker, which gives the verdict in both modes. They show that it applies
 the tests in CERTIFICATE.md to every piece, step and variable. That the true solution is then in the
 boxes is argued on that page, and only tested.
 
-**Proved,** for the runs that give a verdict:
+**Proved,** for the runs that give a verdict, in both formats:
 - The pieces, finished or still open, cover the starting box exactly, however it's split.
 - The verdict is "proved" only if every starting point is in a piece whose steps were all accepted,
   and whose last box is inside the target.
@@ -67,6 +81,8 @@ boxes is argued on that page, and only tested.
 - An accepted step passed two tests, in every variable: Taylor's formula is strictly inside its
   bounded enclosure, and its end set holds the image. The formula, the image, the frame's inverse
   and a set's box are as the program works them out, which is only tested.
+- If an accepted step has weights, there's a finite one above 0 for each variable. That it has them
+  just when its header says format 2 is only tested.
 - The box that's reported for a proof holds every piece's last box, and a counterexample's is its
   own. The widening for printing moves each end outward. Writing the lines of decimals is only tested.
 - On bounded intervals, a sum, a difference, a product, a square or a division by a count has each
@@ -86,11 +102,13 @@ if one is rejected. So a fault in the search can't make a false verdict or a bad
 
 | What | Against |
 |-|-|
-| The true solution is in the boxes | Closed-form solutions, also with skewed and off-center end sets, and solutions to 50 digits |
+| The true solution is in the boxes | Closed-form solutions, also with skewed and off-center end sets, and solutions to 50 digits, also in units up to 1e150 apart |
 | Reading equations, and their Taylor coefficients and Jacobians | Random polynomials that are differentiated exactly |
 | No control character hides a part of a problem | Each one, at random places in a sample |
 | Matrices, inverses, a set's box, conversions and the rest of the rounding | Exact fractions, in up to five variables |
-| A wrong certificate is rejected, and a good one accepted | Certificates in three variables with each number changed in turn, ones with a part missing or added, and a second checker in Python |
+| A wrong certificate is rejected, and a good one accepted | Certificates in three variables with each number changed in turn, ones with a part missing or added or a meaningless weight, and a second checker in Python, in both formats |
+| A certificate in format 1 still checks | Five that were written before format 2, and one's whole report |
 | The printed decimals are true bounds | Exact fractions, and the second checker's boxes |
-| The search finds a proof or a counterexample, within its budget | Problems whose answer is known, also beside a variable in other units |
+| The search finds a proof or a counterexample, within its budget | Problems whose answer is known |
+| Units don't change the verdict or its cost | Six small problems with every variable in units from 1e-20 to 1e20, and three larger ones with each in turn from 1e-12 to 1e12 |
 | A certificate is saved whole or not at all | Simulated crashes and failing disks |
