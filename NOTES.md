@@ -3,21 +3,31 @@
 ## Rules that must always hold
 1. The true solution is never outside a box that the program gives for it, in any variable, however
    far apart the variables' sizes are. That includes a printed box, with its decimals read exactly.
-2. A claim is called proved only when every piece ends inside the target. Running out of budget is
-   called undecided.
+2. A claim is called proved only when every piece is followed to the claim's time, and ends inside the
+   target if there is one. Running out of budget is called undecided.
 3. The pieces cover the starting box exactly: no starting point is left out, and none is added.
 4. A piece's steps run from time 0 to the claim's time, with no gap and no overlap.
 5. No step is accepted without a verified enclosure, in any format, whoever wrote the certificate.
 6. A certificate that the program writes passes its checking mode, with the same verdict.
 7. A certificate that has been shared still checks, with the same report.
+8. A claim is never called proved if any trajectory breaks a condition at any instant of its window,
+   however briefly, whoever wrote the certificate.
+9. A trajectory that's reported as breaking a condition really does, at the printed time. So does
+   every point of the printed box.
 
 ## Other rules
 - Whether a claim is decided doesn't depend on its variables' units, within README.md's limits.
 - A trajectory "reaches" the target if it's inside at exactly the given time. Passing through it
   earlier doesn't count.
 - Beside SPEC.md's two verdicts there's "disproved", which needs a verified counterexample.
-- The search stops, undecided, at a point that it can't follow to the end, though another point might
-  disprove the claim.
+- With no conditions, the search stops, undecided, at a point that it can't follow to the end, though
+  another point might disprove the claim. With conditions, it goes on looking for one.
+- A trajectory that touches a condition's edge doesn't stop the search for one that clearly breaks the
+  claim. The instant that's reported needn't be the first.
+- A run that's undecided names a condition if that's what the last piece failed on, even when the
+  budget ran out. A trajectory that can't be followed is named first. `check` prints no such line.
+- A step that doesn't show a condition is rejected by its own line, and the message also gives the
+  condition's line in the problem.
 - The certificate's format may change. If its fields or its tests do, its header gives a new number,
   and CERTIFICATE.md and the second checker cover every format. What a format adds is untrusted: a
   value that would make a test unsound or meaningless is rejected, and the message names its line.
@@ -25,7 +35,8 @@
   on the target's edge, even that of a variable that never changes.
 - Each bound is widened by at least 1e-120, and the search doesn't resolve sizes below 1e-100.
 - The time has to be above 0. To go backward, negate the equations.
-- A problem needs at least one `target`. Its lines may come in any order, and none may be repeated.
+- A problem needs a target, a condition or both. Its lines may come in any order, and only a condition
+  may be repeated. No word is reserved, so a variable may be called `always`, `and` or `during`.
 - So that a problem means what its reader sees, its lines end in LF or CR LF. Any other control
   character but a tab is refused, even in a comment, and so is a mark that turns the text's direction.
 - So that a short file can't fill the memory, a number in a problem has to fit a float's range, with
@@ -38,7 +49,8 @@
   has been tried, and at least 30. A point's own errors and ranges raise those bounds.
 - The search takes no step that's shorter than 1e-60 of the time that's left.
 - Every verdict has a certificate. An undecided one holds the pieces that were finished.
-- A certificate doesn't name its problem, so it also serves for any target that its pieces end in.
+- A certificate doesn't name its problem, so it also serves for any target that its pieces end in,
+  and any conditions that its steps show, in any format.
 - A certificate is rejected if a line has a field that's unknown or repeated.
 - A certificate is saved whole or not at all. It replaces the file at `--out`, unless that's the
   problem.
