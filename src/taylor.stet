@@ -2,7 +2,7 @@
 //
 // Time is measured in steps: t runs from 0 to 1 over the step's duration. The coefficients then
 // stay in a float's range, however fast or slow the equations are.
-import ./field { Field }
+import ./field { Field, Node }
 import ./interval { Interval }
 
 pub type Degree = u8 where it >= 1
@@ -11,12 +11,12 @@ pub const whole_step = Interval { low: 0.0, high: 1.0 }
 pub const end_of_step = interval.one
 
 // The coefficients of t^0 to t^degree. A row holds those of one node, and the first rows are the
-// variables'. The other nodes' rows stop one short, since nothing needs their last.
+// variables'. The rows of a field's other nodes stop one short, since nothing needs their last.
 pub type Series { dimension: Size, degree: Degree, duration: Interval, items: List<Interval> }
 
-fn Series.of_zeros(field: Field, degree: Degree, duration: Interval) -> Series {
-  items = List.filled(field.nodes.size * (Int(degree) + 1), interval.zero)
-  Series { dimension: field.dimension(), degree, duration, items }
+fn Series.of_zeros(nodes: [Node], dimension: Size, degree: Degree, duration: Interval) -> Series {
+  items = List.filled(nodes.size * (Int(degree) + 1), interval.zero)
+  Series { dimension, degree, duration, items }
 }
 
 inline fn Series.position(self, node: Size, power: Size) -> Int {
@@ -40,23 +40,10 @@ inline fn Series.row(self, node: Size, power: Size) -> [Interval] {
 pub fn expand(field: Field, box: [Interval], degree: Degree, duration: Interval) -> Series {
   require box.size == field.dimension()
 
-  var series = Series.of_zeros(field, degree, duration)
+  var series = Series.of_zeros(field.nodes, field.dimension(), degree, duration)
   for axis, side in box { series.set(axis, 0, side) }
   for power in 0..Int(degree) {
-    for at, node in field.nodes {
-      value = match node {
-        :variable => continue
-        :constant(number) => if power == 0 { number } else { interval.zero }
-        :negation(a) => series.coefficient(a, power).negated()
-        :sum(a, b) => series.coefficient(a, power).plus(series.coefficient(b, power))
-        :scaled(factor, a) => factor.times(series.coefficient(a, power))
-        :product(a, b) => convolve(series.row(a, power), series.row(b, power))
-        :square(a) => convolve_with_itself(series.row(a, power))
-      }
-
-      series.set(at, power, value)
-    }
-
+    series.evaluate(field.nodes, power)
     series.integrate(field, power)
   }
 
@@ -66,29 +53,81 @@ pub fn expand(field: Field, box: [Interval], degree: Degree, duration: Interval)
 // Returns each coefficient's derivative with respect to one variable's starting value, over the
 // box that this series was expanded from.
 pub fn Series.derivative(self, field: Field, axis: Size) -> Series {
-  var slopes = Series.of_zeros(field, @degree, @duration)
+  var slopes = Series.of_zeros(field.nodes, field.dimension(), @degree, @duration)
   slopes.set(axis, 0, interval.one)
   for power in 0..Int(@degree) {
-    for at, node in field.nodes {
-      slope = match node {
-        :variable | :constant(_) => continue
-        :negation(a) => slopes.coefficient(a, power).negated()
-        :sum(a, b) => slopes.coefficient(a, power).plus(slopes.coefficient(b, power))
-        :scaled(factor, a) => factor.times(slopes.coefficient(a, power))
-        :product(a, b) => {
-          first = convolve(slopes.row(a, power), @row(b, power))
-          first.plus(convolve(@row(a, power), slopes.row(b, power)))
-        }
-        :square(a) => doubled(convolve(@row(a, power), slopes.row(a, power)))
-      }
-
-      slopes.set(at, power, slope)
-    }
-
+    slopes.differentiate(field.nodes, self, power)
     slopes.integrate(field, power)
   }
 
   slopes
+}
+
+// Returns the series of other nodes, such as a condition's, along the same solutions.
+pub fn Series.along(self, nodes: [Node]) -> Series {
+  var series = @variables_for(nodes)
+  for power in 0..=Int(@degree) { series.evaluate(nodes, power) }
+  series
+}
+
+// The derivative of a series that `along` made from these nodes, given that of the solutions.
+pub fn Series.derivative_along(self, nodes: [Node], of_solutions: Series) -> Series {
+  require of_solutions.degree == @degree
+
+  var slopes = of_solutions.variables_for(nodes)
+  for power in 0..=Int(@degree) { slopes.differentiate(nodes, self, power) }
+  slopes
+}
+
+// Returns an interval for each node, which holds its value at every point of the box.
+pub fn values(nodes: [Node], box: [Interval]) -> List<Interval> {
+  var series = Series.of_zeros(nodes, box.size, 1, interval.zero)
+  for axis, side in box { series.set(axis, 0, side) }
+  series.evaluate(nodes, 0)
+  List.filled_by(nodes.size, node => series.coefficient(node, 0))
+}
+
+// A series with room for these nodes, in which only the variables' rows are filled in.
+fn Series.variables_for(self, nodes: [Node]) -> Series {
+  var series = Series.of_zeros(nodes, @dimension, @degree, @duration)
+  for at in 0..@position(@dimension, 0) { series.items[at] = @items[at] }
+  series
+}
+
+// Works out each node's coefficient of one power, from the variables' and the lower powers.
+inline fn Series.evaluate(edit self, nodes: [Node], power: Size) {
+  for at, node in nodes {
+    value = match node {
+      :variable => continue
+      :constant(number) => if power == 0 { number } else { interval.zero }
+      :negation(a) => @coefficient(a, power).negated()
+      :sum(a, b) => @coefficient(a, power).plus(@coefficient(b, power))
+      :scaled(factor, a) => factor.times(@coefficient(a, power))
+      :product(a, b) => convolve(@row(a, power), @row(b, power))
+      :square(a) => convolve_with_itself(@row(a, power))
+    }
+
+    @set(at, power, value)
+  }
+}
+
+// The same, in a series that's the derivative of `original`.
+inline fn Series.differentiate(edit self, nodes: [Node], original: Series, power: Size) {
+  for at, node in nodes {
+    slope = match node {
+      :variable | :constant(_) => continue
+      :negation(a) => @coefficient(a, power).negated()
+      :sum(a, b) => @coefficient(a, power).plus(@coefficient(b, power))
+      :scaled(factor, a) => factor.times(@coefficient(a, power))
+      :product(a, b) => {
+        first = convolve(@row(a, power), original.row(b, power))
+        first.plus(convolve(original.row(a, power), @row(b, power)))
+      }
+      :square(a) => doubled(convolve(original.row(a, power), @row(a, power)))
+    }
+
+    @set(at, power, slope)
+  }
 }
 
 // If the field has the term c t^k, then x has the term duration × c t^(k+1) / (k+1).
@@ -128,8 +167,9 @@ pub fn Series.with_remainder_at(self, next: Series, times: Interval) -> List<Int
   List.filled_by(@dimension, axis => @horner(axis, times, next.coefficient(axis, next.degree)))
 }
 
-fn Series.horner(self, axis: Size, times: Interval, next_coefficient: Interval) -> Interval {
+// One row's polynomial at these times, with one more term.
+pub fn Series.horner(self, node: Size, times: Interval, next_coefficient: Interval) -> Interval {
   var sum = next_coefficient
-  for coefficient in reverse @row(axis, @degree) { sum = sum.times(times).plus(coefficient) }
+  for coefficient in reverse @row(node, @degree) { sum = sum.times(times).plus(coefficient) }
   sum
 }

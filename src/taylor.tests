@@ -1,4 +1,6 @@
 import random
+import scan
+import ./expression { Builder }
 import ./helpers { exact, field_in_xyz, holds, problem_of }
 import ./polynomials
 import ./rational { Rational }
@@ -94,6 +96,32 @@ test "random equations have the coefficients that differentiating them gives" (s
         expect_tight(slope.coefficient(axis, power), rate.derivative(along).at(point).times(scale))
       }
     }
+  }
+}
+
+test "so has another polynomial along their solutions" (seed: u64) {
+  var rng = random.new(seed)
+  written = List.filled_by(4, _ => polynomials.random_expression(edit rng, 2))
+  equations = written[..3].map(each_one => each_one.1)
+  field = field_in_xyz("x' = {written[0].0}; y' = {written[1].0}; z' = {written[2].0}")
+  var input = scan.new(written[3].0), builder = Builder.new(["x", "y", "z"])
+  node = builder.read_polynomial(edit input)
+
+  point = List.filled_by(3, _ => exact("{rng.below(19) - 9}/9"))
+  box = point.map(x => Interval.of(x))
+  solutions = expand(field, box, 3, Interval.of(exact("1/3")))
+  series = solutions.along(builder.nodes)
+  var rate = written[3].1, scale = exact("1")
+  expect_tight(values(builder.nodes, box)[node], rate.at(point))
+  for power in 0..=3 {
+    expect_tight(series.coefficient(node, power), rate.at(point).times(scale))
+    for axis in 0..3 {
+      slopes = series.derivative_along(builder.nodes, solutions.derivative(field, axis))
+      expect_tight(slopes.coefficient(node, power), rate.derivative(axis).at(point).times(scale))
+    }
+
+    rate = rate.rate_along(equations)
+    scale = scale.times(exact("1/{3 * (power + 1)}"))
   }
 }
 
