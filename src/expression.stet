@@ -4,6 +4,7 @@ import scan { Scanner }
 import ./field { Node }
 import ./interval { Interval }
 import ./rational { Rational }
+import ./region { Side }
 
 // Without a limit, a few nested powers would fill the memory. This is over 1,200 digits.
 const max_constant_bits = 4096
@@ -14,7 +15,7 @@ const name_characters = ascii_set_where(c => c.is_letter() or c.is_digit() or c 
 // What a part of an expression comes to.
 type Term = constant(Rational) | node(Size)
 
-// Collects the nodes of all the equations.
+// Collects the nodes of all the equations, or of one condition.
 pub type Builder { variables: List<Text>, pub readonly nodes: List<Node> }
 
 pub fn Builder.new(variables: [Text]) -> Builder {
@@ -25,6 +26,34 @@ pub fn Builder.new(variables: [Text]) -> Builder {
 pub fn Builder.read_polynomial(edit self, edit input: Scanner) -> Size {
   term = @read_sum(edit input)
   @node_for(term)
+}
+
+// Reads "P <= Q", "P >= Q" or "P in [a, b]". Returns the positions of one or two nodes, which are
+// all at most 0 just where the test holds.
+pub fn Builder.read_test(edit self, edit input: Scanner) -> List<Size> {
+  left = @read_sum(edit input)
+  if eat_word(edit input, "in") {
+    start = token_start(edit input)
+    range = read_range(edit input) else fail input.error_at(start, "the range is empty")
+    below = @difference(:constant(range.low), left)
+    above = @difference(left, :constant(range.high))
+    return [below, above]
+  }
+
+  is_at_most = input.eat_token("<=")
+  if not is_at_most and not input.eat_token(">=") { fail input.error("expected <=, >= or in") }
+  right = @read_sum(edit input)
+  [if is_at_most { @difference(left, right) } else { @difference(right, left) }]
+}
+
+// Reads "[1, 2]". Returns none if the ends are the wrong way round.
+pub fn read_range(edit input: Scanner) -> Side? {
+  input.expect_token("[")
+  low = read_constant(edit input)
+  input.expect_token(",")
+  high = read_constant(edit input)
+  input.expect_token("]")
+  if high.is_below(low) { none } else { Side { low, high } }
 }
 
 pub fn read_constant(edit input: Scanner) -> Rational {
@@ -39,6 +68,8 @@ pub fn read_name(edit input: Scanner) -> Text? {
   if first.is_digit() or not name_characters.has(first) { return none }
   input.eat_while(name_characters)
 }
+
+pub fn eat_word(edit input: Scanner, word: Str) -> Bool { input.eat_keyword(word, name_characters) }
 
 pub fn token_start(edit input: Scanner) -> Size {
   _ = input.skip_to_token()
@@ -155,6 +186,12 @@ fn Builder.add(edit self, left: Term, right: Term) -> Term {
   first = @node_for(left)
   second = @node_for(right)
   :node(@push(:sum(first, second)))
+}
+
+fn Builder.difference(edit self, left: Term, right: Term) -> Size {
+  negated = @negate(right)
+  term = @add(left, negated)
+  @node_for(term)
 }
 
 fn Builder.multiply(edit self, left: Term, right: Term) -> Term {

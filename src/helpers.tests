@@ -1,3 +1,5 @@
+import scan
+import ./condition { Condition, Kind }
 import ./field { Field }
 import ./interval { Interval }
 import ./problem { Problem }
@@ -33,4 +35,14 @@ pub fn problem_of(text: Str) -> Problem { problem.parse(text.replace(";", "\n"))
 pub fn field_in_xyz(equations: Str) -> Field {
   boxes = "start x in [0, 0]; start y in [0, 0]; start z in [0, 0]; target x in [0, 0]"
   problem_of("{equations}; {boxes}; time 1").field
+}
+
+// Reads an `always` or `never` line about x, y and z.
+pub fn condition_of(text: Str) -> Condition {
+  var input = scan.new(text)
+  kind: Kind = if input.eat("always") { :always } else { :never_all }
+  _ = input.eat("never")
+  parsed = condition.read_condition(edit input, 1, kind, ["x", "y", "z"])
+  input.expect_end()
+  parsed
 }

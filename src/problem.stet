@@ -1,6 +1,6 @@
 // A problem file: the equations, the starting box, the target and the time.
 import scan { Scanner }
-import ./expression { Builder, read_constant, read_name, token_start }
+import ./expression { Builder, read_constant, read_name, read_range, token_start }
 import ./field { Field }
 import ./rational { Rational }
 import ./region { Region, Side }
@@ -121,13 +121,8 @@ fn read_side(edit input: Scanner, variables: [Text], edit sides: [Side?]) {
   }
 
   input.expect_token("in")
-  input.expect_token("[")
-  low = read_constant(edit input)
-  input.expect_token(",")
-  high = read_constant(edit input)
-  input.expect_token("]")
-  if high.is_below(low) { fail input.error_at(start, "the range of {name} is empty") }
-  sides[axis] = Side { low, high }
+  sides[axis] =
+    read_range(edit input) else fail input.error_at(start, "the range of {name} is empty")
 }
 
 fn Draft.finish(self) -> Problem {
