@@ -44,7 +44,7 @@ pub fn difference(left: Matrix, right: Matrix) -> Matrix {
   List.filled_by(left.size, i => subtract(left[i], right[i]))
 }
 
-fn dot(left: [Interval], right: [Interval]) -> Interval {
+pub fn dot(left: [Interval], right: [Interval]) -> Interval {
   require left.size == right.size
 
   var sum = interval.zero

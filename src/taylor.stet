@@ -27,6 +27,8 @@ pub inline fn Series.coefficient(self, node: Size, power: Size) -> Interval {
   @items[@position(node, power)]
 }
 
+pub fn Series.last_coefficient(self, node: Size) -> Interval { @coefficient(node, @degree) }
+
 inline fn Series.set(edit self, node: Size, power: Size, value: Interval) {
   @items[@position(node, power)] = value
 }
@@ -164,7 +166,7 @@ pub fn Series.at(self, times: Interval) -> List<Interval> {
 pub fn Series.with_remainder_at(self, next: Series, times: Interval) -> List<Interval> {
   require next.degree == Int(@degree) + 1
 
-  List.filled_by(@dimension, axis => @horner(axis, times, next.coefficient(axis, next.degree)))
+  List.filled_by(@dimension, axis => @horner(axis, times, next.last_coefficient(axis)))
 }
 
 // One row's polynomial at these times, with one more term.
