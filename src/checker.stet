@@ -105,10 +105,12 @@ fn close_piece(edit ledger: Ledger, piece: OpenPiece) {
 
 // `line` is that of the split or the piece. A step's flaw is reported on the step's own line.
 fn rejection(line: Int, flaw: ledger.Flaw) -> Rejection {
-  (lines_below, message) = match flaw {
+  (lines_below, message): (Int, Text) = match flaw {
     :no_piece_waits => (0, "the starting box is already covered")
     :bad_cut => (0, "the split isn't strictly inside the piece that's next")
     :wrong_piece => (0, "this isn't the piece that's next")
+    :may_break_condition(lapse) =>
+      (lapse.at + 1, "the step may break the condition on line {lapse.line} of the problem")
     :misses_target => (0, "the piece doesn't end inside the target")
     :starts_elsewhere => (0, "the counterexample isn't inside the starting box")
     :may_reach_target => (0, "the counterexample doesn't end outside the target")

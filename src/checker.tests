@@ -110,6 +110,24 @@ test "the problem decides what's claimed, and the certificate doesn't" {
     == "4: the solutions may miss the step's end set"
 }
 
+test "every piece has to show every condition, in the step that meets its window" {
+  (condition, line) = each(
+    ("always x <= 1.9", 7),
+    ("never x in [1e-9, 2e-9]", 4),
+    ("always x <= 1.4 during [0.95, 0.95]", 5),
+    ("always x >= 0.1 during [0, 0]", 4),
+    ("never x >= 1.99 during [1, 1]", 7),
+  )
+
+  expect outcome(sample(), "{drift}; always x >= -0.02; {condition}")
+    == "{line}: the step may break the condition on line 6 of the problem"
+}
+
+test "a certificate in an old format serves for conditions that it shows" {
+  condition = each("always x in [-0.02, 2.02]", "never x <= 0.7 during [0.75, 1]")
+  expect outcome(sample(), "{drift}; {condition}") == "proved"
+}
+
 test "no line can be left out" {
   var lines = sample()
   _ = lines.remove(each(0..lines.size))

@@ -14,6 +14,7 @@ pub type Flaw =
   | bad_cut
   | wrong_piece
   | bad_tube(tube.Flaw)
+  | may_break_condition(tube.Lapse)
   | misses_target
   | starts_elsewhere
   | may_reach_target
@@ -93,11 +94,12 @@ pub fn Ledger.split(edit self, axis: Size, at: Rational) {
   @waiting.push_back(upper)
 }
 
-// Settles the first waiting piece, if the tube takes it into the target.
+// Settles the first waiting piece, if the tube keeps the conditions and ends in the target.
 pub fn Ledger.settle(edit self, piece: Region, tube: Tube) {
   first = @waiting.first() else fail Flaw.no_piece_waits
   if piece != first { fail Flaw.wrong_piece }
   end = tube.verify(@problem, @order, piece) catch flaw { fail Flaw.bad_tube(flaw) }
+  if tube.first_lapse(@problem, @order) is some(lapse) { fail Flaw.may_break_condition(lapse) }
   if not region.is_inside(end, @problem.target) { fail Flaw.misses_target }
 
   _ = @waiting.pop_front()

@@ -10,7 +10,7 @@ import ./report
 import ./search { Obstacle }
 import ./step { Order }
 
-// Proves that every trajectory from a starting box is in a target at a given time.
+// Proves that every trajectory from a starting box keeps some conditions, or ends in a target.
 data Options { command: Command }
 
 type Command =

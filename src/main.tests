@@ -159,3 +159,36 @@ test "a certificate in format 1 whose last center has been moved is rejected" wi
       == refusal(4, "certificate rejected: line 5: the solutions may miss the step's end set")
   })
 }
+
+test "a certificate is rejected for a condition that's broken between its steps' ends"
+    with scenarios {
+  with_tool(() => {
+    write_file("swing", "{swing}\nnever y in [-0.2, -0.1]\n")
+    write_file("proof", shared_proof.join("\n"))
+    message = "line 3: the step may break the condition on line 7 of the problem"
+    expect run_command("check swing proof") == refusal(4, "certificate rejected: {message}")
+  })
+}
+
+test "a proof says that the conditions are kept, and mentions a target if there is one"
+    with scenarios {
+  with_tool(() => {
+    (text, ending) =
+      each((decay, ", and is then in the target"), (decay.replace("target", "#"), ""))
+    write_file("bounded", "{text}always x <= 3\n")
+    result = run_command("prove bounded -o proof")
+    [verdict, counts, box] = result.stdout.lines() else panic("{result.stdout}")
+    expect verdict
+      == "proved: every trajectory from the starting box keeps the conditions up to time 1{ending}"
+    expect counts.starts_with("verified 1 piece in ") and box.starts_with("  x in [0.367879")
+    expect result.exit_code == 0 and run_command("check bounded proof") == result
+  })
+}
+
+test "a window that outlasts the problem is refused by its line" with scenarios {
+  with_tool(() => {
+    write_file("late", "x' = 1\nstart x in [0, 0]\nalways x <= 5 during [0.5, 1.5]\ntime 1\n")
+    expect run_command("prove late --out proof")
+      == refusal(2, "bad problem: line 3: the window ends after time 1")
+  })
+}

@@ -1,18 +1,22 @@
-// A problem file: the equations, the starting box, the target and the time.
+// A problem file: the equations, the starting box, the target, the conditions and the time.
 import scan { Scanner }
+import ./condition { Condition, read_condition }
 import ./expression { Builder, read_constant, read_name, read_range, token_start }
 import ./field { Field }
 import ./rational { Rational }
 import ./region { Region, Side }
 
-// The claim is that every solution from `start` is in `target` at `time`.
+// The claim is that every solution from `start` keeps the conditions, and is in `target` at `time`.
 pub data Problem {
   variables: List<Text>,
   field: Field,
   start: Region,
   target: List<Side?>,  // A variable with no side may end anywhere.
+  conditions: List<Condition>,
   time: Rational,
 }
+
+pub fn Problem.has_target(self) -> Bool { @target.any(side => side is not none) }
 
 pub data ProblemError { message: Text }
 
@@ -23,6 +27,7 @@ type Draft {
   derivatives: List<Size?>,
   start: List<Side?>,
   target: List<Side?>,
+  conditions: List<Condition> = [],
   time: Rational? = none,
 }
 
@@ -32,7 +37,7 @@ pub fn parse(text: Str) -> Problem {
   var draft = Draft.new(declared_variables(lines))
   for index, line in lines {
     var input = scanner_for(line)
-    draft.read_statement(edit input) catch error {
+    draft.read_statement(edit input, index + 1) catch error {
       message = match error {
         scan.ParseError(found) => "line {index + 1}, column {found.column}: {found.message}"
         TooDeep(_) => "line {index + 1}: the parentheses are nested too deeply"
@@ -81,7 +86,7 @@ fn Draft.new(variables: [Text]) -> Draft {
   }
 }
 
-fn Draft.read_statement(edit self, edit input: Scanner) {
+fn Draft.read_statement(edit self, edit input: Scanner, line: Size) {
   if input.skip_to_token() is none { return }
   start = input.offset()
   word = read_name(edit input) else ""
@@ -96,6 +101,10 @@ fn Draft.read_statement(edit self, edit input: Scanner) {
     read_side(edit input, @variables, edit @start)
   } else if word == "target" {
     read_side(edit input, @variables, edit @target)
+  } else if word == "always" {
+    @conditions.push(read_condition(edit input, line, :always, @variables))
+  } else if word == "never" {
+    @conditions.push(read_condition(edit input, line, :never_all, @variables))
   } else if word == "time" {
     if @time is not none { fail input.error_at(start, "the time is given twice") }
     time = read_constant(edit input)
@@ -105,7 +114,7 @@ fn Draft.read_statement(edit self, edit input: Scanner) {
 
     @time = time
   } else {
-    fail input.error_at(start, "expected an equation, start, target or time")
+    fail input.error_at(start, "expected an equation, start, target, always, never or time")
   }
 
   input.expect_end()
@@ -132,9 +141,18 @@ fn Draft.finish(self) -> Problem {
     start.push(side else fail ProblemError { message: "{@variables[axis]} has no start" })
   }
 
-  if @target.all(side => side is none) { fail ProblemError { message: "there's no target" } }
+  if @target.all(side => side is none) and @conditions.is_empty() {
+    fail ProblemError { message: "there's no target or condition" }
+  }
+
   time = @time else fail ProblemError { message: "there's no time" }
+  for condition in @conditions {
+    if condition.window is some(window) and time.is_below(window.high) {
+      fail ProblemError { message: "line {condition.line}: the window ends after time {time}" }
+    }
+  }
+
   derivatives = @derivatives.map(node => node else panic("an equation declared each variable"))
   field = Field { nodes: @builder.nodes, derivatives }
-  Problem { variables: @variables, field, start, target: @target, time }
+  Problem { variables: @variables, field, start, target: @target, conditions: @conditions, time }
 }

@@ -1,6 +1,7 @@
 // What's printed about a checked certificate.
 import ./interval { Interval }
 import ./ledger { Ledger, Verdict }
+import ./problem { Problem }
 import ./search { Obstacle }
 
 pub table exit_code(verdict: Verdict) -> u8 {
@@ -31,7 +32,7 @@ pub fn summary(ledger: Ledger) -> Text {
   match ledger.verdict() {
     :proved => {
       ends = ledger.ends else panic("a proof has a piece")
-      "proved: every trajectory from the starting box is in the target at time {time}\n"
+      "proved: every trajectory from the starting box {claim_of(ledger.problem)}\n"
         + "verified {pieces}, ending in\n"
         + box_lines(ledger.problem.variables, ends)
     }
@@ -49,6 +50,12 @@ pub fn summary(ledger: Ledger) -> Text {
         + "verified {pieces}, with {ledger.waiting.size.with_noun("piece", "pieces")} left open\n"
     }
   }
+}
+
+fn claim_of(problem: Problem) -> Text {
+  if problem.conditions.is_empty() { return "is in the target at time {problem.time}" }
+  ending = if problem.has_target() { ", and is then in the target" } else { "" }
+  "keeps the conditions up to time {problem.time}{ending}"
 }
 
 pub fn explanation(obstacle: Obstacle) -> Text {

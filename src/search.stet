@@ -57,7 +57,9 @@ fn Search.run<E>(edit self, emit: fn(Record) fails E) -> Outcome {
     tolerance: read Tolerance? = if axes.is_empty() { none } else { @tolerance }
     attempt = follow.follow(@problem, @order, piece, tolerance, edit @budget)
     if attempt.ending == :out_of_budget { return :undecided(:out_of_budget) }
-    if attempt.end_box() is some(end) and region.is_inside(end, @problem.target) {
+    if attempt.end_box() is some(end)
+        and region.is_inside(end, @problem.target)
+        and attempt.tube.first_lapse(@problem, @order) is none {
       emit(:piece(Piece.of(piece, attempt.tube)))
       for step in attempt.tube.steps { emit(:step(step)) }
       continue

@@ -1,5 +1,6 @@
 // The chain of steps that takes one piece from time 0 to the problem's time, and its check.
 import ./interval { Interval }
+import ./passage
 import ./problem { Problem }
 import ./rational { Rational, at_most }
 import ./region { Region }
@@ -53,6 +54,22 @@ pub fn Tube.verify(self, problem: Problem, order: Order, piece: Region) -> List<
 
   if @steps.is_empty() or @last_time() != problem.time { fail Flaw.wrong_end_time }
   @last_set().hull()
+}
+
+// A step's position, and the line of a condition that it doesn't show to be kept.
+pub data Lapse { at: Size, line: Size }
+
+// Returns none if a verified tube's solutions keep every condition, at every instant.
+pub fn Tube.first_lapse(self, problem: Problem, order: Order) -> Lapse? {
+  if problem.conditions.is_empty() { return none }
+  for at, next in @steps {
+    start = @set_after(at)
+    if passage.unshown_line(problem.field, order, start, next, problem.conditions) is some(line) {
+      return Lapse { at, line }
+    }
+  }
+
+  none
 }
 
 // A tube that has no steps yet.
