@@ -6,8 +6,9 @@ import ./region { Region }
 import ./step { Order, Step }
 import ./tube { Tube }
 
-// Format 2 gives each step weights, and is otherwise the same as format 1.
-pub type Format = Int where 1 <= it <= 2
+// Format 2 gives each step weights, and is otherwise the same as format 1. Format 3 adds the
+// breach.
+pub type Format = Int where 1 <= it <= 3
 
 pub type Record =
   | header(Header)
@@ -16,6 +17,7 @@ pub type Record =
   | counterexample(Piece)
   | step(Step)
   | verdict(Conclusion)
+  | breach(Piece)
 
 pub data Header { format: Int, variables: List<Text>, order: Order }
 pub data Split { axis: Size, at: Rational }

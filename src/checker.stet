@@ -8,12 +8,15 @@ import ./tube { Tube }
 
 pub data Rejection { line: Int, message: Text }
 
-// A piece whose steps are still being read, and the line that it began on.
-type OpenPiece { line: Int, box: Region, tube: Tube, is_counterexample: Bool }
+// What a tube is meant to show.
+type Purpose = piece | counterexample | breach
 
-fn OpenPiece.new(line: Int, piece: Piece, is_counterexample: Bool) -> OpenPiece {
+// A piece whose steps are still being read, and the line that it began on.
+type OpenPiece { line: Int, box: Region, tube: Tube, purpose: Purpose }
+
+fn OpenPiece.new(line: Int, piece: Piece, purpose: Purpose) -> OpenPiece {
   tube = Tube { center: piece.center, radius: piece.radius, steps: [] }
-  OpenPiece { line, box: piece.box, tube, is_counterexample }
+  OpenPiece { line, box: piece.box, tube, purpose }
 }
 
 pub type Checker {
@@ -54,12 +57,22 @@ pub fn Checker.read_line(edit self, text: [u8]) {
   match take record {
     :header(_) => fail Rejection { line, message: "there's a second header" }
     :split(split) => ledger.split(split.axis, split.at) catch flaw { fail rejection(line, flaw) }
-    :piece(piece) => @open_piece = OpenPiece.new(line, piece, is_counterexample: false)
-    :counterexample(piece) => @open_piece = OpenPiece.new(line, piece, is_counterexample: true)
+    :piece(piece) => @open_piece = OpenPiece.new(line, piece, :piece)
+    :counterexample(piece) => @open_piece = OpenPiece.new(line, piece, :counterexample)
+    :breach(piece) => {
+      if @format != 3 {
+        fail Rejection { line, message: "only format 3 has a breach" }
+      }
+
+      @open_piece = OpenPiece.new(line, piece, :breach)
+    }
     :step(step) => {
       edit piece = @open_piece else fail Rejection { line, message: "the step belongs to no piece" }
       if (step.weights is none) != (@format == 1) {
-        fail Rejection { line, message: "a step has weights in format 2, and none in format 1" }
+        fail Rejection {
+          line,
+          message: "a step has weights in formats 2 and 3, and none in format 1",
+        }
       }
 
       piece.tube.steps.push(step)
@@ -93,10 +106,10 @@ fn open_ledger(problem: Problem, header: Header) -> Ledger {
 
 fn close_piece(edit ledger: Ledger, piece: OpenPiece) {
   {
-    if piece.is_counterexample {
-      ledger.refute(piece.box, piece.tube)
-    } else {
-      ledger.settle(piece.box, piece.tube)
+    match piece.purpose {
+      :piece => ledger.settle(piece.box, piece.tube)
+      :counterexample => ledger.refute(piece.box, piece.tube)
+      :breach => ledger.refute_by_breach(piece.box, piece.tube)
     }
   } catch flaw {
     fail rejection(piece.line, flaw)
@@ -114,6 +127,8 @@ fn rejection(line: Int, flaw: ledger.Flaw) -> Rejection {
     :misses_target => (0, "the piece doesn't end inside the target")
     :starts_elsewhere => (0, "the counterexample isn't inside the starting box")
     :may_reach_target => (0, "the counterexample doesn't end outside the target")
+    :ends_too_late => (0, "the breach's steps go past the problem's time")
+    :may_keep_conditions => (0, "the breach doesn't end in a box that wholly breaks a condition")
     :bad_tube(:misses_piece) => (0, "the center and the radius don't cover the piece")
     :bad_tube(:wrong_end_time) => (0, "the piece's steps don't end at the problem's time")
     :bad_tube(:gap(at)) => (at + 1, "the step doesn't start at the time that has been reached")

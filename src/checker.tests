@@ -66,7 +66,7 @@ expect outcome(sample()[..1] + sample()) == "2: there's a second header"
 expect outcome(sample()[..2] + sample()[3..]) == "3: the step belongs to no piece"
 expect outcome(sample()[..7] + sample()[5..]) == "8: the starting box is already covered"
 
-expect edited(1, ":1,", ":3,") == "1: format 3 isn't known"
+expect edited(1, ":1,", ":4,") == "1: format 4 isn't known"
 expect edited(1, ":1,", ":0,") == "1: format 0 isn't known"
 expect edited(1, `"x"`, `"y"`) == "1: the variables aren't the problem's, in the same order"
 expect edited(2, "1/2", "1") == "2: the split isn't strictly inside the piece that's next"
@@ -95,7 +95,7 @@ expect weighted(each("[0]", "[-0.0]", "[-1]", "[1e-400]", "[]", "[1,1]"))
 expect weighted(each("[1e999]", `["NaN"]`, "[null]", "null", "1")).starts_with("5: \"weights")
 
 test "a step in the other format than its header's is rejected" {
-  message = "a step has weights in format 2, and none in format 1"
+  message = "a step has weights in formats 2 and 3, and none in format 1"
   expect edited(1, ":1,", ":2,") == "4: {message}"
   expect edited(5, "]}}", `]},"weights":[1]}`) == "5: {message}"
   expect edited(5, "]}}", `]},"weights":null}`).starts_with("5: \"weights")
@@ -166,6 +166,54 @@ test "a counterexample disproves only a claim that it breaks" {
   expect outcome(lines) == "2: the counterexample doesn't end outside the target"
   expect outcome(lines, drift.replace("[0, 1]", "[0, 0.9]"))
     == "2: the counterexample isn't inside the starting box"
+}
+
+// The solutions from [0, 1/2], which are in [0.489, 1.011] after one step, as a breach.
+fn breach_after(step_count: Size) -> List<Text> {
+  [sample()[0].replace(":1,", ":3,"), sample()[2].replace("piece", "breach")]
+    + sample()[3..3 + step_count].map(line => line.replace("]}}", `]},"weights":[1]}`))
+    + [`{"type":"verdict","verdict":"disproved"}`]
+}
+
+test "a breach may stop at any instant of a window, even the first" {
+  (step_count, condition) = each(
+    (0, "never x <= 0.52"),
+    (0, "always x >= 0.52 during [0, 0]"),
+    (1, "never x in [0.48, 1.02] during {each("[0, 1/2]", "[1/2, 1/2]", "[1/2, 1]")}"),
+    (2, "always x >= 0 and x^2 <= 0.9"),
+  )
+
+  expect outcome(breach_after(step_count), "{drift}; always x <= 9; {condition}") == "disproved"
+}
+
+test "a breach is rejected unless its whole box breaks a condition, in that one's window" {
+  condition = each(
+    "",
+    "never x in [0.49, 1.02]",
+    "never x in [0.48, 1.02] and x <= 1.01",
+    "always x <= 0.49",
+    "always x <= 0 during [0, 0.5 - 1e-40]",
+    "always x <= 0 during [0.5 + 1e-40, 1]",
+  )
+
+  expect outcome(breach_after(1), "{drift}; {condition}")
+    == "2: the breach doesn't end in a box that wholly breaks a condition"
+}
+
+test "a breach has to start in the box, be verified, stop in time and be in format 3" {
+  (lines, text) = (breach_after(2), "{drift}; always x <= 0")
+  expect outcome(lines, text.replace("[0, 1]", "[0.001, 1]"))
+    == "2: the counterexample isn't inside the starting box"
+  expect outcome(lines, text.replace("= 1", "= 1.1"))
+    == "3: the solutions may miss the step's end set"
+  expect outcome(lines[..2] + lines[3..], text)
+    == "3: the step doesn't start at the time that has been reached"
+  expect outcome(breach_after(0).map(line => line.replace("0.26", "0.2")), text)
+    == "2: the center and the radius don't cover the piece"
+  expect outcome(lines, text.replace("time 1", "time 0.999"))
+    == "2: the breach's steps go past the problem's time"
+  expect outcome(lines.map(line => line.replace(":3,", each(":1,", ":2,"))), text)
+    == "2: only format 3 has a breach"
 }
 
 expect ending_with(1, "disproved")

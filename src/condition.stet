@@ -73,5 +73,20 @@ pub fn Condition.is_broken_by(self, excesses: [Interval]) -> Bool {
   }
 }
 
+// Whether every point of the box breaks it. That has to be true of the box in a report too, which
+// is widened once for printing, and may then be written as decimals that are a little wider again.
+pub fn Condition.is_broken_in(self, box: [Interval]) -> Bool {
+  @is_broken_by(@excesses_over(box.map(side => side.outward().outward())))
+}
+
+// Returns the line of the first condition that the whole box breaks, if it's reached at this time.
+pub fn broken_line(conditions: [Condition], time: Rational, box: [Interval]) -> Size? {
+  for condition in conditions {
+    if condition.applies_at(time) and condition.is_broken_in(box) { return condition.line }
+  }
+
+  none
+}
+
 fn all_hold(excesses: [Interval]) -> Bool { excesses.all(excess => excess.high <= 0.0) }
 fn one_fails(excesses: [Interval]) -> Bool { excesses.any(excess => excess.low > 0.0) }

@@ -65,6 +65,9 @@ inline fn widened(low: F64, high: F64) -> Interval {
   Interval { low: down(low), high: up(high) }
 }
 
+// One widening more, on each side.
+pub fn Interval.outward(self) -> Interval { Interval { low: down(@low), high: up(@high) } }
+
 pub fn Interval.point(x: F64) -> Interval { Interval { low: x, high: x } }
 
 pub fn Interval.within(radius: F64) -> Interval { Interval { low: -radius, high: radius } }

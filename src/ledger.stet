@@ -1,8 +1,9 @@
 // Keeps account of the starting box: which pieces are settled, and which still wait. Every verdict
 // comes from here.
+import ./condition
 import ./interval { Interval }
 import ./problem { Problem }
-import ./rational { Rational }
+import ./rational { Rational, at_most }
 import ./region { Region, has_point, lies_inside, lies_outside }
 import ./step { Order }
 import ./tube { Tube }
@@ -18,9 +19,15 @@ pub type Flaw =
   | misses_target
   | starts_elsewhere
   | may_reach_target
+  | ends_too_late
+  | may_keep_conditions
 
-// A part of the starting box, and a box outside the target that its solutions end in.
-pub data Counterexample { start: Region, end: List<Interval> }
+// A part of the starting box, and a box that its solutions reach. That box breaks a condition if
+// there's a breach, and otherwise it's outside the target at the problem's time.
+pub data Counterexample { start: Region, end: List<Interval>, breach: Breach? }
+
+// The line of the condition that's broken, and when.
+pub data Breach { line: Size, time: Rational }
 
 // The ledger doesn't keep these, but its claims speak of them.
 data Settled { piece: Region, tube: Tube, end: List<Interval> }
@@ -65,11 +72,20 @@ spec fn Settled.ends_inside(self, problem: Problem, order: Order) -> Bool {
 
 spec fn Counterexample.is_shown_by(self, tube: Tube, problem: Problem, order: Order) -> Bool {
   opaque
-  tube.carries(problem, order, @start)
-    and identical(@end, tube.last_set().hull())
-    and lies_outside(@end, problem.target)
+  identical(@end, tube.last_set().hull())
     and every point: List<Rational> {
       if has_point(@start, point) { has_point(problem.start, point) }
+    }
+    and if @breach is some(breach) {
+      tube.carries_until(problem, order, @start, breach.time)
+        and at_most(breach.time, problem.time)
+        and any broken in problem.conditions {
+          broken.line == breach.line
+            and broken.applies_at(breach.time)
+            and broken.is_broken_in(@end)
+        }
+    } else {
+      tube.carries(problem, order, @start) and lies_outside(@end, problem.target)
     }
 }
 
@@ -124,7 +140,21 @@ pub fn Ledger.refute(edit self, part: Region, tube: Tube) {
   if not region.is_part_of(part, @problem.start) { fail Flaw.starts_elsewhere }
   end = tube.verify(@problem, @order, part) catch flaw { fail Flaw.bad_tube(flaw) }
   if not region.is_outside(end, @problem.target) { fail Flaw.may_reach_target }
-  @counterexample = Counterexample { start: part, end }
+  @counterexample = Counterexample { start: part, end, breach: none }
+  @refuting_tube = proof_only(tube)
+}
+
+// Disproves the claim, if the tube stops where a part of the starting box wholly breaks a
+// condition.
+pub fn Ledger.refute_by_breach(edit self, part: Region, tube: Tube) {
+  claim if fails { identical(self, old self) }
+
+  if not region.is_part_of(part, @problem.start) { fail Flaw.starts_elsewhere }
+  end = tube.verify_so_far(@problem, @order, part) catch flaw { fail Flaw.bad_tube(flaw) }
+  time = tube.last_time()
+  if @problem.time.is_below(time) { fail Flaw.ends_too_late }
+  line = condition.broken_line(@problem.conditions, time, end) else fail Flaw.may_keep_conditions
+  @counterexample = Counterexample { start: part, end, breach: Breach { line, time } }
   @refuting_tube = proof_only(tube)
 }
 

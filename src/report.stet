@@ -1,6 +1,6 @@
 // What's printed about a checked certificate.
 import ./interval { Interval }
-import ./ledger { Ledger, Verdict }
+import ./ledger { Counterexample, Ledger, Verdict }
 import ./problem { Problem }
 import ./search { Obstacle }
 
@@ -27,7 +27,6 @@ pub fn summary(ledger: Ledger) -> Text {
     result.ends_with(box_lines(ledger.problem.variables, found.end))
   }
 
-  time = ledger.problem.time
   pieces = "{ledger.piece_count.with_noun("piece", "pieces")} in {ledger.step_count.with_noun("step", "steps")}"
   match ledger.verdict() {
     :proved => {
@@ -38,12 +37,13 @@ pub fn summary(ledger: Ledger) -> Text {
     }
     :disproved => {
       found = ledger.counterexample else panic("a disproof has a counterexample")
-      var text = "disproved: a trajectory is outside the target at time {time}\nit starts in\n"
+      var text = "disproved: a trajectory {fault_of(found, ledger.problem)}\nit starts in\n"
       for axis, side in found.start {
         text.add("  {ledger.problem.variables[axis]} in [{side.low}, {side.high}]\n")
       }
 
-      text + "and ends in\n" + box_lines(ledger.problem.variables, found.end)
+      text.add(if found.breach is none { "and ends in\n" } else { "and is then in\n" })
+      text + box_lines(ledger.problem.variables, found.end)
     }
     :undecided => {
       "undecided: the claim may be true or false\n"
@@ -56,6 +56,11 @@ fn claim_of(problem: Problem) -> Text {
   if problem.conditions.is_empty() { return "is in the target at time {problem.time}" }
   ending = if problem.has_target() { ", and is then in the target" } else { "" }
   "keeps the conditions up to time {problem.time}{ending}"
+}
+
+fn fault_of(found: Counterexample, problem: Problem) -> Text {
+  breach = found.breach else return "is outside the target at time {problem.time}"
+  "breaks the condition on line {breach.line} at time {breach.time}"
 }
 
 pub fn explanation(obstacle: Obstacle) -> Text {
@@ -80,5 +85,5 @@ fn printed_bounds(side: Interval) -> Interval {
   claim result.covers(side)
   claim if side.low <= side.high { result.surrounds(side.low) and result.surrounds(side.high) }
 
-  Interval { low: interval.down(side.low), high: interval.up(side.high) }
+  side.outward()
 }

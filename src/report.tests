@@ -104,5 +104,40 @@ test "a counterexample's start is printed exactly, and its end holds its solutio
   expect is_just_around(printed_side(y, "y"), side("3.5", "4"))
 }
 
+test "a breach is reported with its condition's line, its exact time and its box" {
+  text = "x' = 1; start x in [0, 1]; always x <= 5; # x passes 1.2; always x <= 1.2; time 1"
+  var ledger = Ledger.new(problem_of(text), 8)
+  part: Region = [side("0.9", "1")]
+  tube =
+    tube_for(Ledger.new(problem_of("x' = 1; start x in [0, 1]; always x <= 5; time 1/3"), 8), part)
+  ledger.refute_by_breach(part, tube)
+  printed = summary(ledger)
+  expect printed.lines()[..4] == [
+    "disproved: a trajectory breaks the condition on line 5 at time 1/3",
+    "it starts in",
+    "  x in [0.9, 1]",
+    "and is then in",
+  ]
+
+  expect printed.lines() is [_, _, _, _, x]
+    and is_just_around(printed_side(x, "x"), side("37/30", "4/3"))
+}
+
+// The edge is put at each of the floats that are just below the box, in turn.
+test "a box that breaks a condition still does as it's printed" (x: F64) {
+  if not (x.abs() < 1e300) { return }
+  var edge = x
+  for _ in 0..12 {
+    edge = interval.down(edge)
+    if helpers.condition_of("always x <= {edge}").is_broken_in([Interval.point(x); 3]) {
+      printed = printed_side(box_lines(["x"], [Interval.point(x)]).trim_end(), "x")
+      expect exact("{edge}").is_below(printed.low)
+      return
+    }
+  }
+
+  panic("a few floats are margin enough")
+}
+
 expect explanation(:too_close).contains("cross the target's edge: it may end too near")
 expect explanation(:stalled(exact("2/3"))).contains("can't be followed past time 2/3:")

@@ -1,4 +1,4 @@
-// The chain of steps that takes one piece from time 0 to the problem's time, and its check.
+// The chain of steps that takes one piece forward from time 0, and its check.
 import ./interval { Interval }
 import ./passage
 import ./problem { Problem }
@@ -31,17 +31,44 @@ spec fn Tube.reaches_ends_of(self, piece: Region) -> Bool {
 
 // The tube starts around the piece, and each step is verified from the set that the last one left.
 // This mustn't call the helpers of `verify`, or a slip in one would change the claims too.
-pub spec fn Tube.carries(self, problem: Problem, order: Order, piece: Region) -> Bool {
-  @reaches_ends_of(piece) and joins_up(@steps, problem.time) and every at, next in @steps {
+spec fn Tube.sets_out_from(self, problem: Problem, order: Order, piece: Region) -> Bool {
+  @reaches_ends_of(piece) and every at, next in @steps {
     start = if at == 0 { Zonotope.of_box(@center, @radius) } else { @steps[at - 1].end }
     step.flaw(problem.field, order, start, next) is none
   }
+}
+
+pub spec fn Tube.carries(self, problem: Problem, order: Order, piece: Region) -> Bool {
+  @sets_out_from(problem, order, piece) and joins_up(@steps, problem.time)
+}
+
+// The same, up to another time, which takes no steps if it's 0.
+pub spec fn Tube.carries_until(
+  self,
+  problem: Problem,
+  order: Order,
+  piece: Region,
+  time: Rational,
+) -> Bool {
+  @sets_out_from(problem, order, piece)
+    and if @steps.size == 0 { time == Rational.from_int(0) } else { joins_up(@steps, time) }
 }
 
 // Returns a box that holds all the piece's solutions at the problem's time.
 pub fn Tube.verify(self, problem: Problem, order: Order, piece: Region) -> List<Interval> {
   claim if succeeds {
     @carries(problem, order, piece) and identical(result, @last_set().hull())
+  }
+
+  end = @verify_so_far(problem, order, piece)
+  if @steps.is_empty() or @last_time() != problem.time { fail Flaw.wrong_end_time }
+  end
+}
+
+// Returns a box that holds them at the time that the steps have reached.
+pub fn Tube.verify_so_far(self, problem: Problem, order: Order, piece: Region) -> List<Interval> {
+  claim if succeeds {
+    @carries_until(problem, order, piece, @last_time()) and identical(result, @last_set().hull())
   }
 
   if not @starts_around(piece) { fail Flaw.misses_piece }
@@ -52,7 +79,6 @@ pub fn Tube.verify(self, problem: Problem, order: Order, piece: Region) -> List<
     }
   }
 
-  if @steps.is_empty() or @last_time() != problem.time { fail Flaw.wrong_end_time }
   @last_set().hull()
 }
 
