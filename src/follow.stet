@@ -1,9 +1,11 @@
 // Builds one piece's tube, a step at a time, for as long as that's worth doing.
+import ./condition { broken_line }
 import ./interval { Interval }
+import ./lookout { Doubt }
 import ./problem { Problem }
 import ./region { Region, Side }
 import ./step { Order }
-import ./stepper
+import ./stepper { Proposal }
 import ./tube { Tube }
 
 // A piece may have this many times the errors of a single point, which no splitting can remove.
@@ -19,13 +21,15 @@ const least_step_limit = 30
 // Errors below this share of the range that their variable has covered may well shrink again.
 const harmless_share = 0.125
 
-pub type Ending = arrived | loose | stalled | out_of_budget
+// An attempt is `broken` if its last set wholly breaks a condition.
+pub type Ending = arrived | broken | loose | stalled | out_of_budget
 
 pub data Attempt {
   tube: Tube,
   ending: Ending,
   bends: List<F64>,        // how much error each axis of the piece added, over all the steps
   ranges: List<Interval>,  // what each variable has covered
+  doubts: List<Doubt>,     // where the steps don't show a condition
 }
 
 // A box that the solutions are in at the problem's time, if the attempt got that far.
@@ -83,31 +87,78 @@ pub fn follow(
   claim result.tube.steps.size <= old budget - budget
 
   var tube = Tube.around(piece), bends = List.filled(piece.size, 0.0), length = F64.infinity()
-  var ranges = tube.last_set().hull()
+  var ranges = tube.last_set().hull(), doubts = List<Doubt>()
   loop {
-    time = tube.last_time()
-    if time == problem.time { return Attempt { tube, ending: :arrived, bends, ranges } }
-    if tolerance is some(limits) and limits.is_exceeded_by(tube, ranges) {
-      return Attempt { tube, ending: :loose, bends, ranges }
-    }
-
-    if budget == 0 {
-      return Attempt { tube, ending: :out_of_budget, bends, ranges }
+    if ending_of(problem, tube, ranges, tolerance, budget) is some(ending) {
+      return Attempt { tube, ending, bends, ranges, doubts }
     }
 
     budget -= 1
-    proposal = stepper.propose(
-      problem.field,
-      order,
-      tube.last_set(),
-      time,
-      problem.time,
-      length,
-      ranges,
-    ) else return Attempt { tube, ending: :stalled, bends, ranges }
+    (proposal, new_doubts) = next_step(problem, order, tube, length, ranges)
+      else return Attempt { tube, ending: :stalled, bends, ranges, doubts }
     for axis, bend in proposal.bends { bends[axis] += bend }
     length = proposal.next_length
     ranges = proposal.ranges
+    doubts.extend(new_doubts)
     tube.steps.push(proposal.step)
   }
+}
+
+// Returns none if the tube should get another step.
+fn ending_of(
+  problem: Problem,
+  tube: Tube,
+  ranges: [Interval],
+  tolerance: read Tolerance?,
+  budget: Size,
+) -> Ending? {
+  time = tube.last_time()
+  if not problem.conditions.is_empty()
+      and broken_line(problem.conditions, time, tube.last_set().hull()) is not none {
+    return :broken
+  }
+
+  if time == problem.time { return :arrived }
+  if tolerance is some(limits) and limits.is_exceeded_by(tube, ranges) { return :loose }
+  if budget == 0 { :out_of_budget } else { none }
+}
+
+// Halves the step for as long as a condition needs that. A step can't pass over a breach, so this
+// closes in on one, however brief it is.
+fn next_step(
+  problem: Problem,
+  order: Order,
+  tube: Tube,
+  take length: F64,
+  ranges: [Interval],
+) -> (Proposal, List<Doubt>)? {
+  (set, time) = (tube.last_set(), tube.last_time())
+  stop = lookout.next_stop(problem, time)
+  var longest: (Proposal, List<Doubt>)? = none
+  while stepper.propose(problem.field, order, set, time, stop, length, ranges) is some(proposal) {
+    step = proposal.step
+    match lookout.review(problem, order, tube, step) {
+      :fit(doubts) => {
+        // A step that a window cut short says nothing about the next one's length.
+        next_length = if step.to == stop {
+          max(length, proposal.next_length)
+        } else {
+          proposal.next_length
+        }
+
+        return (Proposal { ..proposal, next_length }, doubts)
+      }
+      :too_long(doubts) => {
+        if broken_line(problem.conditions, step.to, step.end.hull()) is not none {
+          return (proposal, doubts)
+        }
+
+        length = min(length, Interval.of(step.to.minus(time)).high) / 2.0
+        if longest is none { longest = (proposal, doubts) }
+      }
+    }
+  }
+
+  // Even the shortest step didn't help.
+  longest
 }

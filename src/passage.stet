@@ -87,6 +87,11 @@ pub fn Estimate.bounds(self) -> Interval {
   sum
 }
 
+// Each excess at one instant, over the set that the solutions are then in.
+pub fn estimates_at(field: Field, set: Zonotope, condition: Condition) -> List<Estimate> {
+  Passage.new(field, 1, set, set.hull(), interval.zero).estimates(condition, interval.zero)
+}
+
 // An excess has a Taylor series of its own along each solution, so the mean value theorem bounds it
 // as it does a step's image. One that hardly changes, such as an energy, then gets tight bounds
 // however far the solutions move.

@@ -1,5 +1,5 @@
-// Looks for a certificate: follows each piece, and halves those that don't end inside the target.
-// The widest pieces go first, which is the order that the ledger expects.
+// Looks for a certificate: follows each piece, and halves those that may break a condition or miss
+// the target. The widest pieces go first, which is the order that the ledger expects.
 import ./certificate { Conclusion, Header, Piece, Record, Split }
 import ./follow { Attempt, Tolerance }
 import ./interval
@@ -37,7 +37,9 @@ pub fn search<E>(
   budget: Size,
   emit: fn(Record) fails E,
 ) -> Obstacle? {
-  emit(:header(Header { format: 2, variables: problem.variables, order }))
+  // A problem with no conditions needs nothing from format 3, so older checkers can read its proof.
+  format = if problem.conditions.is_empty() { 2 } else { 3 }
+  emit(:header(Header { format, variables: problem.variables, order }))
   var state = Search { problem, order, budget, tolerance: Tolerance.for_target(problem.target) }
   outcome = state.run(emit)
   verdict: Verdict = match outcome {
@@ -59,7 +61,7 @@ fn Search.run<E>(edit self, emit: fn(Record) fails E) -> Outcome {
     if attempt.ending == :out_of_budget { return :undecided(:out_of_budget) }
     if attempt.end_box() is some(end)
         and region.is_inside(end, @problem.target)
-        and attempt.tube.first_lapse(@problem, @order) is none {
+        and attempt.doubts.is_empty() {
       emit(:piece(Piece.of(piece, attempt.tube)))
       for step in attempt.tube.steps { emit(:step(step)) }
       continue
@@ -82,6 +84,10 @@ fn Search.run<E>(edit self, emit: fn(Record) fails E) -> Outcome {
 }
 
 fn Search.suspect_in(edit self, piece: Region, attempt: Attempt) -> Region? {
+  if attempt.ending == :broken or (attempt.ending == :arrived and not attempt.doubts.is_empty()) {
+    return suspect.middle(piece)
+  }
+
   if attempt.ending == :arrived {
     return suspect.stray_corner(piece, attempt.tube.last_set(), @problem.target)
   }
@@ -95,11 +101,15 @@ fn Search.suspect_in(edit self, piece: Region, attempt: Attempt) -> Region? {
 // Returns an outcome if this point ends the search. No piece can go where a point in it can't.
 fn Search.try_point<E>(edit self, point: Region, emit: fn(Record) fails E) -> Outcome? {
   attempt = follow.follow(@problem, @order, point, none, edit @budget)
-  end = attempt.end_box() else return :undecided(obstacle_of(attempt))
-  @tolerance.allow_for(attempt)
-  if not region.is_outside(end, @problem.target) { return none }
+  if attempt.ending == :broken {
+    emit(:breach(Piece.of(point, attempt.tube)))
+  } else {
+    end = attempt.end_box() else return :undecided(obstacle_of(attempt))
+    @tolerance.allow_for(attempt)
+    if not region.is_outside(end, @problem.target) { return none }
+    emit(:counterexample(Piece.of(point, attempt.tube)))
+  }
 
-  emit(:counterexample(Piece.of(point, attempt.tube)))
   for step in attempt.tube.steps { emit(:step(step)) }
   :disproved
 }
@@ -125,7 +135,7 @@ fn axis_to_split(axes: [Size], piece: Region, start: Region, attempt: Attempt) -
 
 fn obstacle_of(attempt: Attempt) -> Obstacle {
   match attempt.ending {
-    :arrived => :too_close
+    :arrived | :broken => :too_close
     :out_of_budget => :out_of_budget
     :stalled | :loose => :stalled(attempt.tube.last_time())
   }

@@ -277,3 +277,58 @@ test "a claim has the same verdict in any units, from about as many steps" (
   expect plain.verdict() != :undecided and scaled.verdict() == plain.verdict()
   expect 4 * (scaled.step_count - plain.step_count).abs() <= plain.step_count
 }
+
+const ball = "h' = v; v' = -10; start h in [1, 1]; start v in [9.9, 10.1]; time 2"
+
+const orbit = "x' = y; y' = -x; start x in [0.99, 1.01]; start y in [-0.01, 0.01]; time 6.28"
+
+const orbit_conditions = """
+  always x^2 + y^2 in [0.95, 1.05]
+  never x in [-0.65, 0.65] and y in [-0.65, 0.65]
+  always x <= -0.5 during [2.2, 4]
+  always y <= -0.98 and x >= -0.02 during [1.57, 1.57]
+  """
+
+test "true conditions are proved" {
+  text = each(
+    "{ball}; always h <= 6.11",
+    "{orbit}; {orbit_conditions}",
+    "x' = y; y' = (1 - x^2)*y - x; start x in [1.25, 1.55]; start y in [2.35, 2.45]; "
+      + "always y <= 2.75; target x in [1.75, 1.95]; time 7",
+  )
+
+  expect run(text).0.verdict() == :proved
+}
+
+// Returns where a trajectory that breaks a condition starts, and when it breaks the one on `line`.
+fn breach_in(text: Str, line: Size, budget: Size = 2000) -> (List<Rational>, Rational) {
+  found = run(text, budget).0.counterexample else panic("it isn't disproved")
+  breach = found.breach else panic("no condition is broken")
+  expect breach.line == line and found.start.all(each_side => each_side.low == each_side.high)
+  (found.start.map(each_side => copy each_side.low), breach.time)
+}
+
+test "a peak that's barely too high is found" {
+  ([_, v], t) = breach_in("{ball}; always h <= 6.1; target h in [0, 2]", 6) else panic("h and v")
+  expect exact("5.1").is_below(t.times(v.minus(exact("5").times(t))))
+}
+
+test "a breach is found, however brief it is" {
+  (top, time) = (each("0.500001", "0.500000000001"), each("1", "1e9"))
+  ([x], t) = breach_in("x' = 1; start x in [0, 0.1]; never x in [0.5, {top}]; time {time}", 3)
+    else panic("there's one variable")
+  expect side("0.5", top).contains(region.Side { low: x.plus(t), high: x.plus(t) })
+}
+
+test "a breach counts though its trajectory blows up later" {
+  (_, t) = breach_in("x' = x^2; start x in [1, 1]; always x <= 10; time 2", 3)
+  expect exact("0.9").is_below(t) and t.is_below(exact("1"))
+}
+
+test "a window may be a single instant, even the first or the last" {
+  time = each("0", "1e-70", "1/3", "1")
+  drift = "x' = 1; start x in [0, 0]; time 1"
+  test = "x in [{time} - 1e-9, {time} + 1e-9] during [{time}, {time}]"
+  expect breach_in("{drift}; never {test}", 4).1 == exact(time)
+  expect run("{drift}; always {test}", budget: 2).0.verdict() == :proved
+}

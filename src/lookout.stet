@@ -1,0 +1,107 @@
+// Watches the conditions as a piece is followed, and says when a step should be shorter. This only
+// guides the search. `passage.unshown_line` decides what a step shows.
+import ./condition { Condition }
+import ./interval { Interval }
+import ./passage { Passage, is_clear_of }
+import ./problem { Problem }
+import ./rational { Rational }
+import ./step { Order, Step }
+import ./tube { Tube }
+import ./zonotope { Zonotope }
+
+// Once a step's bounds are this near to those of its ends, a smaller piece does more than a shorter
+// step would. Without a limit, the steps would never get past a peak that touches the edge.
+const least_gain = 1.0 / 256.0
+
+// A step may hide a breach that's this many times the radius of the bounds at its ends. Above 2, a
+// short enough step gets away from any set that doesn't wholly break the condition.
+const hidden_radii = 3.0
+
+// A condition that a step doesn't show, by its position in the problem's list.
+pub data Doubt {
+  condition: Size,
+  step_count: Size,  // The set that's most in doubt comes after this many steps.
+}
+
+pub type Review = fit(List<Doubt>) | too_long(List<Doubt>)
+
+// Steps stop at each end of a window, so that even a single instant is looked at.
+pub fn next_stop(problem: Problem, time: Rational) -> Rational {
+  var stop = problem.time
+  for condition in problem.conditions {
+    window = condition.window else continue
+    edge = if time.is_below(window.low) { window.low } else { window.high }
+    if time.is_below(edge) and edge.is_below(stop) { stop = edge }
+  }
+
+  stop
+}
+
+// Judges a step that would follow the tube's last.
+pub fn review(problem: Problem, order: Order, tube: Tube, step: Step) -> Review {
+  if problem.conditions.all(condition => is_clear_of(condition, step)) { return :fit([]) }
+
+  start = tube.last_set()
+  passage = Passage.of_step(problem.field, order, start, step)
+  var doubts = List<Doubt>(), is_too_long = false
+  for at, condition in problem.conditions {
+    if is_clear_of(condition, step) { continue }
+    over_step = passage.excesses(condition, step)
+    if condition.is_kept_by(over_step) { continue }
+
+    first = Instant.new(problem, condition, start, step.from)
+    last = Instant.new(problem, condition, step.end, step.to)
+    is_too_long = is_too_long or needs_shortening(condition, over_step, first, last)
+    is_at_start = first.is_in_doubt and not last.is_in_doubt
+    doubts.push(Doubt {
+      condition: at,
+      step_count: tube.steps.size + if is_at_start { 0 } else { 1 },
+    })
+  }
+
+  if is_too_long { :too_long(doubts) } else { :fit(doubts) }
+}
+
+// A condition's excesses at one end of a step, bounded over the set itself and over its hull.
+data Instant { over_set: List<Interval>, over_hull: List<Interval>, is_in_doubt: Bool }
+
+fn Instant.new(problem: Problem, condition: Condition, set: Zonotope, time: Rational) -> Instant {
+  over_set = passage.estimates_at(problem.field, set, condition).map(estimate => estimate.bounds())
+  over_hull = condition.excesses_over(set.hull())
+  is_kept = condition.is_kept_by(over_set) or condition.is_kept_by(over_hull)
+  Instant { over_set, over_hull, is_in_doubt: condition.applies_at(time) and not is_kept }
+}
+
+fn Instant.uncertainty(self, test: Size) -> F64 {
+  @over_set[test].radius() + @over_hull[test].radius()
+}
+
+// While both its ends keep the condition, a shorter step may show it. Otherwise none can, but the
+// step mustn't pass over an instant at which it's clearly broken.
+fn needs_shortening(
+  condition: Condition,
+  over_step: [Interval],
+  first: Instant,
+  last: Instant,
+) -> Bool {
+  if not first.over_set.all(excess => excess.is_bounded()) { return false }
+  if first.is_in_doubt or last.is_in_doubt {
+    forgiven = List.filled_by(over_step.size, test => {
+      slack = hidden_radii * max(first.uncertainty(test), last.uncertainty(test))
+      over_step[test].plus(Interval.point(if condition.kind == :always { -slack } else { slack }))
+    })
+
+    return not condition.is_kept_by(forgiven)
+  }
+
+  for test, excess in over_step {
+    at_ends = max(first.over_set[test].radius(), last.over_set[test].radius())
+    if is_undecided(excess) and not (excess.radius() <= (1.0 + least_gain) * at_ends) {
+      return true
+    }
+  }
+
+  false
+}
+
+fn is_undecided(excess: Interval) -> Bool { not (excess.high <= 0.0 or excess.low > 0.0) }
