@@ -30,11 +30,23 @@ pub data Attempt {
   bends: List<F64>,        // how much error each axis of the piece added, over all the steps
   ranges: List<Interval>,  // what each variable has covered
   doubts: List<Doubt>,     // where the steps don't show a condition
+  slowed_by: Size?,        // the line of the last condition that shortened a step
 }
 
 // A box that the solutions are in at the problem's time, if the attempt got that far.
 pub fn Attempt.end_box(self) -> List<Interval>? {
   if @ending == :arrived { @tube.last_set().hull() } else { none }
+}
+
+// The line of a condition that the attempt breaks, or else of the first that it doesn't show.
+pub fn Attempt.line_in_doubt(self, problem: Problem) -> Size? {
+  broken_at_end(problem, @tube)
+    else @doubts.first().map(doubt => problem.conditions[doubt.condition].line)
+}
+
+fn broken_at_end(problem: Problem, tube: Tube) -> Size? {
+  if problem.conditions.is_empty() { return none }
+  broken_line(problem.conditions, tube.last_time(), tube.last_set().hull())
 }
 
 // What a piece may come to before it's given up.
@@ -87,15 +99,15 @@ pub fn follow(
   claim result.tube.steps.size <= old budget - budget
 
   var tube = Tube.around(piece), bends = List.filled(piece.size, 0.0), length = F64.infinity()
-  var ranges = tube.last_set().hull(), doubts = List<Doubt>()
+  var ranges = tube.last_set().hull(), doubts = List<Doubt>(), slowed_by: Size? = none
   loop {
     if ending_of(problem, tube, ranges, tolerance, budget) is some(ending) {
-      return Attempt { tube, ending, bends, ranges, doubts }
+      return Attempt { tube, ending, bends, ranges, doubts, slowed_by }
     }
 
     budget -= 1
-    (proposal, new_doubts) = next_step(problem, order, tube, length, ranges)
-      else return Attempt { tube, ending: :stalled, bends, ranges, doubts }
+    (proposal, new_doubts) = next_step(problem, order, tube, length, ranges, edit slowed_by)
+      else return Attempt { tube, ending: :stalled, bends, ranges, doubts, slowed_by }
     for axis, bend in proposal.bends { bends[axis] += bend }
     length = proposal.next_length
     ranges = proposal.ranges
@@ -112,13 +124,8 @@ fn ending_of(
   tolerance: read Tolerance?,
   budget: Size,
 ) -> Ending? {
-  time = tube.last_time()
-  if not problem.conditions.is_empty()
-      and broken_line(problem.conditions, time, tube.last_set().hull()) is not none {
-    return :broken
-  }
-
-  if time == problem.time { return :arrived }
+  if broken_at_end(problem, tube) is not none { return :broken }
+  if tube.last_time() == problem.time { return :arrived }
   if tolerance is some(limits) and limits.is_exceeded_by(tube, ranges) { return :loose }
   if budget == 0 { :out_of_budget } else { none }
 }
@@ -131,32 +138,24 @@ fn next_step(
   tube: Tube,
   take length: F64,
   ranges: [Interval],
+  edit slowed_by: Size?,
 ) -> (Proposal, List<Doubt>)? {
   (set, time) = (tube.last_set(), tube.last_time())
   stop = lookout.next_stop(problem, time)
   var longest: (Proposal, List<Doubt>)? = none
   while stepper.propose(problem.field, order, set, time, stop, length, ranges) is some(proposal) {
     step = proposal.step
-    match lookout.review(problem, order, tube, step) {
-      :fit(doubts) => {
-        // A step that a window cut short says nothing about the next one's length.
-        next_length = if step.to == stop {
-          max(length, proposal.next_length)
-        } else {
-          proposal.next_length
-        }
-
-        return (Proposal { ..proposal, next_length }, doubts)
-      }
-      :too_long(doubts) => {
-        if broken_line(problem.conditions, step.to, step.end.hull()) is not none {
-          return (proposal, doubts)
-        }
-
-        length = min(length, Interval.of(step.to.minus(time)).high) / 2.0
-        if longest is none { longest = (proposal, doubts) }
-      }
+    review = lookout.review(problem, order, tube, step)
+    if review.too_long_for is none
+        or broken_line(problem.conditions, step.to, step.end.hull()) is not none {
+      // A step that a window cut short says nothing about the next one's length.
+      next_length = max(proposal.next_length, if step.to == stop { length } else { 0.0 })
+      return (Proposal { ..proposal, next_length }, review.doubts)
     }
+
+    slowed_by = review.too_long_for
+    length = min(length, Interval.of(step.to.minus(time)).high) / 2.0
+    if longest is none { longest = (proposal, review.doubts) }
   }
 
   // Even the shortest step didn't help.

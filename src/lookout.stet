@@ -23,7 +23,10 @@ pub data Doubt {
   step_count: Size,  // The set that's most in doubt comes after this many steps.
 }
 
-pub type Review = fit(List<Doubt>) | too_long(List<Doubt>)
+pub data Review {
+  doubts: List<Doubt> = [],
+  too_long_for: Size? = none,  // the line of a condition that needs a shorter step
+}
 
 // Steps stop at each end of a window, so that even a single instant is looked at.
 pub fn next_stop(problem: Problem, time: Rational) -> Rational {
@@ -39,11 +42,11 @@ pub fn next_stop(problem: Problem, time: Rational) -> Rational {
 
 // Judges a step that would follow the tube's last.
 pub fn review(problem: Problem, order: Order, tube: Tube, step: Step) -> Review {
-  if problem.conditions.all(condition => is_clear_of(condition, step)) { return :fit([]) }
+  if problem.conditions.all(condition => is_clear_of(condition, step)) { return Review {} }
 
   start = tube.last_set()
   passage = Passage.of_step(problem.field, order, start, step)
-  var doubts = List<Doubt>(), is_too_long = false
+  var found = Review {}
   for at, condition in problem.conditions {
     if is_clear_of(condition, step) { continue }
     over_step = passage.excesses(condition, step)
@@ -51,15 +54,12 @@ pub fn review(problem: Problem, order: Order, tube: Tube, step: Step) -> Review 
 
     first = Instant.new(problem, condition, start, step.from)
     last = Instant.new(problem, condition, step.end, step.to)
-    is_too_long = is_too_long or needs_shortening(condition, over_step, first, last)
-    is_at_start = first.is_in_doubt and not last.is_in_doubt
-    doubts.push(Doubt {
-      condition: at,
-      step_count: tube.steps.size + if is_at_start { 0 } else { 1 },
-    })
+    if needs_shortening(condition, over_step, first, last) { found.too_long_for = condition.line }
+    steps_more = if first.is_in_doubt and not last.is_in_doubt { 0 } else { 1 }
+    found.doubts.push(Doubt { condition: at, step_count: tube.steps.size + steps_more })
   }
 
-  if is_too_long { :too_long(doubts) } else { :fit(doubts) }
+  found
 }
 
 // A condition's excesses at one end of a step, bounded over the set itself and over its hull.

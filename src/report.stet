@@ -67,6 +67,8 @@ pub fn explanation(obstacle: Obstacle) -> Text {
   match obstacle {
     :out_of_budget => "the budget ran out, and a larger --budget may decide it\n"
     :too_close => "a trajectory's bounds cross the target's edge: it may end too near the edge, or have outgrown its precision\n"
+    :near_edge(line) => "a trajectory's bounds cross the edge of the condition on line {line}: it may pass too near the edge, or have outgrown its precision\n"
+    :out_of_budget_for(line) => "the budget ran out on the condition on line {line}: a larger --budget may decide it, unless a trajectory touches its edge\n"
     :stalled(time) => "a trajectory can't be followed past time {time}: it may blow up there, or have outgrown its precision\n"
   }
 }

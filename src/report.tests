@@ -141,3 +141,6 @@ test "a box that breaks a condition still does as it's printed" (x: F64) {
 
 expect explanation(:too_close).contains("cross the target's edge: it may end too near")
 expect explanation(:stalled(exact("2/3"))).contains("can't be followed past time 2/3:")
+
+expect explanation(each(Obstacle.near_edge(6), Obstacle.out_of_budget_for(6)))
+  .contains("on line 6:")

@@ -14,7 +14,9 @@ import ./suspect
 pub type Obstacle =
   | out_of_budget
   | stalled(Rational)  // A point, or a piece that's too small to split, couldn't pass this time.
-  | too_close          // Such a piece ended neither inside the target nor outside it.
+  | too_close  // Such a piece ended neither inside the target nor outside it.
+  | near_edge(Size)  // It neither kept nor broke the condition on this line.
+  | out_of_budget_for(Size)  // The budget was going on the condition on this line.
 
 type Outcome = proved | disproved | undecided(Obstacle)
 
@@ -28,6 +30,8 @@ type Search {
   tolerance: Tolerance,
   waiting: Deque<Region> = Deque(),
   unfinished_count: Size = 0,  // how many pieces didn't get as far as the problem's time
+  last_miss: Obstacle? = none,  // why the last piece that wasn't given up was split all the same
+  stall: Obstacle? = none,  // the first point that couldn't be followed, which rules out a proof
 }
 
 // Passes the certificate's records to `emit`, and tries no more than `budget` steps.
@@ -58,7 +62,7 @@ fn Search.run<E>(edit self, emit: fn(Record) fails E) -> Outcome {
     axes = splittable_axes(piece, @problem.start)
     tolerance: read Tolerance? = if axes.is_empty() { none } else { @tolerance }
     attempt = follow.follow(@problem, @order, piece, tolerance, edit @budget)
-    if attempt.ending == :out_of_budget { return :undecided(:out_of_budget) }
+    if attempt.ending == :out_of_budget { return @undecided(attempt) }
     if attempt.end_box() is some(end)
         and region.is_inside(end, @problem.target)
         and attempt.doubts.is_empty() {
@@ -67,12 +71,12 @@ fn Search.run<E>(edit self, emit: fn(Record) fails E) -> Outcome {
       continue
     }
 
+    if attempt.ending is :arrived | :broken { @last_miss = @obstacle_of(attempt) }
     if @suspect_in(piece, attempt) is some(point) and @try_point(point, emit) is some(outcome) {
       return outcome
     }
 
-    axis = axis_to_split(axes, piece, @problem.start, attempt)
-      else return :undecided(obstacle_of(attempt))
+    axis = axis_to_split(axes, piece, @problem.start, attempt) else return @undecided(attempt)
     at = piece[axis].low.midpoint(piece[axis].high)
     (lower, upper) = region.cut(piece, axis, at) else panic("a splittable side has some width")
     emit(:split(Split { axis, at }))
@@ -101,10 +105,16 @@ fn Search.suspect_in(edit self, piece: Region, attempt: Attempt) -> Region? {
 // Returns an outcome if this point ends the search. No piece can go where a point in it can't.
 fn Search.try_point<E>(edit self, point: Region, emit: fn(Record) fails E) -> Outcome? {
   attempt = follow.follow(@problem, @order, point, none, edit @budget)
+  if attempt.ending == :stalled and not @problem.conditions.is_empty() {
+    // Another point may still break a condition before it blows up.
+    @stall = @stall else @obstacle_of(attempt)
+    return none
+  }
+
   if attempt.ending == :broken {
     emit(:breach(Piece.of(point, attempt.tube)))
   } else {
-    end = attempt.end_box() else return :undecided(obstacle_of(attempt))
+    end = attempt.end_box() else return @undecided(attempt)
     @tolerance.allow_for(attempt)
     if not region.is_outside(end, @problem.target) { return none }
     emit(:counterexample(Piece.of(point, attempt.tube)))
@@ -133,10 +143,20 @@ fn axis_to_split(axes: [Size], piece: Region, start: Region, attempt: Attempt) -
   })
 }
 
-fn obstacle_of(attempt: Attempt) -> Obstacle {
+// The outcome of a search that can go no further than this attempt.
+fn Search.undecided(self, attempt: Attempt) -> Outcome {
+  :undecided(@stall else @obstacle_of(attempt))
+}
+
+fn Search.obstacle_of(self, attempt: Attempt) -> Obstacle {
+  line = attempt.line_in_doubt(@problem)
   match attempt.ending {
-    :arrived | :broken => :too_close
-    :out_of_budget => :out_of_budget
+    :arrived | :broken => :near_edge(line else return :too_close)
     :stalled | :loose => :stalled(attempt.tube.last_time())
+    :out_of_budget => match @last_miss {
+      some(:near_edge(missed)) => :out_of_budget_for(missed)
+      some(_) => :out_of_budget
+      none => :out_of_budget_for(line else attempt.slowed_by else return :out_of_budget)
+    }
   }
 }

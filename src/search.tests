@@ -332,3 +332,50 @@ test "a window may be a single instant, even the first or the last" {
   expect breach_in("{drift}; never {test}", 4).1 == exact(time)
   expect run("{drift}; always {test}", budget: 2).0.verdict() == :proved
 }
+
+test "a condition whose edge is only touched is named, and one with a margin isn't" {
+  text = each(
+    "{ball}; always h <= 6.11; always h <= 6.1005",
+    "{ball}; always h <= 6.11; always v <= 10.1",
+    "x' = 0; y' = 1; start x in [0, 0]; start y in [0, 0]; time 9; always y <= 10; always x >= 0",
+  )
+
+  expect run("{text}; target {text[..1]} in [-9, 9]").1 == Obstacle.near_edge(7)
+}
+
+// Every trajectory passes v = 0, but no box of any width is wholly there.
+expect run("{ball}; always h <= 6.11; never v in [0, 0]", budget: 2000).1
+  == Obstacle.out_of_budget_for(7)
+
+// The whole of one side of the box touches the edge.
+const brushing = "x' = 1; y' = y^2; start x in [0, 1]; start y in [0, 0.5]; time 1"
+
+test "a budget that runs out is put down to a condition only if that's where it went" {
+  budget = each(1000..1010)
+  expect run("{brushing}; always y <= 1.01; always x <= 2", budget).1
+    == Obstacle.out_of_budget_for(7)
+  expect run("{brushing}; always y <= 1.01; target x in [0, 2]", budget).1 == Obstacle.out_of_budget
+}
+
+test "so is one that runs out on the first piece" {
+  expect run("{ball}; always h <= 6.11", budget: 1).1 == Obstacle.out_of_budget_for(6)
+  expect run("{orbit}; always x <= 9", budget: 1).1 == Obstacle.out_of_budget
+}
+
+test "a trajectory that blows up isn't proved to keep a condition, even one whose window is over" {
+  text =
+    "x' = x^2; start x in [{each("1", "0.9")}, 1]; always x >= 0 during [0, {each("0.5", "2")}]"
+  expect run("{text}; time 2", budget: 3000).1 is some(:stalled(_))
+}
+
+test "a point that blows up doesn't hide another's breach" {
+  (start, _) =
+    breach_in("x' = x^2; start x in [-1, 3]; always x >= -0.1 during [1.5, 2]; time 2", 3, 20_000)
+  expect start[0].is_below(exact("-0.1"))
+}
+
+test "touching an edge doesn't hide a clear breach, or a missed target" {
+  thrown = "h' = v; v' = -10; start h in [0, 0]; start v in [9.9, 10.1]; time 2; always h >= 0"
+  expect exact("1.98").is_below(breach_in(thrown, 6).1)
+  expect run("{ball}; always h <= 6.1005; target v in [-10, 0]").0.verdict() == :disproved
+}
