@@ -31,3 +31,11 @@ test "an axis that only moves linearly is hardly blamed, however wide it is" {
   (result, _) = attempt(text)
   expect result.bends[0] > 1000.0 * result.bends[1]
 }
+
+// These excesses are exactly 0, and their bounds are nothing but widening, however short the step.
+test "a step isn't shortened for a condition that stays on its edge" {
+  test = each("1 <= 1", "x >= 0", "1e40*x*y >= 0", "y^2/1e-60 in [0, 1]")
+  text = "x' = 0; y' = 0; start x in [0, 0]; start y in [0, 0]; always {test}; time 1"
+  (result, _) = attempt(text)
+  expect result.ending == :arrived and result.slowed_by is none and result.doubts.size == 1
+}

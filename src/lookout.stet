@@ -1,11 +1,13 @@
 // Watches the conditions as a piece is followed, and says when a step should be shorter. This only
 // guides the search. `passage.unshown_line` decides what a step shows.
 import ./condition { Condition }
+import ./field { Field }
 import ./interval { Interval }
 import ./passage { Passage, is_clear_of }
 import ./problem { Problem }
 import ./rational { Rational }
 import ./step { Order, Step }
+import ./taylor { Degree }
 import ./tube { Tube }
 import ./zonotope { Zonotope }
 
@@ -52,8 +54,9 @@ pub fn review(problem: Problem, order: Order, tube: Tube, step: Step) -> Review 
     over_step = passage.excesses(condition, step)
     if condition.is_kept_by(over_step) { continue }
 
-    first = Instant.new(problem, condition, start, step.from)
-    last = Instant.new(problem, condition, step.end, step.to)
+    // Shorter steps tend to the bounds at the start, so only those need the step's own degree.
+    first = Instant.new(problem.field, order, condition, start, step.from)
+    last = Instant.new(problem.field, 1, condition, step.end, step.to)
     if needs_shortening(condition, over_step, first, last) { found.too_long_for = condition.line }
     steps_more = if first.is_in_doubt and not last.is_in_doubt { 0 } else { 1 }
     found.doubts.push(Doubt { condition: at, step_count: tube.steps.size + steps_more })
@@ -65,8 +68,14 @@ pub fn review(problem: Problem, order: Order, tube: Tube, step: Step) -> Review 
 // A condition's excesses at one end of a step, bounded over the set itself and over its hull.
 data Instant { over_set: List<Interval>, over_hull: List<Interval>, is_in_doubt: Bool }
 
-fn Instant.new(problem: Problem, condition: Condition, set: Zonotope, time: Rational) -> Instant {
-  over_set = passage.estimates_at(problem.field, set, condition).map(estimate => estimate.bounds())
+fn Instant.new(
+  field: Field,
+  degree: Degree,
+  condition: Condition,
+  set: Zonotope,
+  time: Rational,
+) -> Instant {
+  over_set = passage.estimates_at(field, degree, set, condition).map(estimate => estimate.bounds())
   over_hull = condition.excesses_over(set.hull())
   is_kept = condition.is_kept_by(over_set) or condition.is_kept_by(over_hull)
   Instant { over_set, over_hull, is_in_doubt: condition.applies_at(time) and not is_kept }

@@ -87,9 +87,15 @@ pub fn Estimate.bounds(self) -> Interval {
   sum
 }
 
-// Each excess at one instant, over the set that the solutions are then in.
-pub fn estimates_at(field: Field, set: Zonotope, condition: Condition) -> List<Estimate> {
-  Passage.new(field, 1, set, set.hull(), interval.zero).estimates(condition, interval.zero)
+// Each excess at one instant, over the set that the solutions are then in. This is what ever
+// shorter steps of this degree come to, with all their widening.
+pub fn estimates_at(
+  field: Field,
+  degree: Degree,
+  set: Zonotope,
+  condition: Condition,
+) -> List<Estimate> {
+  Passage.new(field, degree, set, set.hull(), interval.zero).estimates(condition, taylor.whole_step)
 }
 
 // An excess has a Taylor series of its own along each solution, so the mean value theorem bounds it
