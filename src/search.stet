@@ -29,6 +29,7 @@ type Search {
   budget: Size,
   tolerance: Tolerance,
   waiting: Deque<Region> = Deque(),
+  failed_count: Size = 0,
   unfinished_count: Size = 0,  // how many pieces didn't get as far as the problem's time
   last_miss: Obstacle? = none,  // why the last piece that wasn't given up was split all the same
   stall: Obstacle? = none,  // the first point that couldn't be followed, which rules out a proof
@@ -72,8 +73,8 @@ fn Search.run<E>(edit self, emit: fn(Record) fails E) -> Outcome {
     }
 
     if attempt.ending is :arrived | :broken { @last_miss = @obstacle_of(attempt) }
-    if @suspect_in(piece, attempt) is some(point) and @try_point(point, emit) is some(outcome) {
-      return outcome
+    for point in @suspects_in(piece, axes, attempt) {
+      if @try_point(point, emit) is some(outcome) { return outcome }
     }
 
     axis = axis_to_split(axes, piece, @problem.start, attempt) else return @undecided(attempt)
@@ -87,19 +88,29 @@ fn Search.run<E>(edit self, emit: fn(Record) fails E) -> Outcome {
   :proved
 }
 
-fn Search.suspect_in(edit self, piece: Region, attempt: Attempt) -> Region? {
-  if attempt.ending == :broken or (attempt.ending == :arrived and not attempt.doubts.is_empty()) {
-    return suspect.middle(piece)
+fn Search.suspects_in(edit self, piece: Region, axes: [Size], attempt: Attempt) -> List<Region> {
+  if attempt.ending == :broken { return [suspect.middle(piece)] }
+
+  var points = List<Region>()
+  @failed_count += 1
+  if suspect.near_breach(@problem, piece, axes, attempt, @failed_count) is some(found)
+      and (found.is_likely or attempt.ending == :arrived) {
+    points.push(found.point)
   }
 
   if attempt.ending == :arrived {
-    return suspect.stray_corner(piece, attempt.tube.last_set(), @problem.target)
+    if suspect.stray_corner(piece, attempt.tube.last_set(), @problem.target) is some(corner) {
+      points.push(corner)
+    }
+
+    return points
   }
 
   // Most unfinished pieces are just too wide, so only the 1st, 2nd, 4th, 8th and so on are looked
   // into.
   @unfinished_count += 1
-  if (@unfinished_count & (@unfinished_count - 1)) == 0 { suspect.middle(piece) } else { none }
+  if (@unfinished_count & (@unfinished_count - 1)) == 0 { points.push(suspect.middle(piece)) }
+  points
 }
 
 // Returns an outcome if this point ends the search. No piece can go where a point in it can't.

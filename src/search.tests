@@ -379,3 +379,20 @@ test "touching an edge doesn't hide a clear breach, or a missed target" {
   expect exact("1.98").is_below(breach_in(thrown, 6).1)
   expect run("{ball}; always h <= 6.1005; target v in [-10, 0]").0.verdict() == :disproved
 }
+
+// The variables x0, x1 and so on all start from 0 to 1, and rise by 4.
+fn rising(count: Size) -> Text {
+  List.filled_by(count, axis => "x{axis}' = 1; start x{axis} in [0, 1]; ").join("") + "time 4"
+}
+
+test "a breach that few starting points make is found, without splitting down to them" {
+  condition = each(
+    "always x0 + x1 + x2 + x3 + x4 <= 24.99",
+    "never x0 - x1 in [0.3, 0.300001]",
+    "never x0 in [3.03, 3.04] and x1 in [3.13, 3.14] and x2 in [3.23, 3.24] and x3 in [3.33, 3.34]",
+    "never (x0 - 3)^2 + (x1 - 3.3)^2 <= 1e-8",
+    "always x0 >= 0; always x0 + x1 + x2 + x3 + x4 <= 24.99",
+  )
+
+  expect run("{rising(5)}; {condition}", budget: 500).0.counterexample?.breach is not none
+}

@@ -1,8 +1,118 @@
 // Picks single starting points that may break the claim. Following one costs little, where
 // splitting its piece until a part is wholly outside the target could take the whole budget.
+import ./condition { Condition }
+import ./field { Field }
+import ./follow { Attempt }
+import ./matrix
+import ./passage
+import ./problem { Problem }
 import ./rational { Rational }
 import ./region { Region, Side }
 import ./zonotope { Zonotope }
+
+// A look into one doubt costs about as much as a step, and a piece may have one for every step.
+const most_doubts = 8
+
+// A point is placed to within this share of its piece.
+const finest_move = 1e-9
+
+// At each length of move, a point goes through its axes no more than this many times.
+const most_passes = 4
+
+// `is_likely` if the piece's own bounds say that the point breaks a condition.
+pub data Suspect { point: Region, is_likely: Bool }
+
+// The point that comes nearest to breaking a condition where the attempt left one in doubt. It only
+// moves along `axes`. Each turn looks into other doubts, so one that leads nowhere can't hide the
+// rest.
+pub fn near_breach(
+  problem: Problem,
+  piece: Region,
+  axes: [Size],
+  attempt: Attempt,
+  turn: Size,
+) -> Suspect? {
+  var nearest: List<F64>? = none
+  count = attempt.doubts.size
+  looks = min(count, most_doubts)
+  for look in 0..looks {
+    doubt = attempt.doubts[(turn + look * count / looks) % count]
+    set = attempt.tube.set_after(doubt.step_count)
+    (place, is_likely) = approach(problem.field, problem.conditions[doubt.condition], set, axes)
+    if is_likely { return Suspect { point: point_in(piece, place), is_likely } }
+    if look == 0 { nearest = place }
+  }
+
+  Suspect { point: point_in(piece, try nearest), is_likely: false }
+}
+
+// Moves through the set's linear part toward a breach, by ever shorter moves from its center.
+// Returns the place that's reached, from -1 to 1 in each axis, and whether the condition is broken
+// there.
+fn approach(field: Field, condition: Condition, set: Zonotope, axes: [Size]) -> (List<F64>, Bool) {
+  scales = passage.estimates_at(field, 1, set, condition).map(excess => excess.bounds().radius())
+  var place = List.filled(set.center.size, 0.0), move = 1.0
+  while move > finest_move {
+    var best = nearness(condition, position(set, place), scales, move)
+    for _ in 0..most_passes {
+      before = best
+      for axis in axes {
+        for moved in [place[axis] - move, place[axis] + move] {
+          if moved.abs() > 1.0 { continue }
+          last = replace(edit place[axis], moved)
+          found = nearness(condition, position(set, place), scales, move)
+          if found > best { best = found } else { place[axis] = last }
+        }
+      }
+
+      if not (best > before) { break }
+    }
+
+    if condition.is_broken_in(part_around(set, place, axes).hull()) { return (place, true) }
+    move /= 2.0
+  }
+
+  (place, false)
+}
+
+// This grows toward a breach. Each excess counts in its own scale, so that units don't matter.
+// Their maximum is smoothed, since moves along the axes would get stuck where two of them are
+// equal.
+fn nearness(condition: Condition, position: [F64], scales: [F64], smoothing: F64) -> F64 {
+  excesses = condition.excesses_over(matrix.points(position))
+  shares = List.filled_by(scales.size, test => excesses[test].middle() / scales[test])
+  largest = shares.max() else panic("a condition has a test")
+  smoothed = largest + smoothing * shares.sum(share => ((share - largest) / smoothing).exp()).ln()
+  if condition.kind == :always { smoothed } else { -smoothed }
+}
+
+fn position(set: Zonotope, place: [F64]) -> List<F64> {
+  var reached = set.center
+  for variable, row in set.linear {
+    for axis, slope in row { reached[variable] += slope * place[axis] }
+  }
+
+  reached
+}
+
+// It keeps a little width, since a set reaches just beyond its piece, and so past an edge that's
+// touched.
+fn part_around(set: Zonotope, place: [F64], axes: [Size]) -> Zonotope {
+  var part = Zonotope { ..set, center: position(set, place) }
+  for edit row in part.linear {
+    for axis in axes { row[axis] *= finest_move }
+  }
+
+  part
+}
+
+fn point_in(piece: Region, place: [F64]) -> Region {
+  List.filled_by(piece.size, axis => {
+    side = piece[axis]
+    share = Rational.from_float((place[axis] + 1.0) / 2.0) else panic("it's from 0 to 1")
+    point(side.low.plus(side.high.minus(side.low).times(share)))
+  })
+}
 
 // The corner of the piece that the linear part of its end set takes out of the target, if any.
 pub fn stray_corner(piece: Region, end: Zonotope, target: [Side?]) -> Region? {

@@ -117,7 +117,7 @@ fn Tube.time_after(self, count: Size) -> Rational {
   if count == 0 { Rational.from_int(0) } else { @steps[count - 1].to }
 }
 
-fn Tube.set_after(self, count: Size) -> Zonotope {
+pub fn Tube.set_after(self, count: Size) -> Zonotope {
   if count == 0 { Zonotope.of_box(@center, @radius) } else { @steps[count - 1].end }
 }
 
