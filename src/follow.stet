@@ -44,6 +44,26 @@ pub fn Attempt.line_in_doubt(self, problem: Problem) -> Size? {
     else @doubts.first().map(doubt => problem.conditions[doubt.condition].line)
 }
 
+// How much each axis of the piece is to blame: for the doubts, if the attempt arrived with some,
+// and otherwise for the errors.
+pub fn Attempt.blame(self, problem: Problem) -> List<F64> {
+  if @ending != :arrived or @doubts.is_empty() { return @bends }
+  var total = List.filled(@bends.size, 0.0)
+  for doubt in @doubts {
+    set = @tube.set_after(doubt.step_count)
+    for axis, share in lookout.blame(
+      problem.field,
+      problem.conditions[doubt.condition],
+      set,
+      @bends,
+    ) {
+      total[axis] += share
+    }
+  }
+
+  total
+}
+
 fn broken_at_end(problem: Problem, tube: Tube) -> Size? {
   if problem.conditions.is_empty() { return none }
   broken_line(problem.conditions, tube.last_time(), tube.last_set().hull())

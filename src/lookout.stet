@@ -114,3 +114,21 @@ fn needs_shortening(
 }
 
 fn is_undecided(excess: Interval) -> Bool { not (excess.high <= 0.0 or excess.low > 0.0) }
+
+// How much each axis of a piece does to keep a set in doubt. An axis gets its own share of each
+// undecided excess's width, and a share of the errors by the `bends` that it has added.
+pub fn blame(field: Field, condition: Condition, set: Zonotope, bends: [F64]) -> List<F64> {
+  var estimates = passage.estimates_at(field, 1, set, condition)
+
+  // A doubt about the times between two sets may leave nothing undecided at either.
+  if estimates.any(estimate => is_undecided(estimate.bounds())) {
+    estimates.retain(estimate => is_undecided(estimate.bounds()))
+  }
+
+  all_bends = bends.sum() + interval.negligible
+  List.filled_by(bends.size, axis => estimates.sum(estimate => {
+    from_errors = estimate.error.magnitude() * (bends[axis] / all_bends)
+    share = (estimate.linear[axis].magnitude() + from_errors) / estimate.bounds().radius()
+    if share.is_finite() { share } else { 0.0 }
+  }))
+}

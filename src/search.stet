@@ -77,7 +77,8 @@ fn Search.run<E>(edit self, emit: fn(Record) fails E) -> Outcome {
       if @try_point(point, emit) is some(outcome) { return outcome }
     }
 
-    axis = axis_to_split(axes, piece, @problem.start, attempt) else return @undecided(attempt)
+    axis = axis_to_split(axes, piece, @problem.start, attempt.blame(@problem))
+      else return @undecided(attempt)
     at = piece[axis].low.midpoint(piece[axis].high)
     (lower, upper) = region.cut(piece, axis, at) else panic("a splittable side has some width")
     emit(:split(Split { axis, at }))
@@ -146,11 +147,11 @@ fn splittable_axes(piece: Region, start: Region) -> List<Size> {
   axes
 }
 
-// Takes the axis that added the most error. If no step was taken, that's the one that has the
+// Takes the axis that's most to blame. If no step was taken, that's the one that has the
 // largest share of its starting side.
-fn axis_to_split(axes: [Size], piece: Region, start: Region, attempt: Attempt) -> Size? {
+fn axis_to_split(axes: [Size], piece: Region, start: Region, blame: [F64]) -> Size? {
   axes.max_by(axis => {
-    (attempt.bends[axis], piece[axis].bounds().radius() / start[axis].bounds().radius())
+    (blame[axis], piece[axis].bounds().radius() / start[axis].bounds().radius())
   })
 }
 

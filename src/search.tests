@@ -396,3 +396,15 @@ test "a breach that few starting points make is found, without splitting down to
 
   expect run("{rising(5)}; {condition}", budget: 500).0.counterexample?.breach is not none
 }
+
+// The solutions are straight lines, so their errors say nothing about which axis to split.
+test "a piece is split along the axes that a condition depends on" {
+  condition = each("never x3 >= 0.6 and x3 <= 0.59", "always (x4 - x5)^2 - (x4 - x5) <= 0.01")
+  text = "{rising(5)}; x5' = 1; start x5 in [0, 0]; {condition} during [0, 0]"
+  expect run(text, budget: 200).0.verdict() == :proved
+}
+
+test "a piece is split along an axis that only reaches a condition through its errors" {
+  text = "x' = 0; y' = x^2; start x in [-1, 1]; start y in [0, 0.1]; always y >= -0.01; time 1"
+  expect run(text, budget: 400).0.verdict() == :proved
+}
