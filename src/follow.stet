@@ -71,12 +71,17 @@ fn broken_at_end(problem: Problem, tube: Tube) -> Size? {
 
 // What a piece may come to before it's given up.
 pub data Tolerance {
-  errors: List<F64>,  // for each variable, in its own units
-  steps: Size?,       // There's no limit until a point has been followed.
+  target_radii: List<F64>,  // for each variable, in its own units
+  errors: List<F64>,        // what the points that were followed have made room for
+  steps: Size?,             // There's no limit until a point has been followed.
 }
 
 pub fn Tolerance.for_target(target: [Side?]) -> Tolerance {
-  Tolerance { errors: target.map(side => side?.bounds().radius() else F64.infinity()), steps: none }
+  Tolerance {
+    target_radii: target.map(side => side?.bounds().radius() else F64.infinity()),
+    errors: List.filled(target.size, 0.0),
+    steps: none,
+  }
 }
 
 // Makes room for what a single point needed, and for the ranges that it covered.
@@ -95,13 +100,16 @@ pub fn Tolerance.allow_for(edit self, point: Attempt) {
   }
 }
 
-// Errors are harmless, too, while the piece's own image outweighs them.
-fn Tolerance.is_exceeded_by(self, tube: Tube, ranges: [Interval]) -> Bool {
+// Errors are harmless, too, while the piece's own image outweighs them. A piece that's in doubt
+// will be split whatever its target, so it only goes on while its bounds may still point to a
+// breach.
+fn Tolerance.is_exceeded_by(self, tube: Tube, ranges: [Interval], is_in_doubt: Bool) -> Bool {
   set = tube.last_set()
   linear = set.linear_spread()
   for axis, error in set.error_spread() {
     harmless = max(linear[axis].magnitude(), harmless_share * ranges[axis].radius())
-    if error.magnitude() > max(@errors[axis], harmless) { return true }
+    room = if is_in_doubt { 0.0 } else { @target_radii[axis] }
+    if error.magnitude() > max(max(room, @errors[axis]), harmless) { return true }
   }
 
   @steps is some(limit) and tube.steps.size >= limit
@@ -121,7 +129,7 @@ pub fn follow(
   var tube = Tube.around(piece), bends = List.filled(piece.size, 0.0), length = F64.infinity()
   var ranges = tube.last_set().hull(), doubts = List<Doubt>(), slowed_by: Size? = none
   loop {
-    if ending_of(problem, tube, ranges, tolerance, budget) is some(ending) {
+    if ending_of(problem, tube, ranges, not doubts.is_empty(), tolerance, budget) is some(ending) {
       return Attempt { tube, ending, bends, ranges, doubts, slowed_by }
     }
 
@@ -141,12 +149,16 @@ fn ending_of(
   problem: Problem,
   tube: Tube,
   ranges: [Interval],
+  is_in_doubt: Bool,
   tolerance: read Tolerance?,
   budget: Size,
 ) -> Ending? {
   if broken_at_end(problem, tube) is not none { return :broken }
   if tube.last_time() == problem.time { return :arrived }
-  if tolerance is some(limits) and limits.is_exceeded_by(tube, ranges) { return :loose }
+  if tolerance is some(limits) and limits.is_exceeded_by(tube, ranges, is_in_doubt) {
+    return :loose
+  }
+
   if budget == 0 { :out_of_budget } else { none }
 }
 

@@ -39,3 +39,8 @@ test "a step isn't shortened for a condition that stays on its edge" {
   (result, _) = attempt(text)
   expect result.ending == :arrived and result.slowed_by is none and result.doubts.size == 1
 }
+
+test "a piece that's in doubt is given up once its bounds run away, though it has no target" {
+  (result, _) = attempt("x' = -x^3; start x in [-2, 2]; always x <= 2.1; time 10")
+  expect result.ending == :loose and result.tube.steps.size < 30
+}
