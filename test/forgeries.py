@@ -57,7 +57,7 @@ def misshapen(value):
             yield {name: value[name] for name in value if name != key}
             yield from ({**value, key: other} for other in misshapen(item))
             if key in ["format", "order", "axis"]:
-                yield from ({**value, key: other} for other in [-1, 4, 61])
+                yield from ({**value, key: other} for other in [-1, 4 if key == "format" else 3, 61])
     elif isinstance(value, str):
         yield from ["-9", "9"]
 
