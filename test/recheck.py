@@ -29,3 +29,14 @@ assert recheck(in_units(SHORTER, {"y": "6e23"}), "--order", "5") == "proved"
 assert recheck(in_units(example("lorenz"), {"x": "3e-40", "z": "7e40"})) == "proved"
 assert recheck(CUBIC, "--order", "8") == "proved"
 assert recheck(CUBIC, "--budget", "300") == "undecided"
+
+BALL = "h' = v\nv' = -10\nstart h in [1, 1]\nstart v in [9.9, 10.1]\ntime 2\n"
+
+assert recheck(BALL + "always h <= 6.11") == "proved"
+assert recheck(BALL + "always h <= 6.1\ntarget h in [0, 2]") == "disproved"
+assert recheck(BALL + "never h >= 0.5 and v >= 10") == "disproved"
+assert recheck(BALL + "always h <= 6.11\ntarget h in [0, 1]") == "disproved"
+assert recheck(BALL + "always h <= 6.1005", "--budget", "100") == "undecided"
+assert recheck(example("orbit")) == "proved"
+assert recheck(in_units(example("orbit"), {"x": "3e-40", "y": "7e40"}), "--order", "5") == "proved"
+assert recheck("x' = x^2\nstart x in [1, 1]\nalways x <= 10\ntime 2") == "disproved"

@@ -45,6 +45,10 @@ class Dual:
     def __init__(self, value, slope=ZERO):
         self.value, self.slope = value, slope
 
+    @staticmethod
+    def of(fraction):
+        return Dual(Interval.of(fraction))
+
     def __add__(self, other):
         return Dual(self.value + other.value, self.slope + other.slope)
 
@@ -83,7 +87,29 @@ class Set:
         self.hull = [c + a + b for c, a, b in zip(self.center, *spreads)]
 
 
-def check_step(problem, order, start, step):
+def horner(row, times):
+    total = ZERO
+    for term in reversed(row):
+        total = total * times + term
+    return total
+
+
+def all_hold(excesses):
+    return all(excess.high <= 0 for excess in excesses)
+
+
+def one_fails(excesses):
+    return any(excess.low > 0 for excess in excesses)
+
+
+KEEPS, BREAKS = {"always": all_hold, "never": one_fails}, {"always": one_fails, "never": all_hold}
+
+
+def excesses_over(problem, condition, box):
+    return [row[0] for row in problem.along(condition.excesses, [[side] for side in box], Interval.of)]
+
+
+def check_step(problem, order, start, step, conditions):
     size, end = len(start.center), Set(**step["end"])
     duration = Interval.of(Fraction(step["to"]) - Fraction(step["from"]))
     assert duration.low > 0
@@ -91,20 +117,20 @@ def check_step(problem, order, start, step):
     def expand(box, degree=order):
         return problem.coefficients(box, duration, degree, Interval.of)
 
-    def jacobian_column(axis):
+    def with_slopes(axis):
         seeds = [Dual(side, Interval(int(i == axis))) for i, side in enumerate(start.hull)]
-        rows = problem.coefficients(seeds, Dual(duration), order, lambda x: Dual(Interval.of(x)))
-        return [sum((term.slope for term in row), ZERO) for row in rows]
+        return problem.coefficients(seeds, Dual(duration), order, Dual.of)
 
     enclosure = [Interval(side["low"], side["high"]) for side in step["enclosure"]]
-    remainders = [row[-1] for row in expand(enclosure, order + 1)]
-    for row, swept, side in zip(expand(start.hull), remainders, enclosure):
-        for term in reversed(row):
-            swept = swept * Interval(0, 1) + term
+    over_enclosure, at_center = expand(enclosure, order + 1), expand(start.center)
+    remainders = [row[-1] for row in over_enclosure]
+    for row, remainder, side in zip(expand(start.hull), remainders, enclosure):
+        swept = horner(row + [remainder], Interval(0, 1))
         assert side.low < swept.low and swept.high < side.high
 
-    image = [sum(row, remainder) for row, remainder in zip(expand(start.center), remainders)]
-    jacobian = list(zip(*map(jacobian_column, range(size))))
+    image = [sum(row, remainder) for row, remainder in zip(at_center, remainders)]
+    duals = [with_slopes(axis) for axis in range(size)]
+    jacobian = list(zip(*([sum((term.slope for term in row), ZERO) for row in rows] for rows in duals)))
 
     assert all(weight > 0 for weight in step.get("weights", []))
     weights = points(diagonal(step.get("weights", [1] * size)))
@@ -119,6 +145,22 @@ def check_step(problem, order, start, step):
     added = apply(inverse, [z - c + bend for z, c, bend in zip(image, end.center, bends)])
     carried = apply(product(inverse, product(jacobian, start.frame)), start.errors)
     assert all((a + b).magnitude() <= bound.high for a, b, bound in zip(added, carried, end.errors))
+
+    def bound(excess, times):
+        [values], [rest] = (problem.along([excess], rows, Interval.of) for rows in [at_center, over_enclosure])
+        slopes = [[term.slope for term in problem.along([excess], rows, Dual.of)[0]] for rows in duals]
+        gradient = [[horner(row, times) for row in slopes]]
+        [moved] = apply(product(gradient, start.linear), [UNIT] * size)
+        [spread] = apply(product(gradient, start.frame), start.errors)
+        return horner(values + rest[-1:], times) + moved + spread
+
+    first, last = Fraction(step["from"]), Fraction(step["to"])
+    for condition in conditions:
+        low, high = max(first, condition.window[0]), min(last, condition.window[1])
+        keeps = KEEPS[condition.kind]
+        if low <= high and not keeps(excesses_over(problem, condition, enclosure)):
+            low, high = (Interval.of((time - first) / (last - first)) for time in [low, high])
+            assert keeps([bound(excess, Interval(low.low, high.high)) for excess in condition.excesses])
     return end
 
 
@@ -128,11 +170,15 @@ def check_tube(problem, order, piece, steps):
         assert Fraction(center) - Fraction(radius) <= low <= high <= Fraction(center) + Fraction(radius)
     size = len(problem.start)
     current = Set(piece["center"], diagonal(piece["radius"]), diagonal([1] * size), [0] * size)
-    time = 0
+    time, conditions = 0, problem.conditions if piece["type"] == "piece" else []
     for step in steps:
         assert Fraction(step["from"]) == time
-        current, time = check_step(problem, order, current, step), Fraction(step["to"])
-    assert time == problem.time
+        current, time = check_step(problem, order, current, step, conditions), Fraction(step["to"])
+    if piece["type"] == "breach":
+        in_force = [condition for condition in problem.conditions if condition.applies_at(time)]
+        assert any(BREAKS[each.kind](excesses_over(problem, each, current.hull)) for each in in_force)
+    else:
+        assert time == problem.time
     return [(Fraction(side.low), Fraction(side.high)) for side in current.hull]
 
 
@@ -164,21 +210,23 @@ def check_form(problem, records):
         "verdict": {"verdict": text},
     }
 
-    if records and records[0].get("format") == 2:
+    if records and records[0].get("format") in [2, 3]:
         shapes["step"]["weights"] = vector
+    if records and records[0].get("format") == 3:
+        shapes["breach"] = piece
 
     kinds = [record.get("type") for record in records]
     for at, (kind, record) in enumerate(zip(kinds, records)):
         assert kind in shapes and has_shape(record, {"type": text, **shapes[kind]})
         assert (kind == "header") == (at == 0) and (kind == "verdict") == (at == len(records) - 1)
-        assert kind != "step" or kinds[at - 1] in ["piece", "counterexample", "step"]
+        assert kind != "step" or kinds[at - 1] in ["piece", "counterexample", "breach", "step"]
 
-    assert records and records[0]["format"] in [1, 2] and 4 <= records[0]["order"] <= 60
+    assert records and records[0]["format"] in [1, 2, 3] and 4 <= records[0]["order"] <= 60
     assert records[0]["variables"] == list(problem.equations)
 
 
 def check_certificate(problem, records):
-    """Returns the last hull of each piece or counterexample."""
+    """Returns the last hull of each piece, counterexample or breach."""
     check_form(problem, records)
     hulls = []
     waiting, each_tube, is_disproved = deque([problem.start]), tubes(records), False
@@ -194,11 +242,11 @@ def check_certificate(problem, records):
             hulls.append(check_tube(problem, records[0]["order"], *next(each_tube)))
             sides = with_target(problem, hulls[-1])
             assert all(wanted[0] <= end[0] and end[1] <= wanted[1] for wanted, end in sides)
-        elif record["type"] == "counterexample":
+        elif record["type"] in ["counterexample", "breach"]:
             assert all(a[0] <= b[0] and b[1] <= a[1] for a, b in zip(problem.start, box_of(record)))
             hulls.append(check_tube(problem, records[0]["order"], *next(each_tube)))
             sides = with_target(problem, hulls[-1])
-            assert any(end[1] < wanted[0] or wanted[1] < end[0] for wanted, end in sides)
+            assert record["type"] == "breach" or any(end[1] < wanted[0] or wanted[1] < end[0] for wanted, end in sides)
             is_disproved = True
 
     verdict = "disproved" if is_disproved else "undecided" if waiting else "proved"

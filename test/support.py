@@ -16,9 +16,9 @@ def example(name):
 def in_units(text, factors):
     """Rewrites a problem, so that the numbers of each variable in `factors` are multiplied by its factor."""
     for name, factor in factors.items():
-        text = re.sub(r"(?<== ).*", lambda rate: re.sub(rf"\b{name}\b", f"({name}/{factor})", rate[0]), text)
+        text = re.sub(r"(?:' =|always|never) .*", lambda rest: re.sub(rf"\b{name}\b", f"({name}/{factor})", rest[0]), text)
         text = re.sub(rf"\b({name}' = )(.*)", rf"\1({factor})*(\2)", text)
-        text = re.sub(rf"\b({name} in )\[(.*), (.*)\]", rf"\1[(\2)*{factor}, (\3)*{factor}]", text)
+        text = re.sub(rf"\b((?:start|target) {name} in )\[(.*), (.*)\]", rf"\1[(\2)*{factor}, (\3)*{factor}]", text)
     return text
 
 
@@ -51,6 +51,24 @@ def evaluate(expression, variables={}):
     return eval(exact.replace("^", "**"), {"Fraction": Fraction}, variables)
 
 
+class Condition:
+    def __init__(self, line, kind, text, time):
+        tests, _, window = text.partition(" during ")
+        self.line, self.kind = line, kind
+        self.window = evaluate(window) if window else [0, time]
+        self.excesses = []
+        for test in tests.split(" and "):
+            left, relation, right = re.fullmatch(r"(.*) (<=|>=|in) (.*)", test).groups()
+            if relation == "in":
+                low, high = evaluate(right)
+                self.excesses += [f"({low}) - ({left})", f"({left}) - ({high})"]
+            else:
+                self.excesses.append(f"({left}) - ({right})" if relation == "<=" else f"({right}) - ({left})")
+
+    def applies_at(self, time):
+        return self.window[0] <= time <= self.window[1]
+
+
 class Problem:
     def __init__(self, text):
         text = re.sub(r"#.*", "", text)
@@ -62,6 +80,15 @@ class Problem:
         self.start = [tuple(start[name]) for name in self.equations]
         self.target = [target.get(name) for name in self.equations]
         self.time = evaluate(re.search(r"time (.*)", text)[1])
+        found = (re.fullmatch(r"\s*(always|never) (.*)", line) for line in text.split("\n"))
+        self.conditions = [Condition(line, *parts.groups(), self.time) for line, parts in enumerate(found, 1) if parts]
+
+    def along(self, expressions, rows, number):
+        """The coefficients of these expressions, given the variables' own."""
+        variables = {name: Series(row.__getitem__, number) for name, row in zip(self.equations, rows)}
+        zero = Series(lambda k: number(Fraction(0)), number)
+        each_series = [zero.lift(evaluate(text, variables)) for text in expressions]
+        return [[series[k] for k in range(len(rows[0]))] for series in each_series]
 
     def coefficients(self, point, duration, degree, number):
         """Each variable's Taylor coefficients, times the powers of the duration. `number` makes
@@ -133,9 +160,9 @@ class Series:
 
 
 def tubes(records):
-    """Yields each piece or counterexample, with its steps."""
+    """Yields each piece, counterexample or breach, with its steps."""
     for at, record in enumerate(records):
-        if record["type"] in ["piece", "counterexample"]:
+        if record["type"] in ["piece", "counterexample", "breach"]:
             end = next(i for i in range(at + 1, len(records)) if records[i]["type"] != "step")
             yield record, records[at + 1 : end]
 
