@@ -1,10 +1,8 @@
 #!/usr/bin/env python3
 """Changes each number, list, field and line of a real certificate, one at a time. The program has
 to reject just the copies that the second checker does."""
-from second_checker import check_certificate
-from support import EXIT_CODES, Problem, certificate_for, certificate_in_format_1, run_check
-
-REJECTED = 4
+from second_checker import expected_code
+from support import COUPLED, EXIT_CODES, REJECTED, Problem, certificate_for, certificate_in_format_1, run_check
 
 
 def places(value):
@@ -16,20 +14,12 @@ def places(value):
             yield value, key
 
 
-def expected_code(problem, records):
-    try:
-        check_certificate(problem, records)
-    except AssertionError:
-        return REJECTED
-    return EXIT_CODES[records[-1]["verdict"]]
-
-
 def forge(problem, records, verdict):
     assert records[-1]["verdict"] == verdict
     assert sum(record["type"] == "step" for record in records) > 1
     codes = set()
     for line, record in enumerate(records, 1):
-        if record["type"] not in ["piece", "counterexample", "step"]:
+        if record["type"] not in ["piece", "counterexample", "breach", "step"]:
             continue
         for holder, key in places(record):
             original = holder[key]
@@ -94,16 +84,6 @@ def in_both_formats(attack, name, text, verdict):
         mislabel(Problem(text), records)
 
 
-COUPLED = """
-x' = y*z - x/3
-y' = z - x^2
-z' = x*y + 1
-start x in [1, 1.01]
-start y in [1/3, 0.35]
-start z in [-2, -1.995]
-time 1/8
-"""
-
 in_both_formats(forge, "coupled", COUPLED + "target z in [-2, -1.5]", "proved")
 in_both_formats(forge, "coupled", COUPLED + "target z in [0, 1]", "disproved")
 
@@ -123,3 +103,10 @@ forged = certificate_for(FAR)[:1] + [
 ]
 assert run_check(forged).returncode == REJECTED
 assert expected_code(Problem(FAR), forged) == REJECTED
+
+BREACHED = COUPLED + "never y <= -0.02 and z >= -1.9 during [0.1, 1/8]"
+breach = certificate_for(BREACHED, "--order", "5")
+assert [record["type"] for record in breach[:2]] == ["header", "breach"]
+forge(Problem(BREACHED), breach, "disproved")
+for forged in [*misshapen(breach), *([{**breach[0], "format": old}, *breach[1:]] for old in [1, 2])]:
+    assert run_check(forged).returncode == expected_code(Problem(BREACHED), forged) == REJECTED, forged

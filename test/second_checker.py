@@ -5,7 +5,7 @@ from decimal import ROUND_CEILING, ROUND_FLOOR, Context, Decimal
 from fractions import Fraction
 from math import isfinite
 
-from support import box_of, tubes
+from support import EXIT_CODES, REJECTED, box_of, tubes
 
 DOWN, UP = Context(prec=40, rounding=ROUND_FLOOR), Context(prec=40, rounding=ROUND_CEILING)
 
@@ -252,3 +252,11 @@ def check_certificate(problem, records):
     verdict = "disproved" if is_disproved else "undecided" if waiting else "proved"
     assert verdict == records[-1]["verdict"]
     return hulls
+
+
+def expected_code(problem, records):
+    try:
+        check_certificate(problem, records)
+    except AssertionError:
+        return REJECTED
+    return EXIT_CODES[records[-1]["verdict"]]

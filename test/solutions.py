@@ -1,10 +1,12 @@
 #!/usr/bin/env python3
 """Follows single solutions to 50 digits, and tests that they're where the certificates say."""
 import random
+import re
 from decimal import Decimal, getcontext
 from fractions import Fraction
+from itertools import product
 
-from support import Problem, box_of, certificate_for, example, in_units, tubes
+from support import Problem, box_of, certificate_for, example, in_units, run_check, tubes
 
 getcontext().prec = 50
 rng = random.Random(1)
@@ -29,6 +31,11 @@ def solve(matrix, vector):
         rows = [[a - row[j] * b for a, b in zip(row, pivot)] for row in rows]
         rows[j] = pivot
     return [row[-1] for row in rows]
+
+
+def is_kept(problem, condition, point):
+    excesses = problem.along(condition.excesses, [[Fraction(x)] for x in point], Fraction)
+    return all(excess <= 0 for [excess] in excesses) == (condition.kind == "always")
 
 
 def follow(problem, piece, steps, start):
@@ -99,3 +106,57 @@ assert try_problem(in_units(example("lorenz"), {"x": "3e-40", "z": "7e40"})) == 
 for powers in [3, 20, 75]:
     verdicts = [try_problem(in_random_units(random_problem(), powers), "--budget", "3000") for _ in range(20)]
     assert verdicts.count("proved") >= 10, verdicts
+
+
+def path_from(problem, start, times):
+    points, reached = [[decimal(value) for value in start]], 0
+    for time in times:
+        points.append(advance(problem, points[-1], decimal(time - reached)))
+        reached = time
+    return points[1:]
+
+
+def try_condition(plain):
+    """Puts a limit a little to one side of the largest value that some solutions give a polynomial.
+    Returns the verdict that they suggest, and the program's."""
+    problem = Problem(plain)
+    first, last = sorted(rng.choice([0, 24, rng.randint(0, 24)]) for _ in range(2))
+    times = [problem.time * at / 24 for at in range(first, last + 1)]
+    starts = product(*map(set, problem.start))
+    samples = [point for start in starts for point in path_from(problem, start, times)]
+    a, b, c = rng.choices(list(problem.equations), k=3)
+    polynomial = f"{rng.randint(-9, 9)}/9*{a}*{b} - ({c} - 1/5)^{rng.randint(1, 3)}"
+    values = [problem.along([polynomial], [[x] for x in point], decimal)[0][0] for point in samples]
+    side = rng.choice([1, -1])
+    limit = f"{max(values) + side * (max(values) - min(values) + Decimal('1e-3')) / 30:.12f}"
+    test = rng.choice([f"always {polynomial} <= {limit}", f"never {c} <= 99 and {polynomial} >= {limit}"])
+    text = f"{plain}\n{test} during [{times[0]}, {times[-1]}]"
+
+    problem, records = Problem(text), certificate_for(text, "--order", rng.choice(["4", "7", "16", "30"]))
+    [condition], verdict = problem.conditions, records[-1]["verdict"]
+    if verdict == "proved":
+        assert all(is_kept(problem, condition, point) for point in samples), text
+    elif verdict == "disproved":
+        expect_breach(problem, condition, run_check(records).stdout)
+    return "proved" if side == 1 else "disproved", verdict
+
+
+def expect_breach(problem, condition, report):
+    """Reads nothing but the report, as its user would."""
+    line, time = re.match(r"disproved: a trajectory breaks the condition on line (\d+) at time (.*)", report).groups()
+    sides = [tuple(map(Fraction, side)) for side in re.findall(r" in \[(.*), (.*)\]", report)]
+    start, box = [low for low, _ in sides[: len(problem.start)]], sides[len(problem.start) :]
+    assert int(line) == condition.line and condition.applies_at(Fraction(time))
+    assert all(low <= x <= high for x, (low, high) in zip(start, problem.start))
+    [point] = path_from(problem, start, [Fraction(time)])
+    assert all(low <= Fraction(x) <= high for x, (low, high) in zip(point, box, strict=True)), report
+    assert not any(is_kept(problem, condition, corner) for corner in [point, *product(*box)]), report
+
+
+def without_target(text):
+    """Shortens the time too, so that no solution blows up."""
+    return re.sub(r"target .*\ntime (\d)/3", r"time \1/9", text)
+
+
+for expected, verdict in (try_condition(without_target(random_problem())) for _ in range(40)):
+    assert verdict == expected

@@ -7,6 +7,17 @@ from fractions import Fraction
 from pathlib import Path
 
 EXIT_CODES = {"proved": 0, "undecided": 1, "disproved": 3}
+REJECTED = 4
+
+COUPLED = """
+x' = y*z - x/3
+y' = z - x^2
+z' = x*y + 1
+start x in [1, 1.01]
+start y in [1/3, 0.35]
+start z in [-2, -1.995]
+time 1/8
+"""
 
 
 def example(name):

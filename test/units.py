@@ -39,3 +39,19 @@ for text in [SPRING, LORENZ, example("van-der-pol")]:
 assert steps_to("proved", example("lorenz")) <= 136
 assert steps_to("proved", example("van-der-pol")) <= 12756
 steps_to("disproved", example("lotka-volterra"), "--budget", "590")
+
+BALL = "h' = v\nv' = -10\nstart h in [1, 1]\nstart v in [9.9, 10.1]\ntime 2\n"
+
+for verdict, text in [
+    ("proved", example("van-der-pol") + "always y <= 2.75"),
+    ("proved", example("orbit")),
+    ("proved", BALL + "always h <= 6.11"),
+    ("disproved", BALL + "always h <= 6.1\ntarget h in [0, 2]"),
+    ("disproved", "x' = 1\nstart x in [0, 0.1]\nnever x in [0.5, 0.500001]\ntime 1"),
+    ("disproved", "x' = x^2\nstart x in [1, 1]\nalways x <= 10\ntime 2"),
+]:
+    plain = steps_to(verdict, text)
+    for name in Problem(text).equations:
+        for factor in ["1e-80", "0.003", "1e80"]:
+            steps = steps_to(verdict, in_units(text, {name: factor}))
+            assert verdict == "disproved" or steps <= 1.1 * plain + 1, (text, name, factor)
