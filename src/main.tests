@@ -192,3 +192,37 @@ test "a window that outlasts the problem is refused by its line" with scenarios 
       == refusal(2, "bad problem: line 3: the window ends after time 1")
   })
 }
+
+const ball = "h' = v\nv' = -10\nstart h in [1, 1]\nstart v in [9.9, 10.1]\ntime 2\n"
+
+test "a breach is reported, and its certificate checks with the same report" with scenarios {
+  with_tool(() => {
+    write_file("ball", "{ball}always h <= 6.1\ntarget h in [0, 2]\n")
+    result = run_command("prove ball --out proof")
+    expect result.exit_code == 3 and run_command("check ball proof") == result
+    lines = result.stdout.lines()
+    expect lines[0].starts_with(
+      "disproved: a trajectory breaks the condition on line 6 at time 1.0"
+    )
+    expect lines[1..5] == ["it starts in", "  h in [1, 1]", "  v in [10.1, 10.1]", "and is then in"]
+    expect lines.size == 7 and lines[5].starts_with("  h in [6.100")
+  })
+}
+
+test "the last line names the condition that leaves a run undecided" with scenarios {
+  with_tool(() => {
+    write_file("ball", "{ball}always v <= 10.1\nalways h <= 6.11\n")
+    result = run_command("prove ball --out proof --budget {each(100, 200_000)}")
+    expect result.exit_code == 1 and run_command("check ball proof").exit_code == 1
+    expect result.stdout.lines() is [_, _, last] and last.contains("the condition on line 6:")
+  })
+}
+
+test "a problem with no conditions still gets a certificate in format 2" with scenarios {
+  with_tool(() => {
+    (text, format) = each((decay, 2), ("{ball}always h <= 6.11\n", 3))
+    write_file("problem", text)
+    expect run_command("prove problem --out proof").exit_code == 0
+    expect read_file("proof") is some(proof) and proof.contains(`"format":` + "{format},")
+  })
+}

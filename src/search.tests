@@ -408,3 +408,53 @@ test "a piece is split along an axis that only reaches a condition through its e
   text = "x' = 0; y' = x^2; start x in [-1, 1]; start y in [0, 0.1]; always y >= -0.01; time 1"
   expect run(text, budget: 400).0.verdict() == :proved
 }
+
+fn crowded(start: Rational, time: Rational) -> Rational {
+  start.times(start.times(time).plus(exact("1")).reciprocal() else panic("it's positive"))
+}
+
+// x' = -x² only falls, so the values that it takes in a window are known exactly.
+test "the verdict on a condition is the truth, unless a solution touches its edge" (
+  start: (u8, u8),
+  range: (u8, u8),
+  window: (u8, u8),
+  is_always: Bool,
+) {
+  (a, b) = (exact("{min(start.0, start.1)}/64"), exact("{max(start.0, start.1)}/64"))
+  wanted = side("{Int(min(range.0, range.1)) - 1}/100", "{max(range.0, range.1)}/100")
+  times = side("{min(window.0, window.1)}/85", "{max(window.0, window.1)}/85")
+  taken = region.Side { low: crowded(a, times.high), high: crowded(b, times.low) }
+  is_true = if is_always { wanted.contains(taken) } else { wanted.is_apart_from(taken) }
+  is_on_edge = [taken.low, taken.high].any(end => end == wanted.low or end == wanted.high)
+
+  kind = if is_always { "always" } else { "never" }
+  condition = "{kind} x in [{wanted.low}, {wanted.high}] during [{times.low}, {times.high}]"
+  (ledger, _) = run("x' = -x^2; start x in [{a}, {b}]; {condition}; time 3")
+  match ledger.verdict() {
+    :proved => expect is_true
+    :undecided => expect is_on_edge
+    :disproved => {
+      found = ledger.counterexample else panic("a disproof has a counterexample")
+      time = found.breach?.time else panic("there's no target")
+      reached = crowded(found.start[0].low, time)
+      expect times.contains(region.Side { low: time, high: time }) and holds(found.end[0], reached)
+      expect wanted.contains(region.Side { low: reached, high: reached }) != is_always
+    }
+  }
+}
+
+test "a condition that overflows or underflows still gives a certificate that checks" (seed: u64) {
+  var rng = random.new(seed)
+  terms = ["1", "x", "y", "x*y", "y^2"]
+  time = extremes[1 + rng.below(extremes.size - 1)]
+  var text = "time {time}; {["always", "never"][rng.below(2)]} {terms[rng.below(terms.size)]}"
+  text.add(" >= {extreme(edit rng)} * x and y in {extreme_range(edit rng)}")
+  text.add(["", " during [0, 1e-400]", " during [{time} / 3, {time} / 3]"][rng.below(3)])
+  for name in ["x", "y"] {
+    text.add("; {name}' = {extreme(edit rng)} * {terms[rng.below(terms.size)]}")
+    text.add("; start {name} in {extreme_range(edit rng)}")
+  }
+
+  (ledger, obstacle) = run(text, budget: 30, order: Order(4 + rng.below(8)))
+  expect (ledger.verdict() == :undecided) == (obstacle is not none)
+}

@@ -47,6 +47,10 @@ done > problem
 echo "time 1" >> problem
 expect_verdict proved 0 --order 60
 
+# The same, with a condition on all of them that has little room at the start.
+echo "always $(seq -s ' + ' -f 'x%g^2' 0 39) >= 205.3" >> problem
+expect_verdict proved 0
+
 # Corners with as many digits as a problem may have are split, written and read back.
 cat > problem <<END
 x' = -x^2
@@ -64,5 +68,19 @@ start x in [1/2, 4]
 start y in [1e-20, 1e-20]
 target x in [0.333, 0.801]
 time 1
+END
+expect_verdict proved 0
+
+# An orbit passes a thousand obstacles, and has a thousand instants to be near its circle at.
+for i in $(seq 1 1000); do
+  echo "never (x - $i/500 + 1)^2 + (y - 1.1)^2 <= 0.005"
+  echo "always x^2 + y^2 in [0.97, 1.03] during [$i/150, $i/150]"
+done > problem
+cat >> problem <<END
+x' = y
+y' = -x
+start x in [0.99, 1.01]
+start y in [0, 0]
+time 7
 END
 expect_verdict proved 0
