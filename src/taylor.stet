@@ -53,8 +53,9 @@ pub fn expand(field: Field, box: [Interval], degree: Degree, duration: Interval)
 }
 
 // Returns each coefficient's derivative with respect to one variable's starting value, over the
-// box that this series was expanded from.
-pub fn Series.derivative(self, field: Field, axis: Size) -> Series {
+// box that this series was expanded from. Unless it's inlined, it isn't built for the newer
+// processors that its callers are, and a step takes a fifth more instructions.
+pub inline fn Series.derivative(self, field: Field, axis: Size) -> Series {
   var slopes = Series.of_zeros(field.nodes, field.dimension(), @degree, @duration)
   slopes.set(axis, 0, interval.one)
   for power in 0..Int(@degree) {
