@@ -51,6 +51,7 @@ pub type Ledger {
   }
 
   claim every done in @settled { done.ends_inside(@problem, @order) }
+  claim every done in @settled { done.tube.keeps_conditions(@problem, @order) }
 
   // The box that's reported holds each settled piece's last box, and the counts are theirs.
   claim every done in @settled { @ends is some(ends) and covers(ends, done.end) }
@@ -80,9 +81,7 @@ spec fn Counterexample.is_shown_by(self, tube: Tube, problem: Problem, order: Or
       tube.carries_until(problem, order, @start, breach.time)
         and at_most(breach.time, problem.time)
         and any broken in problem.conditions {
-          broken.line == breach.line
-            and broken.applies_at(breach.time)
-            and broken.is_broken_in(@end)
+          broken.line == breach.line and broken.is_about(breach.time) and broken.rules_out(@end)
         }
     } else {
       tube.carries(problem, order, @start) and lies_outside(@end, problem.target)
@@ -162,12 +161,14 @@ pub fn Ledger.verdict(self) -> Verdict {
   claim (result == :disproved) == (@counterexample is not none)
   claim (result == :undecided) == (not @waiting.is_empty() and @counterexample is none)
 
-  // No starting point is left without a verified way into the target.
+  // No starting point is left without a verified way into the target, that keeps the conditions.
   claim if result == :proved {
     every point: List<Rational> {
       if has_point(@problem.start, point) {
         any done in @settled {
-          has_point(done.piece, point) and done.ends_inside(@problem, @order)
+          has_point(done.piece, point)
+            and done.ends_inside(@problem, @order)
+            and done.tube.keeps_conditions(@problem, @order)
         }
       }
     }

@@ -3,10 +3,30 @@ import ./condition { Condition }
 import ./field { Field }
 import ./interval { Interval }
 import ./matrix
+import ./rational { Rational, at_most }
 import ./region { Side }
 import ./step { Order, Step }
 import ./taylor { Degree, Series }
 import ./zonotope { Zonotope }
+
+// If the step has an instant in the condition's window, then one of its two bounds on the excesses
+// has only values that the condition allows.
+pub spec fn shows(
+  field: Field,
+  order: Order,
+  start: Zonotope,
+  step: Step,
+  condition: Condition,
+) -> Bool {
+  every time: Rational {
+    if at_most(step.from, time) and at_most(time, step.to) and condition.is_about(time) {
+      condition.allows_all(condition.excesses_over(step.enclosure))
+        or condition.allows_all(
+          Passage.of_step(field, order, start, step).excesses(condition, step)
+        )
+    }
+  }
+}
 
 // Returns the line of a condition that a verified step doesn't show to be kept, if there is one.
 pub fn unshown_line(
@@ -16,6 +36,10 @@ pub fn unshown_line(
   step: Step,
   conditions: [Condition],
 ) -> Size? {
+  claim if result is none {
+    every condition in conditions { shows(field, order, start, step, condition) }
+  }
+
   if conditions.all(condition => is_clear_of(condition, step)) { return none }
 
   passage = Passage.of_step(field, order, start, step)

@@ -27,6 +27,13 @@ pub fn summary(ledger: Ledger) -> Text {
     result.ends_with(box_lines(ledger.problem.variables, found.end))
   }
 
+  // A breach is printed with its own line and time.
+  claim if ledger.counterexample?.breach is some(breach) {
+    result.starts_with(
+      "disproved: a trajectory breaks the condition on line {breach.line} at time {breach.time}\n"
+    )
+  }
+
   pieces = "{ledger.piece_count.with_noun("piece", "pieces")} in {ledger.step_count.with_noun("step", "steps")}"
   match ledger.verdict() {
     :proved => {

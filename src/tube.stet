@@ -54,6 +54,28 @@ pub spec fn Tube.carries_until(
     and if @steps.size == 0 { time == Rational.from_int(0) } else { joins_up(@steps, time) }
 }
 
+// Each step shows each condition, from the set that the last one left.
+pub spec fn Tube.keeps_conditions(self, problem: Problem, order: Order) -> Bool {
+  opaque
+  every at, next in @steps {
+    start = if at == 0 { Zonotope.of_box(@center, @radius) } else { @steps[at - 1].end }
+    every condition in problem.conditions {
+      passage.shows(problem.field, order, start, next, condition)
+    }
+  }
+}
+
+// No instant falls between the steps, so none escapes the test of a condition.
+pub proof fn every_instant_has_a_step(steps: [Step], end: Rational, time: Rational) {
+  require joins_up(steps, end), at_most(Rational.from_int(0), time), at_most(time, end)
+  claim any found in steps { at_most(found.from, time) and at_most(time, found.to) }
+
+  last = steps[steps.size - 1]
+  if not at_most(last.from, time) {
+    every_instant_has_a_step(steps[..steps.size - 1], last.from, time)
+  }
+}
+
 // Returns a box that holds all the piece's solutions at the problem's time.
 pub fn Tube.verify(self, problem: Problem, order: Order, piece: Region) -> List<Interval> {
   claim if succeeds {
@@ -87,6 +109,8 @@ pub data Lapse { at: Size, line: Size }
 
 // Returns none if a verified tube's solutions keep every condition, at every instant.
 pub fn Tube.first_lapse(self, problem: Problem, order: Order) -> Lapse? {
+  claim if result is none { @keeps_conditions(problem, order) }
+
   if problem.conditions.is_empty() { return none }
   for at, next in @steps {
     start = @set_after(at)
