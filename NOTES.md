@@ -21,11 +21,13 @@
   earlier doesn't count.
 - Beside SPEC.md's two verdicts there's "disproved", which needs a verified counterexample.
 - With no conditions, the search stops, undecided, at a point that it can't follow to the end, though
-  another point might disprove the claim. With conditions, it goes on looking for one.
+  another point might disprove the claim. With conditions, it goes on looking for one, which may
+  take the whole budget.
 - A trajectory that touches a condition's edge doesn't stop the search for one that clearly breaks the
   claim. The instant that's reported needn't be the first.
-- A run that's undecided names a condition if that's what the last piece failed on, even when the
-  budget ran out. A trajectory that can't be followed is named first. `check` prints no such line.
+- A run that's undecided names a condition if that's what the last piece to arrive failed on, even when
+  the budget ran out. If none has failed, it names one that was in doubt or shortening the steps. A
+  trajectory that can't be followed is named first. `check` prints no such line.
 - A step that doesn't show a condition is rejected by its own line, and the message also gives the
   condition's line in the problem.
 - The certificate's format may change. If its fields or its tests do, its header gives a new number,
@@ -43,10 +45,11 @@
   a numerator and a denominator of up to 4,096 bits. A written number has up to 10,000 digits, and
   parentheses nest less than 1,000 deep.
 - The budget also pays for the steps of pieces that were given up, and of points that were tried as
-  counterexamples. Shortening a step until it's accepted costs nothing more.
+  counterexamples. Shortening a step until it's accepted, or for a condition, costs nothing more.
 - A piece is given up and split once a variable's errors outweigh the piece's own image in it, its
   target's radius and an eighth of its range, or once it takes four times the steps of any point that
-  has been tried, and at least 30. A point's own errors and ranges raise those bounds.
+  has been tried, and at least 30. A point's own errors and ranges raise those bounds. The target's
+  radius no longer counts once a step of the piece has failed to show a condition.
 - The search takes no step that's shorter than 1e-60 of the time that's left.
 - Every verdict has a certificate. An undecided one holds the pieces that were finished.
 - A certificate doesn't name its problem, so it also serves for any target that its pieces end in,

@@ -1,9 +1,9 @@
 # reach
 
 Proves that every solution of a polynomial differential equation that starts in one box is in
-another at a given time, and writes a certificate that others can recheck. It takes interval Taylor
-steps by Lohner's method, widens every floating-point result outward, and halves the starting box
-where the bounds grow loose.
+another at a given time, or keeps some conditions on the way, and writes a certificate that others can
+recheck. It takes interval Taylor steps by Lohner's method, widens every floating-point result
+outward, and halves the starting box where the bounds grow loose.
 
 ## Running it
 Build it with `stet build`, which writes tmp/main. Then:
@@ -18,20 +18,22 @@ Build it with `stet build`, which writes tmp/main. Then:
 
 `check` verifies each step against the problem file, and prints the same report.
 [CERTIFICATE.md](CERTIFICATE.md) gives the format and the mathematics, for writing your own checker.
-`prove` writes format 2, and `check` also reads format 1.
+`prove` writes format 3 for a problem with conditions, and otherwise format 2. `check` also reads
+format 1.
 
 | Exit code | Meaning |
 |-|-|
-| 0 | proved: every piece of the starting box ends inside the target |
-| 1 | undecided: the budget ran out, or a trajectory blew up, outgrew its precision or ended too near the target's edge |
+| 0 | proved: every piece of the starting box keeps the conditions, and ends inside any target |
+| 1 | undecided: the budget ran out, or a trajectory blew up, outgrew its precision or came too near the edge of the target or a condition |
 | 2 | the command line, the problem or a file couldn't be used |
-| 3 | disproved: the certificate has a starting point that ends outside the target |
+| 3 | disproved: the certificate has a starting point that breaks a condition, or ends outside the target |
 | 4 | the certificate is rejected, and the message names the line |
 
 `prove` takes `--budget STEPS`, the most steps to try over all the pieces (200,000 by default), and
 `--order N`, the degree of the Taylor polynomials (4 to 60, and 16 by default). With two or three
-variables, the default budget usually lasts 3 to 10 seconds, and a certificate takes 500 to 850 bytes
-a step. The number of pieces grows quickly with the box's width and dimension.
+variables, the default budget usually lasts 3 to 10 seconds, or about twice that near a condition's
+edge, and a certificate takes 500 to 850 bytes a step.
+The number of pieces grows quickly with the box's width and dimension.
 
 ## A problem file
 
@@ -48,6 +50,45 @@ such as `0.1`, `1e-9` and `8/3` are exact. Each variable needs an equation and a
 no `target` may end anywhere. For equations that depend on time, add `t' = 1`, and for an uncertain
 parameter, add `p' = 0` with its range as its start.
 
+## Conditions
+A problem needs a target, or any number of lines such as these, or both:
+
+    always y <= 2.75
+    always x^2 + y^2 >= 1/4 during [1, 2.5]
+    never x in [1, 2] and y >= x^2
+
+A test is `P <= Q`, `P >= Q` or `P in [a, b]`, where P and Q are polynomials. `always` claims that all
+its tests hold at every instant, and `never` that there's no instant at which they all do. The instants
+are from 0 to the problem's time, or those of the window after `during`, with both ends included. A
+window has to be within the problem's time, and may be a single instant. examples/orbit.txt has more.
+
+A ball that's thrown upward peaks at up to 6.1005, so `always h <= 6.11` is proved, and this isn't:
+
+    $ cat ball.txt
+    h' = v
+    v' = -10
+    start h in [1, 1]
+    start v in [9.9, 10.1]
+    time 2
+    always h <= 6.1
+    $ tmp/main prove ball.txt --out tmp/ball.jsonl
+    disproved: a trajectory breaks the condition on line 6 at time 1.01
+    it starts in
+      h in [1, 1]
+      v in [10.1, 10.1]
+    and is then in
+      h in [6.1004999999999745, 6.100500000000024]
+      v in [-1.643130076445272e-14, 1.5543122344752595e-14]
+
+What that trajectory does afterward doesn't matter. But a proof follows every trajectory to the
+problem's time, even once the windows are over. There are these limits:
+- **A trajectory that only touches a condition's edge, even at time 0, may leave the claim undecided,**
+  since every bound is widened. So from `start h in [0, 0]`, write `always h >= -1e-9`, or give it a
+  window that starts later. The report's last line names the condition's line.
+- A disproof needs a whole box that breaks the condition. So `never v in [0, 0]` is undecided, though
+  v passes through 0. Give the range some width.
+- Steps are shorter near a condition's edge, so a long run may need several times the budget.
+
 ## Units
 Write each variable in any units. **The search measures a variable's errors against the range of
 values that it has covered so far,** from the start of the piece, and never against another
@@ -58,21 +99,30 @@ The rule has these limits, which can cost pieces or leave a claim undecided, but
 wrong:
 - A range never shrinks. A variable that has made one large swing is still measured by it afterward,
   so its later, finer motion may take more pieces than well-chosen units would.
-- Each range should be above about 1e-90, and within a factor of about 1e90 of the others.
+- Each range should be above about 1e-90, and within a factor of about 1e90 of the others. That goes
+  for the values of a condition's polynomials too, and x^2 is far smaller than a small x.
 - A variable that stays at exactly 0 has no range. A constant above about 1e20 beside it can make the
   steps very short, as in `x' = 1e24*y^2` from y = 0.
 
 ## How sure it is
 The proofs are about the checker, which gives the verdict in both modes. They show that it applies
 the tests in CERTIFICATE.md to every piece, step and variable. That the true solution is then in the
-boxes is argued on that page, and only tested.
+boxes, and a condition's polynomials in their bounds, is argued on that page, and only tested.
 
-**Proved,** for the runs that give a verdict, in both formats:
+**Proved,** for the runs that give a verdict, in every format:
 - The pieces, finished or still open, cover the starting box exactly, however it's split.
 - The verdict is "proved" only if every starting point is in a piece whose steps were all accepted,
   and whose last box is inside the target.
 - It's "disproved" only with a counterexample that starts in the starting box, whose steps were all
-  accepted, and whose last box is outside the target. Without one, an open piece means "undecided".
+  accepted, and whose last box is outside the target or breaks a condition. Without one, an open
+  piece means "undecided".
+- A piece counts only if each step that shares an instant with a condition's window has bounds on
+  the condition's polynomials in which every value keeps it. Every instant up to the problem's time is
+  in a step. Reading a condition, and working out its bounds over those instants, is only tested.
+- A condition is reported as broken only at the exact time that the counterexample's steps reach,
+  which is in its window, and only if every value in its bounds over the last box breaks it. That time
+  and the condition's line are what the report's first line gives. The bounds are only tested, and so
+  is that the printed decimals still break it.
 - The verdict is about the problem as it was read, whatever the certificate says. The first word
   that's printed and the exit code are that verdict's.
 - A piece's steps run forward from time 0 to the problem's time, with no gap and no overlap.
@@ -82,7 +132,7 @@ boxes is argued on that page, and only tested.
   bounded enclosure, and its end set holds the image. The formula, the image, the frame's inverse
   and a set's box are as the program works them out, which is only tested.
 - If an accepted step has weights, there's a finite one above 0 for each variable. That it has them
-  just when its header says format 2 is only tested.
+  just when its header says format 2 or 3 is only tested.
 - The box that's reported for a proof holds every piece's last box, and a counterexample's is its
   own. The widening for printing moves each end outward. Writing the lines of decimals is only tested.
 - On bounded intervals, a sum, a difference, a product, a square or a division by a count has each
@@ -104,11 +154,13 @@ if one is rejected. So a fault in the search can't make a false verdict or a bad
 |-|-|
 | The true solution is in the boxes | Closed-form solutions, also with skewed and off-center end sets, and solutions to 50 digits, also in units up to 1e150 apart |
 | Reading equations, and their Taylor coefficients and Jacobians | Random polynomials that are differentiated exactly |
+| A condition's bounds hold at each instant of a step | Random polynomials along closed-form solutions, and breaches between a step's ends or at a window's |
+| A verdict on a condition is true, and so is the report of a breach | Closed-form solutions, and solutions to 50 digits |
 | No control character hides a part of a problem | Each one, at random places in a sample |
 | Matrices, inverses, a set's box, conversions and the rest of the rounding | Exact fractions, in up to five variables |
-| A wrong certificate is rejected, and a good one accepted | Certificates in three variables with each number changed in turn, ones with a part missing or added or a meaningless weight, and a second checker in Python, in both formats |
+| A wrong certificate is rejected, and a good one accepted | Certificates in three variables with each number changed in turn, ones with a part missing or added or a meaningless weight, and a second checker in Python, in every format. Both checkers also have to reject a condition at the same limit, as it's tightened |
 | A certificate in format 1 still checks | Five that were written before format 2, and one's whole report |
 | The printed decimals are true bounds | Exact fractions, and the second checker's boxes |
 | The search finds a proof or a counterexample, within its budget | Problems whose answer is known |
-| Units don't change the verdict or its cost | Six small problems with every variable in units from 1e-20 to 1e20, and three larger ones with each in turn from 1e-12 to 1e12 |
+| Units don't change the verdict or its cost | Six small problems with every variable in units from 1e-20 to 1e20, and three larger ones with each in turn from 1e-12 to 1e12. Six with conditions, with each in turn from 1e-80 to 1e80 |
 | A certificate is saved whole or not at all | Simulated crashes and failing disks |
