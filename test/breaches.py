@@ -1,0 +1,12 @@
+#!/usr/bin/env python3
+"""Does to a breach what forgeries.py does to the other records."""
+from forging import forge, misshapen
+from second_checker import expected_code
+from support import COUPLED, REJECTED, Problem, certificate_for, run_check
+
+BREACHED = COUPLED + "never y <= -0.02 and z >= -1.9 during [0.1, 1/8]"
+breach = certificate_for(BREACHED, "--order", "5")
+assert [record["type"] for record in breach[:2]] == ["header", "breach"]
+forge(Problem(BREACHED), breach, "disproved")
+for forged in [*misshapen(breach), *([{**breach[0], "format": old}, *breach[1:]] for old in [1, 2])]:
+    assert run_check(forged).returncode == expected_code(Problem(BREACHED), forged) == REJECTED, forged
