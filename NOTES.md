@@ -1,5 +1,12 @@
 # Notes
 
+## Open questions
+- Should `--digits N` ever outrank rule 9? With 2 digits, a breach of `always h <= 6.1` at h = 6.1005
+  would be printed as `[6.1, 6.2]`, and 6.1 keeps the condition. For now the rule wins, and it's
+  `[6.1004, 6.2]`.
+- Should there be such a rule for the target? There's none, so with `--digits` a proof's box may stick out
+  of the target, and that of a trajectory that misses the target may overlap it.
+
 ## Rules that must always hold
 1. The true solution is never outside a box that the program gives for it, in any variable, however
    far apart the variables' sizes are. That includes a printed box, with its decimals read exactly.
@@ -28,6 +35,10 @@
 - A run that's undecided names a condition if that's what the last piece to arrive failed on, even when
   the budget ran out. If none has failed, it names one that was in doubt or shortening the steps. A
   trajectory that can't be followed is named first. `check` prints no such line.
+- With `--digits N`, a breach's box has more than N digits only if interval arithmetic on its exact
+  decimals doesn't show that it breaks the reported condition. It then gets the fewest digits that do show
+  it, and each end in turn, from the first, gives back those that it can spare, down to N. If no number
+  of digits shows it, the box is printed in full.
 - A step that doesn't show a condition is rejected by its own line, and the message also gives the
   condition's line in the problem.
 - The certificate's format may change. If its fields or its tests do, its header gives a new number,
