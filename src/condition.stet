@@ -1,5 +1,6 @@
 // An `always` or `never` line: what it says, and whether some bounds keep it or break it.
 import scan { Scanner }
+import ./exact_range
 import ./expression { Builder, eat_word, read_range, token_start }
 import ./field { Node }
 import ./interval { Interval }
@@ -14,9 +15,10 @@ pub type Kind = always | never_all
 pub data Condition {
   line: Size,
   kind: Kind,
-  nodes: List<Node>,     // These begin with the variables, as a field's do.
-  excesses: List<Size>,  // the node of each
-  window: Side?,         // With none, it's about the whole of the problem's time.
+  nodes: List<Node>,             // These begin with the variables, as a field's do.
+  numbers: Map<Size, Rational>,  // the exact constant or factor of a node
+  excesses: List<Size>,          // the node of each
+  window: Side?,                 // With none, it's about the whole of the problem's time.
 }
 
 pub spec fn Condition.is_about(self, time: Rational) -> Bool {
@@ -60,7 +62,7 @@ pub fn read_condition(edit input: Scanner, line: Size, kind: Kind, variables: [T
   var excesses = builder.read_test(edit input)
   while eat_word(edit input, "and") { excesses.append(builder.read_test(edit input)) }
   window: Side? = if eat_word(edit input, "during") { read_window(edit input) } else { none }
-  Condition { line, kind, nodes: builder.nodes, excesses, window }
+  Condition { line, kind, nodes: builder.nodes, numbers: builder.numbers, excesses, window }
 }
 
 fn read_window(edit input: Scanner) -> Side {
@@ -133,6 +135,18 @@ pub fn Condition.is_broken_in(self, box: [Interval]) -> Bool {
   claim if result { @rules_out(box) }
 
   @is_broken_by(@excesses_over(with_room(box)))
+}
+
+// The same for a box with exact corners, which may touch the condition's edge. A side is none if
+// it isn't bounded.
+pub fn Condition.is_broken_in_exact(self, box: [Side?]) -> Bool {
+  ranges = exact_range.values(@nodes, @numbers, box)
+  zero = Rational.from_int(0)
+  match @kind {
+    :always => @excesses.any(node => ranges[node] is some(excess) and zero.is_below(excess.low))
+    :never_all =>
+      @excesses.all(node => ranges[node] is some(excess) and excess.high.is_at_most(zero))
+  }
 }
 
 // The box in a report has to break the condition too. It's widened once for printing, and may then

@@ -68,6 +68,46 @@ test "the excesses of random tests are those of the exact polynomials" (seed: u6
   }
 }
 
+// Nothing is known about y and z.
+fn is_broken_between(text: Str, low: Str, high: Str) -> Bool {
+  condition_of(text).is_broken_in_exact([side(low, high), none, none])
+}
+
+test "an exact box that touches the edge breaks a never, but not an always" {
+  (left, edge) = each(("x", "0.1"), ("x/3", "1/30"), ("x^3 + 1", "1.001"))
+  (above, below) = ("0.1000000000000000000000001", "0.0999999999999999999999999")
+  expect is_broken_between("never {left} >= {edge}", "0.1", "2")
+  expect not is_broken_between("never {left} >= {edge}", below, "2")
+  expect not is_broken_between("always {left} <= {edge}", "0.1", "2")
+  expect is_broken_between("always {left} <= {edge}", above, "2")
+}
+
+expect is_broken_between("never x^2 in [0, 4]", "-2", "1")
+expect not is_broken_between("never x^2 in [0.5, 4]", "-2", "1")
+expect is_broken_between("always y <= 0 and x <= 0", "1", "2")
+expect not is_broken_between("never y <= 0 and x >= 0", "1", "2")
+
+// These powers are too long to work out exactly.
+expect is_broken_between("never x^999999999999999999 <= 0.1", "0.8", "0.9")
+expect not is_broken_between("never x^999999999999999999 <= 0.1", "0.8", "1.1")
+
+test "exact ranges hold a random polynomial's values, and at a point nothing else" (seed: u64) {
+  var rng = random.new(seed)
+  (text, polynomial) = polynomials.random_expression(edit rng, rng.below(4))
+  condition = condition_of("always {text} <= 0")
+  ninths = List.filled_by(3, _ => List.filled_by(3, _ => rng.below(37) - 18).sorted())
+  point = ninths.map(choices => exact("{choices[rng.below(3)]}/9"))
+  value = Side { low: polynomial.at(point), high: polynomial.at(point) }
+
+  box: List<Side?> = ninths.map(choices => some(side("{choices[0]}/9", "{choices[2]}/9")))
+  ranges = exact_range.values(condition.nodes, condition.numbers, box)
+  expect ranges[condition.excesses[0]] is some(range) and range.contains(value)
+
+  alone: List<Side?> = point.map(x => some(Side { low: x, high: x }))
+  expect exact_range.values(condition.nodes, condition.numbers, alone)[condition.excesses[0]]
+    == value
+}
+
 test "a window includes both its ends, and nothing beyond them" {
   condition = condition_of("never x <= 0 during [1/3, 2]")
   expect condition.times_in(exact("0"), exact("9")) == side("1/3", "2")

@@ -16,7 +16,11 @@ const name_characters = ascii_set_where(c => c.is_letter() or c.is_digit() or c 
 type Term = constant(Rational) | node(Size)
 
 // Collects the nodes of all the equations, or of one condition.
-pub type Builder { variables: List<Text>, pub readonly nodes: List<Node> }
+pub type Builder {
+  variables: List<Text>,
+  pub readonly nodes: List<Node>,
+  pub readonly numbers: Map<Size, Rational> = Map(),  // the exact constant or factor of a node
+}
 
 pub fn Builder.new(variables: [Text]) -> Builder {
   Builder { variables: copy variables, nodes: variables.map(_ => Node.variable) }
@@ -167,9 +171,14 @@ fn Builder.push(edit self, node: Node) -> Size {
   @nodes.size - 1
 }
 
+fn Builder.push_with_number(edit self, node: Node, number: Rational) -> Size {
+  @numbers[@nodes.size] = number
+  @push(node)
+}
+
 fn Builder.node_for(edit self, term: Term) -> Size {
   match term {
-    :constant(value) => @push(:constant(Interval.of(value)))
+    :constant(value) => @push_with_number(:constant(Interval.of(value)), value)
     :node(position) => position
   }
 }
@@ -198,7 +207,7 @@ fn Builder.multiply(edit self, left: Term, right: Term) -> Term {
   match (left, right) {
     (:constant(a), :constant(b)) => :constant(a.times(b))
     (:constant(factor), :node(a)) | (:node(a), :constant(factor)) =>
-      :node(@push(:scaled(Interval.of(factor), a)))
+      :node(@push_with_number(:scaled(Interval.of(factor), a), factor))
     (:node(a), :node(b)) => :node(@push(if a == b { :square(a) } else { :product(a, b) }))
   }
 }
