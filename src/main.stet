@@ -5,6 +5,7 @@ import io
 import system
 import ./checker { Checker, Rejection }
 import ./ledger { Ledger }
+import ./numeral { Digits, all_digits }
 import ./problem { Problem, ProblemError }
 import ./report
 import ./search { Obstacle }
@@ -14,22 +15,35 @@ import ./step { Order }
 data Options { command: Command }
 
 type Command =
-  | prove(problem: cli.File, Prove)                  // decide a problem, and write a certificate
-  | check(problem: cli.File, certificate: cli.File)  // verify a certificate, step by step
+  | prove(problem: cli.File, Prove)  // decide a problem, and write a certificate
+  | check(problem: cli.File, certificate: cli.File, Check)  // verify a certificate, step by step
 
 data Prove {
-  out: cli.File,           // where to write the certificate
-  budget: Size = 200_000,  // the most steps to try, over all the pieces
-  order: Order = 16,       // the degree of the Taylor polynomials
+  out: cli.File,                // where to write the certificate
+  budget: Size = 200_000,       // the most steps to try, over all the pieces
+  order: Order = 16,            // the degree of the Taylor polynomials
+  digits: Digits = all_digits,  // round the last box outward to N significant digits
+}
+
+data Check {
+  digits: Digits = all_digits,  // round the last box outward to N significant digits
 }
 
 Options is cli.Cli { command as "COMMAND" }
 Prove is cli.Cli { out as "-o --out CERTIFICATE", budget as "--budget STEPS" }
+Check is cli.Cli
 
 data WouldOverwriteProblem {}
 
 const unusable_code: u8 = 2
 const rejected_code: u8 = 4
+
+fn Command.digits(self) -> Digits {
+  match self {
+    :prove(_, options) => options.digits
+    :check(_, _, options) => options.digits
+  }
+}
 
 fn read_problem(path: Path) -> Problem { problem.parse(io.read_text(path)) }
 
@@ -81,15 +95,17 @@ fn run(command: Command) -> u8 {
 
   // What's printed is that ledger's summary.
   claim before io.write_stdout(printed) {
-    any Checker.finish(_) returned ledger { printed.starts_with(report.summary(ledger)) }
+    any Checker.finish(_) returned ledger {
+      printed.starts_with(report.summary(ledger, command.digits()))
+    }
   }
 
   (ledger, obstacle) = match command {
     :prove(problem, options) => prove_problem(problem.path(), options)
-    :check(problem, certificate) => (check_certificate(problem.path(), certificate.path()), none)
+    :check(problem, certificate, _) => (check_certificate(problem.path(), certificate.path()), none)
   }
 
-  var output = report.summary(ledger)
+  var output = report.summary(ledger, command.digits())
   if obstacle is some(reason) { output.add(report.explanation(reason)) }
   io.write_stdout(output)
   report.exit_code(ledger.verdict())

@@ -226,3 +226,118 @@ test "a problem with no conditions still gets a certificate in format 2" with sc
     expect read_file("proof") is some(proof) and proof.contains(`"format":` + "{format},")
   })
 }
+
+// Both modes have to print this report, and the certificate has to be as it is without the option.
+fn expect_shortened(problem: Str, digits: Int, exit_code: u8, report: [Str]) {
+  write_file("problem", problem.replace("; ", "\n"))
+  expected = CommandResult { exit_code, stdout: report.join("\n") + "\n" }
+  expect run_command("prove problem --out proof --digits {digits}") == expected
+  expect run_command("check problem proof --digits {digits}") == expected
+  expect run_command("prove problem --out plain").exit_code == exit_code
+  expect read_file("plain") == read_file("proof")
+}
+
+test "a proof's box is shortened, and its certificate still gives the full one" with scenarios {
+  with_tool(() => {
+    lorenz = "x' = 10*(y - x); y' = x*(28 - z) - y; z' = x*y - 8/3*z; time 2; "
+      + "start x in [14.999, 15.001]; start y in [14.999, 15.001]; start z in [35.999, 36.001]; "
+      + "target x in [3.42, 3.46]; target y in [5.2, 5.4]; target z in [15.5, 15.7]"
+    expect_shortened(lorenz, 4, 0, [
+      "proved: every trajectory from the starting box is in the target at time 2",
+      "verified 1 piece in 67 steps, ending in",
+      "  x in [3.42, 3.459]",
+      "  y in [5.276, 5.334]",
+      "  z in [15.6, 15.65]",
+    ])
+
+    expect run_command("check problem proof").stdout.lines()[2..] == [
+      "  x in [3.4204664274707297, 3.4589765014089484]",
+      "  y in [5.276096069102066, 5.3336090996888865]",
+      "  z in [15.606069601579927, 15.642500476453646]",
+    ]
+  })
+}
+
+test "a certificate in format 1 is shortened too" with scenarios {
+  with_tool(() => {
+    write_file("swing", swing)
+    write_file("proof", shared_proof.join("\n"))
+    stdout = "proved: every trajectory from the starting box is in the target at time 0.5\n"
+      + "verified 1 piece in 3 steps, ending in\n"
+      + "  x in [0.758, 0.772]\n"
+      + "  y in [-0.898, -0.872]\n"
+    expect run_command("check swing proof --digits 3") == CommandResult { exit_code: 0, stdout }
+  })
+}
+
+test "shortened numbers of every size are in the usual style" with scenarios {
+  with_tool(() => {
+    still = "a' = 0; b' = 0; c' = 0; d' = 0; e' = 0; target a in [0, 20]; time 1; "
+      + "start a in [9.9951, 9.9962]; start b in [123456, 654321]; "
+      + "start c in [-4.5678e-9, 0.000012345]; start d in [6.0221e23, 6.0222e23]; "
+      + "start e in [-0.99951, -0.10051]"
+    expect_shortened(still, 3, 0, [
+      "proved: every trajectory from the starting box is in the target at time 1",
+      "verified 1 piece in 1 step, ending in",
+      "  a in [9.99, 10]",
+      "  b in [123000, 655000]",
+      "  c in [-4.57e-9, 0.0000124]",
+      "  d in [6.02e+23, 6.03e+23]",
+      "  e in [-1, -0.1]",
+    ])
+  })
+}
+
+test "a counterexample's time and start aren't shortened" with scenarios {
+  with_tool(() => {
+    expect_shortened("x' = x; start x in [1/3, 1/3]; target x in [5, 6]; time 1.25", 1, 3, [
+      "disproved: a trajectory is outside the target at time 1.25",
+      "it starts in",
+      "  x in [1/3, 1/3]",
+      "and ends in",
+      "  x in [1, 2]",
+    ])
+  })
+}
+
+// The ball is at 5.375.
+test "a breach's box is shortened as far as it still breaks its own condition" with scenarios {
+  with_tool(() => {
+    (condition, low) =
+      each(("always h <= 4", "5.3"), ("always h <= 5.3", "5.37"), ("never h >= 5.3", "5.3"))
+    thrown = "h' = v; v' = -10; start h in [1, 1]; start v in [10.125, 10.125]; "
+      + "{each("# the next line is broken", "always v <= 11")}; {condition} during [0.625, 0.625]; time 2"
+    expect_shortened(thrown, 2, 3, [
+      "disproved: a trajectory breaks the condition on line 6 at time 0.625",
+      "it starts in",
+      "  h in [1, 1]",
+      "  v in [10.125, 10.125]",
+      "and is then in",
+      "  h in [{low}, 5.4]",
+      "  v in [3.8, 3.9]",
+    ])
+  })
+}
+
+test "an undecided report isn't shortened" with scenarios {
+  with_tool(() => {
+    write_file("burst", "x' = x^2\nstart x in [3, 3]\ntarget x in [0, 2]\ntime 1\n")
+    result = run_command("prove burst --out proof")
+    expect result.exit_code == 1 and result.stdout.contains("past time 0.333")
+    expect run_command("prove burst --out proof --digits 1") == result
+  })
+}
+
+test "digits are a whole number from 1 to 17" with scenarios {
+  with_tool(() => {
+    expect run_command("prove decay --out good --digits 17") == run_command("check decay good")
+    for command in ["prove decay --out proof", "check decay good"] {
+      for value in ["0", "18", "-1", "2.5", "1e1", "four", "99999999999999999999", ""] {
+        result = run_command("{command} --digits {value}")
+        expect result.exit_code == 2 and result.stdout == "" and result.stderr.contains("--digits")
+      }
+    }
+
+    expect read_file("proof") is none
+  })
+}

@@ -1,8 +1,15 @@
 // What's printed about a checked certificate.
+import ./condition { Condition }
 import ./interval { Interval }
 import ./ledger { Counterexample, Ledger, Verdict }
+import ./numeral { Digits, all_digits, rounded_text }
 import ./problem { Problem }
+import ./rational { Rational }
+import ./region { Side }
 import ./search { Obstacle }
+
+// The digits that each side's lower and upper end are printed with.
+type Precision = List<[Digits; 2]>
 
 pub table exit_code(verdict: Verdict) -> u8 {
   :proved    => 0
@@ -10,7 +17,7 @@ pub table exit_code(verdict: Verdict) -> u8 {
   :disproved => 3
 }
 
-pub fn summary(ledger: Ledger) -> Text {
+pub fn summary(ledger: Ledger, digits: Digits) -> Text {
   // The first word is the verdict.
   claim result.starts_with(match ledger.verdict() {
     :proved => "proved: "
@@ -20,11 +27,13 @@ pub fn summary(ledger: Ledger) -> Text {
 
   // The box that's printed is the one that the ledger's claims are about.
   claim if ledger.verdict() == :proved {
-    ledger.ends is some(ends) and result.ends_with(box_lines(ledger.problem.variables, ends))
+    ledger.ends is some(ends)
+      and result.ends_with(box_lines(ledger.problem.variables, ends, uniform(ends, digits)))
   }
 
   claim if ledger.counterexample is some(found) {
-    result.ends_with(box_lines(ledger.problem.variables, found.end))
+    precision = precision_for(found, ledger.problem, digits)
+    result.ends_with(box_lines(ledger.problem.variables, found.end, precision))
   }
 
   // A breach is printed with its own line and time.
@@ -40,7 +49,7 @@ pub fn summary(ledger: Ledger) -> Text {
       ends = ledger.ends else panic("a proof has a piece")
       "proved: every trajectory from the starting box {claim_of(ledger.problem)}\n"
         + "verified {pieces}, ending in\n"
-        + box_lines(ledger.problem.variables, ends)
+        + box_lines(ledger.problem.variables, ends, uniform(ends, digits))
     }
     :disproved => {
       found = ledger.counterexample else panic("a disproof has a counterexample")
@@ -50,7 +59,8 @@ pub fn summary(ledger: Ledger) -> Text {
       }
 
       text.add(if found.breach is none { "and ends in\n" } else { "and is then in\n" })
-      text + box_lines(ledger.problem.variables, found.end)
+      precision = precision_for(found, ledger.problem, digits)
+      text + box_lines(ledger.problem.variables, found.end, precision)
     }
     :undecided => {
       "undecided: the claim may be true or false\n"
@@ -80,13 +90,66 @@ pub fn explanation(obstacle: Obstacle) -> Text {
   }
 }
 
-fn box_lines(variables: [Text], box: [Interval]) -> Text {
+fn uniform(box: [Interval], digits: Digits) -> Precision { List.filled(box.size, [digits, digits]) }
+
+fn precision_for(found: Counterexample, problem: Problem, digits: Digits) -> Precision {
+  breach = found.breach else return uniform(found.end, digits)
+  broken = problem.conditions.first_where(condition => condition.line == breach.line)
+    else panic("a breach has a condition")
+  precision_to_break(broken, found.end, digits)
+}
+
+// Every point of a breach's printed box has to break the condition, but rounding outward may take
+// in points that keep it. So an end gets more digits than were asked for if it needs them.
+fn precision_to_break(broken: Condition, box: [Interval], asked: Digits) -> Precision {
+  // With all its digits, it's the box that the checker has tested.
+  var enough = asked
+  while enough < all_digits and not breaks_as_printed(broken, box, uniform(box, enough)) {
+    enough += 1
+  }
+
+  var precision = uniform(box, enough)
+  for axis in 0..box.size {
+    for end in 0..2 {
+      for fewer in asked..enough {
+        var shorter = precision
+        shorter[axis][end] = fewer
+        if breaks_as_printed(broken, box, shorter) {
+          precision = shorter
+          break
+        }
+      }
+    }
+  }
+
+  precision
+}
+
+fn breaks_as_printed(condition: Condition, box: [Interval], precision: Precision) -> Bool {
+  condition.is_broken_in_exact(
+    List.filled_by(box.size, axis => read_back(box[axis], precision[axis]))
+  )
+}
+
+// The side as a reader takes it, or none if it isn't bounded.
+fn read_back(side: Interval, digits: [Digits; 2]) -> Side? {
+  (low, high) = printed_ends(side, digits)
+  Side { low: try Rational.parse(low), high: try Rational.parse(high) }
+}
+
+fn box_lines(variables: [Text], box: [Interval], precision: Precision) -> Text {
   var lines = ""
-  for axis, bounds in box.map(printed_bounds) {
-    lines.add("  {variables[axis]} in [{bounds.low}, {bounds.high}]\n")
+  for axis, side in box {
+    (low, high) = printed_ends(side, precision[axis])
+    lines.add("  {variables[axis]} in [{low}, {high}]\n")
   }
 
   lines
+}
+
+fn printed_ends(side: Interval, digits: [Digits; 2]) -> (Text, Text) {
+  bounds = printed_bounds(side)
+  (rounded_text(bounds.low, digits[0], :down), rounded_text(bounds.high, digits[1], :up))
 }
 
 // A float is printed as a nearby decimal, so each end is widened once more to stay a true bound.

@@ -10,9 +10,13 @@ fn printed_side(line: Str, variable: Str) -> Side {
   side(low, high)
 }
 
+fn full_lines(variables: [Text], box: [Interval]) -> Text {
+  box_lines(variables, box, uniform(box, all_digits))
+}
+
 fn expect_true_bounds(box: [Interval]) {
   variables = List.filled_by(box.size, axis => "x{axis}")
-  text = box_lines(variables, box)
+  text = full_lines(variables, box)
   expect text.lines().size == box.size
   for axis, line in text.lines() {
     (low, high) = (exact_float(box[axis].low), exact_float(box[axis].high))
@@ -33,13 +37,21 @@ test "the printed decimals hold the box, and little more" (bits: [u64; 3], numbe
   expect_true_bounds(box.filter(bounds => bounds.magnitude() < F64.max_value()))
 }
 
+test "a shortened side holds the full one" (bits: u64, number: F64, digits: [Digits; 2]) {
+  other = F64.from_bits(bits)
+  box = [Interval { low: min(number, other), high: max(number, other) }]
+  if not (box[0].magnitude() < F64.max_value()) { return }
+  shortened = printed_side(box_lines(["x"], box, [digits]).trim_end(), "x")
+  expect shortened.contains(printed_side(full_lines(["x"], box).trim_end(), "x"))
+}
+
 // The float that prints as 0.1 is above a tenth, and the one that prints as 0.3 is below 3/10.
 test "a float isn't printed as the decimal that it's nearest to" {
   x = each(0.1, 0.3, 1e23, 5e-324, 0.0, 1.0)
   expect_true_bounds([Interval.point(x), Interval.point(-x)])
 }
 
-expect box_lines(["x"], [Interval.within(each(F64.max_value(), F64.infinity()))])
+expect full_lines(["x"], [Interval.within(each(F64.max_value(), F64.infinity()))])
   == "  x in [-Infinity, Infinity]\n"
 
 // The solutions end at (x + 1/2, y - 1).
@@ -70,14 +82,14 @@ test "a summary counts all the pieces, and a proof's bounds hold all their solut
   ledger.split(1, exact("4.25"))
   ledger.split(0, exact("0.5"))
   settle_next(edit ledger)
-  expect summary(ledger).lines() == [
+  expect summary(ledger, all_digits).lines() == [
     "undecided: the claim may be true or false",
     "verified 1 piece in 1 step, with 2 pieces left open",
   ]
 
   settle_next(edit ledger)
   settle_next(edit ledger)
-  text = summary(ledger)
+  text = summary(ledger, all_digits)
   [verdict, counts, x, y] = text.lines() else panic("{text}")
   expect verdict == "proved: every trajectory from the starting box is in the target at time 0.5"
   expect counts == "verified 3 pieces in 3 steps, ending in"
@@ -90,7 +102,7 @@ test "a counterexample's start is printed exactly, and its end holds its solutio
   part: Region = [side("0", "1/3"), side("4.5", "5")]
   tube = tube_for(ledger, part)
   ledger.refute(part, tube)
-  text = summary(ledger)
+  text = summary(ledger, all_digits)
   (start, some(end)) = text.cut_text("and ends in\n") else panic("{text}")
   expect start.lines() == [
     "disproved: a trajectory is outside the target at time 0.5",
@@ -111,7 +123,7 @@ test "a breach is reported with its condition's line, its exact time and its box
   tube =
     tube_for(Ledger.new(problem_of("x' = 1; start x in [0, 1]; always x <= 5; time 1/3"), 8), part)
   ledger.refute_by_breach(part, tube)
-  printed = summary(ledger)
+  printed = summary(ledger, all_digits)
   expect printed.lines()[..4] == [
     "disproved: a trajectory breaks the condition on line 5 at time 1/3",
     "it starts in",
@@ -130,13 +142,52 @@ test "a box that breaks a condition still does as it's printed" (x: F64) {
   for _ in 0..12 {
     edge = interval.down(edge)
     if helpers.condition_of("always x <= {edge}").is_broken_in([Interval.point(x); 3]) {
-      printed = printed_side(box_lines(["x"], [Interval.point(x)]).trim_end(), "x")
+      printed = printed_side(full_lines(["x"], [Interval.point(x)]).trim_end(), "x")
       expect exact("{edge}").is_below(printed.low)
       return
     }
   }
 
   panic("a few floats are margin enough")
+}
+
+// The lines for a breach at this point, with z at 0.123456.
+fn breach_lines(text: Str, x: F64, y: F64, digits: Digits) -> List<Text> {
+  (broken, box) = (helpers.condition_of(text), [x, y, 0.123456].map(Interval.point))
+  expect broken.is_broken_in(box)
+  lines = box_lines(["x", "y", "z"], box, precision_to_break(broken, box, digits))
+  lines.lines().map(line => "{line}")
+}
+
+test "only the ends that a breach needs get more digits" {
+  (text, x, y) = each(
+    ("always x <= 6", "6.1, 6.2", "-2.6, -2.5"),
+    ("always x <= 6.1", "6.1005, 6.2", "-2.6, -2.5"),
+    ("never x >= 6.1", "6.1, 6.2", "-2.6, -2.5"),
+    ("never x in [6.1, 6.2]", "6.1, 6.2", "-2.6, -2.5"),
+    ("never x in [6.1001, 6.15]", "6.1005, 6.11", "-2.6, -2.5"),
+    ("always x <= 6.1 and y >= 0", "6.1, 6.2", "-2.6, -2.5"),
+    ("never x <= 6.101 and y <= -2.51", "6.1, 6.101", "-2.6, -2.54"),
+    ("always x + y <= 3.555", "6.1, 6.2", "-2.544, -2.5"),
+    ("always y^2 <= 6.25", "6.1, 6.2", "-2.6, -2.54"),
+  )
+
+  expect breach_lines(text, 6.100543, -2.54321, 2)
+    == ["  x in [{x}]", "  y in [{y}]", "  z in [0.12, 0.13]"]
+}
+
+expect breach_lines("always x <= 6", 6.15, F64.max_value(), 2)[..2]
+  == ["  x in [6.1, 6.2]", "  y in [1.7e+308, Infinity]"]
+
+test "however near the edge, a shortened box breaks the condition" (x: F64, digits: Digits) {
+  if not (x.abs() < 1e300) { return }
+  for places in 0..=14 {
+    margin = x.abs() * F64(10).powi(-places) + 1e-110
+    (low, high) = ("{x - margin}", "{x + margin}")
+    above = printed_side(breach_lines("always x <= {low}", x, 0.0, digits)[0], "x")
+    between = printed_side(breach_lines("never x in [{low}, {high}]", x, 0.0, digits)[0], "x")
+    expect exact(low).is_below(above.low) and side(low, high).contains(between)
+  }
 }
 
 expect explanation(:too_close).contains("cross the target's edge: it may end too near")
