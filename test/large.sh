@@ -51,6 +51,12 @@ expect_verdict proved 0 --order 60
 echo "always $(seq -s ' + ' -f 'x%g^2' 0 39) >= 205.3" >> problem
 expect_verdict proved 0
 
+# The same, with one that's only just broken, so that most ends need more digits than are asked for.
+echo "always $(seq -s ' + ' -f 'x%g^2' 0 39) <= 205.4 - 1e-9" >> problem
+expect_verdict disproved 3
+"$PROGRAM" check problem proof --digits 1 > out || [ $? = 3 ]
+tail -n 1 out | grep -q '^  x39 in \[3\.9[0-9]*, 4\]$'
+
 # Corners with as many digits as a problem may have are split, written and read back.
 cat > problem <<END
 x' = -x^2

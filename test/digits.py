@@ -1,0 +1,71 @@
+#!/usr/bin/env python3
+"""Compares --digits with Python's own rounding of the full report."""
+import os
+import re
+import subprocess
+from decimal import ROUND_CEILING, ROUND_FLOOR, Context, Decimal
+from fractions import Fraction
+from itertools import product
+from pathlib import Path
+
+from support import Problem, evaluate, example, in_units
+
+
+def run(*arguments):
+    result = subprocess.run([os.environ["PROGRAM"], *arguments], capture_output=True, text=True)
+    return result.stdout.splitlines(), result.returncode, Path("proof").read_bytes()
+
+
+def sides_of(lines):
+    return [tuple(map(Decimal, re.search(r"\[(.*), (.*)\]", line).groups())) for line in lines]
+
+
+def is_broken(problem, box):
+    """Looks only at the corners, which is enough for the conditions below."""
+    [condition] = problem.conditions
+    corners = [dict(zip(problem.equations, map(Fraction, corner))) for corner in product(*box)]
+    holds = [all(evaluate(excess, corner) <= 0 for excess in condition.excesses) for corner in corners]
+    return all(holds) if condition.kind == "never" else not any(holds)
+
+
+def lengthened(text):
+    """Returns each N for which the box has more than N digits."""
+    Path("problem.txt").write_text(text)
+    problem, found = Problem(text), []
+    size = len(problem.equations)
+    full, *outcome = run("prove", "problem.txt", "--out", "proof")
+    for digits in range(1, 18):
+        lines, *rest = run("prove", "problem.txt", "--out", "proof", "--digits", str(digits))
+        assert rest == outcome and lines[:-size] == full[:-size]
+        assert run("check", "problem.txt", "proof", "--digits", str(digits)) == (lines, *outcome)
+
+        down, up = Context(digits, ROUND_FLOOR), Context(digits, ROUND_CEILING)
+        rounded = [(down.plus(low), up.plus(high)) for low, high in sides_of(full[-size:])]
+        box = sides_of(lines[-size:])
+        if "breaks the condition" in full[0] and not is_broken(problem, rounded):
+            assert is_broken(problem, box), lines
+            for outer, side, inner in zip(rounded, box, sides_of(full[-size:])):
+                assert outer[0] <= side[0] <= inner[0] and inner[1] <= side[1] <= outer[1], lines
+            found.append(digits)
+        else:
+            assert box == rounded, lines
+    return found
+
+
+assert lengthened(example("lorenz")) == []
+assert lengthened(in_units(example("lorenz"), {"x": "3e-40", "z": "7e40"})) == []
+
+# It ends at h = 6.0625 and v = -0.125.
+BALL = "h' = v\nv' = -10\nstart h in [1.1875, 1.1875]\nstart v in [9.875, 9.875]\ntime 1\n"
+
+assert lengthened(BALL + "target h in [0, 6.062]") == []
+for condition, expected in [
+    ("always h <= 5", []),
+    ("always h <= 6.06", [1, 2, 3]),
+    ("never h >= 6.06", [1, 2]),
+    ("never h in [6, 6.1] and v <= -0.124", [1, 2]),
+    ("always h*v >= -0.757", [1, 2, 3]),
+    ("always h^2/3 + v^2 <= 12", []),
+    ("always h <= 6.0625 - 1e-12", list(range(1, 14))),
+]:
+    assert lengthened(f"{BALL}{condition} during [1, 1]") == expected, condition
