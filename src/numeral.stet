@@ -24,11 +24,26 @@ fn Numeral.of(number: F64) -> Numeral? {
   Numeral { significand, exponent }
 }
 
+// It's the nearest to the original, in that direction, of the numerals that end at its own place.
+spec fn Numeral.is_rounding_of(self, original: Numeral, direction: Direction) -> Bool {
+  if @exponent < original.exponent { return false }
+  unit = Int(10).power(@exponent - original.exponent)
+  match direction {
+    :down => @significand * unit <= original.significand < (@significand + 1) * unit
+    :up => (@significand - 1) * unit < original.significand <= @significand * unit
+  }
+}
+
 // Also drops the significand's trailing zeros, which a carry may leave.
 fn Numeral.rounded(self, digits: Digits, direction: Direction) -> Numeral {
+  claim result.significand.abs() < Int(10).power(digits)
+  claim result.is_rounding_of(self, direction)
+
   limit = Int(10).pow(digits)
   var significand = @significand, exponent = @exponent
   while significand.abs() >= limit or (significand != 0 and significand % 10 == 0) {
+    invariant Numeral { significand, exponent }.is_rounding_of(self, direction)
+
     significand = match direction {
       :down => significand.floor_div(10)
       :up => significand.ceil_div(10)

@@ -93,6 +93,14 @@ pub fn explanation(obstacle: Obstacle) -> Text {
 fn uniform(box: [Interval], digits: Digits) -> Precision { List.filled(box.size, [digits, digits]) }
 
 fn precision_for(found: Counterexample, problem: Problem, digits: Digits) -> Precision {
+  claim if found.breach is some(breach) {
+    result == uniform(found.end, all_digits) or any broken in problem.conditions {
+      broken.line == breach.line and breaks_as_printed(broken, found.end, result)
+    }
+  } else {
+    result == uniform(found.end, digits)
+  }
+
   breach = found.breach else return uniform(found.end, digits)
   broken = problem.conditions.first_where(condition => condition.line == breach.line)
     else panic("a breach has a condition")
@@ -103,6 +111,11 @@ fn precision_for(found: Counterexample, problem: Problem, digits: Digits) -> Pre
 // in points that keep it. So an end gets more digits than were asked for if it needs them.
 fn precision_to_break(broken: Condition, box: [Interval], asked: Digits) -> Precision {
   // With all its digits, it's the box that the checker has tested.
+  claim result == uniform(box, all_digits) or breaks_as_printed(broken, box, result)
+
+  claim if breaks_as_printed(broken, box, uniform(box, asked)) { result == uniform(box, asked) }
+  claim every digits in result { asked <= digits[0] and asked <= digits[1] }
+
   var enough = asked
   while enough < all_digits and not breaks_as_printed(broken, box, uniform(box, enough)) {
     enough += 1
