@@ -89,6 +89,27 @@ problem's time, even once the windows are over. There are these limits:
   v passes through 0. Give the range some width.
 - Steps are shorter near a condition's edge, so a long run may need several times the budget.
 
+## Bounds to quote
+`prove` and `check` take `--digits N`, from 1 to 17. The box that ends a proved or a disproved report
+is then printed with N significant digits. Lower ends are rounded down and upper ends up, so they're still
+true bounds:
+
+    $ tmp/main check examples/lorenz.txt tmp/lorenz.jsonl --digits 4
+    proved: every trajectory from the starting box is in the target at time 2
+    verified 1 piece in 67 steps, ending in
+      x in [3.42, 3.459]
+      y in [5.276, 5.334]
+      z in [15.6, 15.65]
+
+The rest of the report, the exit code and the certificate don't change. The verdict comes from the full
+box, so a shortened one may cross the target's edge.
+
+**Every point of a box that's reported as breaking a condition still breaks it,** so an end gets more
+than N digits if that needs them. With `--digits 2`, the ball above is in `h in [6.1004, 6.2]`, since
+6.1 keeps `always h <= 6.1`. The test is interval arithmetic on the printed decimals. It may ask for more
+digits than are needed if a variable occurs twice in a test, or with a very high power or an infinite end.
+With a condition of thousands of terms, or hundreds of variables, it can take seconds.
+
 ## Units
 Write each variable in any units. **The search measures a variable's errors against the range of
 values that it has covered so far,** from the start of the piece, and never against another
@@ -123,6 +144,8 @@ boxes, and a condition's polynomials in their bounds, is argued on that page, an
   which is in its window, and only if every value in its bounds over the last box breaks it. That time
   and the condition's line are what the report's first line gives. The bounds are only tested, and so
   is that the printed decimals still break it.
+- With `--digits N`, such a box is printed in full, or else passed the test that it breaks the condition on
+  the reported line. If it passes with N digits, it gets no more. That test itself is only tested.
 - The verdict is about the problem as it was read, whatever the certificate says. The first word
   that's printed and the exit code are that verdict's.
 - A piece's steps run forward from time 0 to the problem's time, with no gap and no overlap.
@@ -134,7 +157,9 @@ boxes, and a condition's polynomials in their bounds, is argued on that page, an
 - If an accepted step has weights, there's a finite one above 0 for each variable. That it has them
   just when its header says format 2 or 3 is only tested.
 - The box that's reported for a proof holds every piece's last box, and a counterexample's is its
-  own. The widening for printing moves each end outward. Writing the lines of decimals is only tested.
+  own. The widening for printing moves each end outward. Rounding a decimal down never raises it, rounding
+  it up never lowers it, and each leaves at most N digits. That it keeps all N, that each end is rounded
+  the right way, and writing the lines of decimals are only tested.
 - On bounded intervals, a sum, a difference, a product, a square or a division by a count has each
   end strictly beyond the rounded result for any floats in the operands, or else unknown (NaN).
   Unbounded operands, and results that overflow or have a size between 0 and 1e-50, are only tested.
@@ -161,6 +186,8 @@ if one is rejected. So a fault in the search can't make a false verdict or a bad
 | A wrong certificate is rejected, and a good one accepted | Certificates in three variables with each number changed in turn, ones with a part missing or added or a meaningless weight, and a second checker in Python, in every format. Both checkers also have to reject a condition at the same limit, as it's tightened |
 | A certificate in format 1 still checks | Five that were written before format 2, and one's whole report |
 | The printed decimals are true bounds | Exact fractions, and the second checker's boxes |
+| `--digits` rounds each end to its neighbor, alike in both modes, and changes nothing else | Exact fractions, and Python's rounding for every N |
+| A shortened box still breaks its condition | Edges at all distances from the box, ones that it just touches, and random polynomials |
 | The search finds a proof or a counterexample, within its budget | Problems whose answer is known |
 | Units don't change the verdict or its cost | Six small problems with every variable in units from 1e-20 to 1e20, and three larger ones with each in turn from 1e-12 to 1e12. Six with conditions, with each in turn from 1e-80 to 1e80 |
 | A certificate is saved whole or not at all | Simulated crashes and failing disks |
