@@ -21,6 +21,8 @@
    however briefly, whoever wrote the certificate.
 9. A trajectory that's reported as breaking a condition really does, at the printed time. So does
    every point of the printed box.
+10. `--digits` changes no verdict, no exit code and no byte of a certificate.
+11. Given the same `--digits`, `check` prints the same box as `prove` did.
 
 ## Other rules
 - Whether a claim is decided doesn't depend on its variables' units, within README.md's limits.

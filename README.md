@@ -145,7 +145,7 @@ boxes, and a condition's polynomials in their bounds, is argued on that page, an
   and the condition's line are what the report's first line gives. The bounds are only tested, and so
   is that the printed decimals still break it.
 - With `--digits N`, such a box is printed in full, or else passed the test that it breaks the condition on
-  the reported line. If it passes with N digits, it gets no more. That test itself is only tested.
+  the reported line. That test itself is only tested, and so is that no needless digits are printed.
 - The verdict is about the problem as it was read, whatever the certificate says. The first word
   that's printed and the exit code are that verdict's.
 - A piece's steps run forward from time 0 to the problem's time, with no gap and no overlap.
