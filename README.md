@@ -126,48 +126,53 @@ wrong:
   steps very short, as in `x' = 1e24*y^2` from y = 0.
 
 ## How sure it is
-The proofs are about the checker, which gives the verdict in both modes. They show that it applies
-the tests in CERTIFICATE.md to every piece, step and variable. That the true solution is then in the
-boxes, and a condition's polynomials in their bounds, is argued on that page, and only tested.
+The proofs are about the checker, which gives the verdict in both modes. They show that a verdict rests
+on the tests in CERTIFICATE.md, with no piece, step or variable left out. **They don't show that the true
+solution is in the boxes.** That's argued on that page, and only tested.
 
-**Proved,** for the runs that give a verdict, in every format:
+**Proved,** for the runs that give a verdict, in every format, and with the gaps that are listed after:
 - The pieces, finished or still open, cover the starting box exactly, however it's split.
 - The verdict is "proved" only if every starting point is in a piece whose steps were all accepted,
   and whose last box is inside the target.
 - It's "disproved" only with a counterexample that starts in the starting box, whose steps were all
   accepted, and whose last box is outside the target or breaks a condition. Without one, an open
   piece means "undecided".
-- A piece counts only if each step that shares an instant with a condition's window has bounds on
-  the condition's polynomials in which every value keeps it. Every instant up to the problem's time is
-  in a step. Reading a condition, and working out its bounds over those instants, is only tested.
-- A condition is reported as broken only at the exact time that the counterexample's steps reach,
-  which is in its window, and only if every value in its bounds over the last box breaks it. That time
-  and the condition's line are what the report's first line gives. The bounds are only tested, and so
-  is that the printed decimals still break it.
-- With `--digits N`, such a box is printed in full, or else passed the test that it breaks the condition on
-  the reported line. That test itself is only tested, and so is that no needless digits are printed.
-- The verdict is about the problem as it was read, whatever the certificate says. The first word
-  that's printed and the exit code are that verdict's.
+- No certificate can change the problem that the verdict is about. The report's first word and the exit
+  code are that verdict's.
 - A piece's steps run forward from time 0 to the problem's time, with no gap and no overlap.
-- A piece's first set passed the test that it holds the piece, in every variable. Each step is
-  checked from the set that the last one ended in.
+- A piece's first set passed the test that it holds the piece. Each step is checked from the set that
+  the last one ended in.
 - An accepted step passed two tests, in every variable: Taylor's formula is strictly inside its
-  bounded enclosure, and its end set holds the image. The formula, the image, the frame's inverse
-  and a set's box are as the program works them out, which is only tested.
-- If an accepted step has weights, there's a finite one above 0 for each variable. That it has them
-  just when its header says format 2 or 3 is only tested.
-- The box that's reported for a proof holds every piece's last box, and a counterexample's is its
-  own. The widening for printing moves each end outward. Rounding a decimal down never raises it, rounding
-  it up never lowers it, and each leaves at most N digits. That it keeps all N, that each end is rounded
-  the right way, and writing the lines of decimals are only tested.
-- On bounded intervals, a sum, a difference, a product, a square or a division by a count has each
-  end strictly beyond the rounded result for any floats in the operands, or else unknown (NaN).
-  Unbounded operands, and results that overflow or have a size between 0 and 1e-50, are only tested.
+  bounded enclosure, and its end set holds the image of the set that it started from. If it has weights,
+  there's a finite one above 0 for each variable.
+- A piece counts only if, at every step that shares an instant with a condition's window, every value in
+  the bounds on the condition's polynomials keeps the condition.
+- A condition is reported as broken only if every value in those bounds over the last box breaks it. The
+  report gives that condition's line, and the exact time that the steps reach, which is in its window.
+- With `--digits N`, such a box is printed in full, or else passed a test that it still breaks that
+  condition.
+- The box that's reported for a proof holds every piece's last box. For a disproof, it's the
+  counterexample's last box.
+- Widening a box for printing never shrinks it. Rounding a decimal down never raises it, rounding it up
+  never lowers it, and each leaves at most N digits.
+- An interval sum, difference, product, square or division by a count is widened outward: each end is
+  strictly beyond the rounded result for any floats in the operands, or else is marked as unknown.
 - Adding, subtracting, multiplying, inverting and ordering fractions is exact. That reducing one
-  leaves no remainder is checked on every call. Converting them from and to text and floats, as when
-  a last box is compared with the target, is only tested.
+  leaves no remainder is checked on every call.
 
-A checker that rejected everything would meet these too. That it accepts a good certificate, and
+**The gaps.** Those rules rely on these jobs, which are only tested:
+- **Reading the files:** that the equations, boxes, conditions and time are the ones that you wrote, and
+  that a malformed certificate is rejected, such as one whose weights don't suit its format.
+- **Working out the bounds that are tested:** Taylor's formula, the image, the frame's inverse, a set's
+  box, and the bounds on a condition's polynomials, also over a shortened box.
+- **Converting fractions** from and to text and floats, as when a last box is compared with the target.
+- **Widening at the extremes:** unbounded operands, and results that overflow or have a size between 0
+  and 1e-50.
+- **Printing the numbers:** that a counterexample's starting point is the verified one, that each end of
+  a box is widened and rounded the right way, to neither too few digits nor too many, and that a box that
+  breaks a condition still does as it's printed.
+
+A checker that rejected everything would meet the rules too. That it accepts a good certificate, and
 that the bounds are tight, is only tested.
 
 **Checked on every run:** `prove` passes each line that it writes through the checker, and panics
