@@ -93,3 +93,78 @@ These may be deliberate, but could hurt a user.
   were empty, cut short, doubled, in CR LF or piped in.
 - Bad values of `--digits`. An `--out` that's a link, a folder, a pipe or the problem by another name. Two runs
   on one `--out`, and runs that were killed while they wrote.
+
+## 2027-01-08, at ffecc14
+A second look at the same code, where the review above didn't go. I found three more bugs. Each leaves an easy,
+true claim undecided, and none needs a condition. I saw no false verdict, false bound or panic.
+
+### Bug 4: the order of the equations decides whether a claim is proved
+
+    x' = y
+    y' = -x
+    J' = x^2 + y^2
+    start x in [0, 1]
+    start y in [0, 1]
+    start J in [0, 0]
+    time 100
+    target x in [-2, 2]
+
+**Right answer:** proved. It's a spring with a running cost J, which moves nothing else, so |x| is never above √2.
+With J's equation as the first line, the same problem is proved at once, as 1 piece in 122 steps.
+
+**What it did:** `undecided`, even with `--budget 2000000`, after 136 s. It advises a larger budget. Neither
+README.md nor NOTES.md says that the order matters.
+
+It happens to a claim about the cost, too. Start x and y in [-1, 1], with `time 10` and `target J in [-100, 100]`
+alone. J ends in [0, 20]. With J first, that's proved in 30 steps. With J last, it's undecided after 13 s, though the
+build at edcd346 proved it in 2 s.
+
+### Bug 5: the logistic equation from [0, 1] is said to blow up or outgrow its precision
+
+    x' = x*(1 - x)
+    start x in [0, 1]
+    time 40
+    target x in [-1, 2]
+
+**Right answer:** proved, since every solution stays in [0, 1]. The precision is enough: the starts `[0, 1e-9]` and
+`[1e-9, 1]` are each proved in 0.1 s. I joined those two certificates under one split, and `check` accepts the result
+for the problem above, as 61 pieces in 2,960 steps. The point 0 alone is proved in 15 steps.
+
+**What it did:** `undecided` after 0.1 s, with `a trajectory can't be followed past time 33.304…: it may blow up
+there, or have outgrown its precision`. `--budget 2000000 --order 30` doesn't help, and `always x <= 2` in place of the
+target ends the same way. With `time 30` it's proved. The only floor that NOTES.md gives for the search is 1e-100.
+
+### Bug 6: two variables that have nothing to do with the claim lose README.md's own proof
+Add these lines to the Van der Pol problem in README.md. They lose the proof of examples/van-der-pol.txt too.
+
+    p' = 0
+    q' = p^2
+    start p in [-1, 1]
+    start q in [0, 0]
+
+**Right answer:** proved. Neither variable has a target or occurs in x's or y's equation, and q is just p²t.
+Without them, it's proved in 0.4 s, as 57 pieces in 3,187 steps. With p alone, the counts are the same.
+
+**What it did:** `undecided` after 23 s. `--budget 2000000` proves it in 227 s, as 18,838 pieces in 1,053,042 steps,
+with the same bounds on x to nine digits. Unlike bug 4, it's undecided in all five orders of the equations that I tried.
+
+### For the owner to decide
+- **A clock loses the proof that a decaying amount stays positive.** `x' = -x; start x in [1, 2]; time 70;
+  always x >= 0` is proved in 146 steps. Add `t' = 1; start t in [0, 0]`, and the whole budget verifies no piece,
+  though x is still above 1e-31. README.md's "a range never shrinks" may be meant to cover this.
+- **A round starting box can lose a disproof where nothing blows up.** `x' = 10*x*(1 - x)*(x - 0.5);
+  start x in [0, 1]; time 15; target x in [0.9, 1.1]` is false for half of its starts. It's undecided, with `can't be
+  followed past time 13.649…`. From `[0, 0.99]` it's disproved at once. NOTES.md does let the search stop there.
+- **One blank line after a certificate's verdict gets it rejected,** with exit code 4, as a forgery is.
+
+### What I tried
+- 2,144 random problems with a target or a `never` condition, about half of them in four to six variables. I compared
+  the reports with sampled trajectories, and the corners of 667 `never` breaches' printed boxes with their conditions in
+  exact fractions, at 1, 2, 3 and 17 digits. Five were undecided within 10,000 steps, and none was wrong. Shuffling
+  the lines changed no other's verdict, but their times were at most 2.
+- Shared certificates. Builds at f329d41, edcd346, 89b0247 and 1aead2d wrote 4,205, and each still checks with the same
+  report. The second checker agreed on 1,987 short ones of today's. Rewriting the JSON with sorted keys changed no report.
+- About 130 problems by hand: running costs, idle variables, long decays, boxes around a point of rest, 50 variables,
+  4,000 windows, 900 obstacles, and one piece of 153,856 steps.
+- About 55 odd expressions, names, times and windows, and 20 command lines, with swapped files, `/dev/stdin` and a full
+  disk for the report. None was misread.
