@@ -1,11 +1,7 @@
 # Notes
 
 ## Open questions
-- Should `--digits N` ever outrank rule 9? With 2 digits, a breach of `always h <= 6.1` at h = 6.1005
-  would be printed as `[6.1, 6.2]`, and 6.1 keeps the condition. For now the rule wins, and it's
-  `[6.1004, 6.2]`.
-- Should there be such a rule for the target? There's none, so with `--digits` a proof's box may stick out
-  of the target, and that of a trajectory that misses the target may overlap it.
+None.
 
 ## Rules that must always hold
 1. The true solution is never outside a box that the program gives for it, in any variable, however
@@ -16,13 +12,16 @@
 4. A piece's steps run from time 0 to the claim's time, with no gap and no overlap.
 5. No step is accepted without a verified enclosure, in any format, whoever wrote the certificate.
 6. A certificate that the program writes passes its checking mode, with the same verdict.
-7. A certificate that has been shared still checks, with the same report.
+7. A certificate that has been shared still checks, with the same report, but for the extra digits of
+   rule 12.
 8. A claim is never called proved if any trajectory breaks a condition at any instant of its window,
    however briefly, whoever wrote the certificate.
 9. A trajectory that's reported as breaking a condition really does, at the printed time. So does
-   every point of the printed box.
+   every point of the printed box, whatever `--digits` asks for.
 10. `--digits` changes no verdict, no exit code and no byte of a certificate.
 11. Given the same `--digits`, `check` prints the same box as `prove` did.
+12. Read as exact decimals, a proof's shortened box is inside the target, edges included, and one that's
+    reported as outside shares no point with it. If no number of digits will do, it's printed in full.
 
 ## Other rules
 - Whether a claim is decided doesn't depend on its variables' units, within README.md's limits.
@@ -37,10 +36,10 @@
 - A run that's undecided names a condition if that's what the last piece to arrive failed on, even when
   the budget ran out. If none has failed, it names one that was in doubt or shortening the steps. A
   trajectory that can't be followed is named first. `check` prints no such line.
-- With `--digits N`, a breach's box has more than N digits only if interval arithmetic on its exact
-  decimals doesn't show that it breaks the reported condition. It then gets the fewest digits that do show
-  it, and each end in turn, from the first, gives back those that it can spare, down to N. If no number
-  of digits shows it, the box is printed in full.
+- With `--digits N`, a box has more than N digits only if its exact decimals don't bear out the verdict, as
+  rules 9 and 12 ask. For a breach, the test is interval arithmetic on the reported condition. The box then
+  gets the fewest digits that do, and each end in turn, from the first, gives back those that it can
+  spare, down to N. If no number of digits does, the box is printed in full.
 - A step that doesn't show a condition is rejected by its own line, and the message also gives the
   condition's line in the problem.
 - The certificate's format may change. If its fields or its tests do, its header gives a new number,
