@@ -101,14 +101,21 @@ true bounds:
       y in [5.276, 5.334]
       z in [15.6, 15.65]
 
-The rest of the report, the exit code and the certificate don't change. The verdict comes from the full
-box, so a shortened one may cross the target's edge.
+The rest of the report, the exit code and the certificate don't change.
 
-**Every point of a box that's reported as breaking a condition still breaks it,** so an end gets more
-than N digits if that needs them. With `--digits 2`, the ball above is in `h in [6.1004, 6.2]`, since
-6.1 keeps `always h <= 6.1`. The test is interval arithmetic on the printed decimals. It may ask for more
-digits than are needed if a variable occurs twice in a test, or with a very high power or an infinite end.
-With a condition of thousands of terms, or hundreds of variables, it can take seconds.
+**A shortened box bears out its verdict,** read as exact decimals, so an end gets more than N digits if
+that needs them:
+- A proof's box is inside the target, edges included.
+- A box that's reported as outside the target shares no point with it.
+- Every point of a box that's reported as breaking a condition still breaks it. With `--digits 2`, the
+  ball above is in `h in [6.1004, 6.2]`, since 6.1 keeps `always h <= 6.1`.
+
+If no number of digits will do, the box is printed in full. Printing widens it by a float or two, so one
+that's that near the target's edge may then cross it.
+
+A condition is tested by interval arithmetic on the printed decimals. That may ask for more digits than are
+needed if a variable occurs twice in a test, or with a very high power or an infinite end. With a condition
+of thousands of terms, or hundreds of variables, choosing the digits can take seconds.
 
 ## Units
 Write each variable in any units. **The search measures a variable's errors against the range of
@@ -149,8 +156,8 @@ solution is in the boxes.** That's argued on that page, and only tested.
   the bounds on the condition's polynomials keeps the condition.
 - A condition is reported as broken only if every value in those bounds over the last box breaks it. The
   report gives that condition's line, and the exact time that the steps reach, which is in its window.
-- With `--digits N`, such a box is printed in full, or else passed a test that it still breaks that
-  condition.
+- With `--digits N`, a box is printed in full, or else passed a test that it's still inside the target,
+  outside it or breaking that condition, as the report says.
 - The box that's reported for a proof holds every piece's last box. For a disproof, it's the
   counterexample's last box.
 - Widening a box for printing never shrinks it. Rounding a decimal down never raises it, rounding it up
@@ -169,8 +176,8 @@ solution is in the boxes.** That's argued on that page, and only tested.
 - **Widening at the extremes:** unbounded operands, and results that overflow or have a size between 0
   and 1e-50.
 - **Printing the numbers:** that a counterexample's starting point is the verified one, that each end of
-  a box is widened and rounded the right way, to neither too few digits nor too many, and that a box that
-  breaks a condition still does as it's printed.
+  a box is widened and rounded the right way, to neither too few digits nor too many, and that a shortened
+  box is tested just as it's printed.
 
 A checker that rejected everything would meet the rules too. That it accepts a good certificate, and
 that the bounds are tight, is only tested.
@@ -192,7 +199,7 @@ if one is rejected. So a fault in the search can't make a false verdict or a bad
 | A certificate in format 1 still checks | Five that were written before format 2, and one's whole report |
 | The printed decimals are true bounds | Exact fractions, and the second checker's boxes |
 | `--digits` rounds each end to its neighbor, alike in both modes, and changes nothing else | Exact fractions, and Python's rounding for every N |
-| A shortened box still breaks its condition | Edges at all distances from the box, ones that it just touches, and random polynomials |
+| A shortened box bears out its verdict | Edges at all distances from the box, ones that it just touches, and random polynomials |
 | The search finds a proof or a counterexample, within its budget | Problems whose answer is known |
 | Units don't change the verdict or its cost | Six small problems with every variable in units from 1e-20 to 1e20, and three larger ones with each in turn from 1e-12 to 1e12. Six with conditions, with each in turn from 1e-80 to 1e80 |
 | A certificate is saved whole or not at all | Simulated crashes and failing disks |

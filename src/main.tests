@@ -270,6 +270,34 @@ test "a certificate in format 1 is shortened too" with scenarios {
   })
 }
 
+test "a proof's shortened box is inside the target" with scenarios {
+  with_tool(() => {
+    write_file("swing", swing.replace("[0.7, 0.8]", "[0.758, 0.8]\ntarget y in [-1, -0.8722]"))
+    write_file("proof", shared_proof.join("\n"))
+    stdout = "proved: every trajectory from the starting box is in the target at time 0.5\n"
+      + "verified 1 piece in 3 steps, ending in\n"
+      + "  x in [0.758, 0.78]\n"
+      + "  y in [-0.9, -0.8725]\n"
+    expect run_command("check swing proof --digits 2") == CommandResult { exit_code: 0, stdout }
+  })
+}
+
+test "a shortened box that's reported as outside shares no point with the target" with scenarios {
+  with_tool(() => {
+    (digits, x, y) = each((2, "0.54, 0.5404", "-0.85, -0.84"), (1, "0.5, 0.5404", "-0.9, -0.8"))
+    turn = "x' = y; y' = -x; start x in [1, 1]; start y in [0, 0]; time 1; target x in [0.541, 0.6]"
+    expect_shortened(turn, digits, 3, [
+      "disproved: a trajectory is outside the target at time 1",
+      "it starts in",
+      "  x in [1, 1]",
+      "  y in [0, 0]",
+      "and ends in",
+      "  x in [{x}]",
+      "  y in [{y}]",
+    ])
+  })
+}
+
 test "shortened numbers of every size are in the usual style" with scenarios {
   with_tool(() => {
     still = "a' = 0; b' = 0; c' = 0; d' = 0; e' = 0; target a in [0, 20]; time 1; "

@@ -119,6 +119,43 @@ pub fn is_outside(box: [Interval], target: [Side?]) -> Bool {
   false
 }
 
+// The same two tests, for a box with exact corners. A side is none if it isn't bounded.
+pub fn is_inside_exact(box: [Side?], target: [Side?]) -> Bool {
+  require box.size == target.size
+
+  claim result == every axis in 0..target.size {
+    if target[axis] is some(wanted) {
+      box[axis] is some(side) and at_most(wanted.low, side.low) and at_most(side.high, wanted.high)
+    }
+  }
+
+  for axis, wanted in target {
+    if wanted is some(outer) and not (box[axis] is some(inner) and outer.contains(inner)) {
+      return false
+    }
+  }
+
+  true
+}
+
+pub fn is_outside_exact(box: [Side?], target: [Side?]) -> Bool {
+  require box.size == target.size
+
+  claim result == any axis in 0..target.size {
+    target[axis] is some(wanted)
+      and box[axis] is some(side)
+      and not (at_most(wanted.low, side.high) and at_most(side.low, wanted.high))
+  }
+
+  for axis, wanted in target {
+    if wanted is some(side) and box[axis] is some(other) and side.is_apart_from(other) {
+      return true
+    }
+  }
+
+  false
+}
+
 pub fn is_part_of(part: Region, whole: Region) -> Bool {
   claim if result {
     every point: List<Rational> {

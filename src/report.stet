@@ -11,6 +11,9 @@ import ./search { Obstacle }
 // The digits that each side's lower and upper end are printed with.
 type Precision = List<[Digits; 2]>
 
+// What a report says of every point in its last box.
+type Finding = inside(List<Side?>) | outside(List<Side?>) | breaks(Condition)
+
 pub table exit_code(verdict: Verdict) -> u8 {
   :proved    => 0
   :undecided => 1
@@ -28,7 +31,13 @@ pub fn summary(ledger: Ledger, digits: Digits) -> Text {
   // The box that's printed is the one that the ledger's claims are about.
   claim if ledger.verdict() == :proved {
     ledger.ends is some(ends)
-      and result.ends_with(box_lines(ledger.problem.variables, ends, uniform(ends, digits)))
+      and result.ends_with(
+        box_lines(
+          ledger.problem.variables,
+          ends,
+          precision_to_show(:inside(ledger.problem.target), ends, digits),
+        )
+      )
   }
 
   claim if ledger.counterexample is some(found) {
@@ -47,9 +56,10 @@ pub fn summary(ledger: Ledger, digits: Digits) -> Text {
   match ledger.verdict() {
     :proved => {
       ends = ledger.ends else panic("a proof has a piece")
+      precision = precision_to_show(:inside(ledger.problem.target), ends, digits)
       "proved: every trajectory from the starting box {claim_of(ledger.problem)}\n"
         + "verified {pieces}, ending in\n"
-        + box_lines(ledger.problem.variables, ends, uniform(ends, digits))
+        + box_lines(ledger.problem.variables, ends, precision)
     }
     :disproved => {
       found = ledger.counterexample else panic("a disproof has a counterexample")
@@ -93,31 +103,37 @@ pub fn explanation(obstacle: Obstacle) -> Text {
 fn uniform(box: [Interval], digits: Digits) -> Precision { List.filled(box.size, [digits, digits]) }
 
 fn precision_for(found: Counterexample, problem: Problem, digits: Digits) -> Precision {
-  claim if found.breach is some(breach) {
-    result == uniform(found.end, all_digits) or any broken in problem.conditions {
-      broken.line == breach.line and breaks_as_printed(broken, found.end, result)
+  claim result == uniform(found.end, all_digits)
+    or if found.breach is some(breach) {
+      any broken in problem.conditions {
+        broken.line == breach.line and holds_as_printed(:breaks(broken), found.end, result)
+      }
+    } else {
+      holds_as_printed(:outside(problem.target), found.end, result)
     }
-  } else {
+
+  claim if found.breach is none
+      and holds_as_printed(:outside(problem.target), found.end, uniform(found.end, digits)) {
     result == uniform(found.end, digits)
   }
 
-  breach = found.breach else return uniform(found.end, digits)
+  breach = found.breach else return precision_to_show(:outside(problem.target), found.end, digits)
   broken = problem.conditions.first_where(condition => condition.line == breach.line)
     else panic("a breach has a condition")
-  precision_to_break(broken, found.end, digits)
+  precision_to_show(:breaks(broken), found.end, digits)
 }
 
-// Every point of a breach's printed box has to break the condition, but rounding outward may take
-// in points that keep it. So an end gets more digits than were asked for if it needs them.
-fn precision_to_break(broken: Condition, box: [Interval], asked: Digits) -> Precision {
-  // With all its digits, it's the box that the checker has tested.
-  claim result == uniform(box, all_digits) or breaks_as_printed(broken, box, result)
+// A finding has to be true of every point of the printed box, but rounding outward may take in
+// points that it's false of. So an end gets more digits than were asked for if it needs them.
+fn precision_to_show(finding: Finding, box: [Interval], asked: Digits) -> Precision {
+  // With all its digits, it's the box that the checker has tested, as nearly as it can be printed.
+  claim result == uniform(box, all_digits) or holds_as_printed(finding, box, result)
 
-  claim if breaks_as_printed(broken, box, uniform(box, asked)) { result == uniform(box, asked) }
+  claim if holds_as_printed(finding, box, uniform(box, asked)) { result == uniform(box, asked) }
   claim every digits in result { asked <= digits[0] and asked <= digits[1] }
 
   var enough = asked
-  while enough < all_digits and not breaks_as_printed(broken, box, uniform(box, enough)) {
+  while enough < all_digits and not holds_as_printed(finding, box, uniform(box, enough)) {
     enough += 1
   }
 
@@ -127,7 +143,7 @@ fn precision_to_break(broken: Condition, box: [Interval], asked: Digits) -> Prec
       for fewer in asked..enough {
         var shorter = precision
         shorter[axis][end] = fewer
-        if breaks_as_printed(broken, box, shorter) {
+        if holds_as_printed(finding, box, shorter) {
           precision = shorter
           break
         }
@@ -138,10 +154,13 @@ fn precision_to_break(broken: Condition, box: [Interval], asked: Digits) -> Prec
   precision
 }
 
-fn breaks_as_printed(condition: Condition, box: [Interval], precision: Precision) -> Bool {
-  condition.is_broken_in_exact(
-    List.filled_by(box.size, axis => read_back(box[axis], precision[axis]))
-  )
+fn holds_as_printed(finding: Finding, box: [Interval], precision: Precision) -> Bool {
+  printed = List.filled_by(box.size, axis => read_back(box[axis], precision[axis]))
+  match finding {
+    :inside(target) => region.is_inside_exact(printed, target)
+    :outside(target) => region.is_outside_exact(printed, target)
+    :breaks(condition) => condition.is_broken_in_exact(printed)
+  }
 }
 
 // The side as a reader takes it, or none if it isn't bounded.

@@ -155,7 +155,7 @@ test "a box that breaks a condition still does as it's printed" (x: F64) {
 fn breach_lines(text: Str, x: F64, y: F64, digits: Digits) -> List<Text> {
   (broken, box) = (helpers.condition_of(text), [x, y, 0.123456].map(Interval.point))
   expect broken.is_broken_in(box)
-  lines = box_lines(["x", "y", "z"], box, precision_to_break(broken, box, digits))
+  lines = box_lines(["x", "y", "z"], box, precision_to_show(:breaks(broken), box, digits))
   lines.lines().map(line => "{line}")
 }
 
@@ -188,6 +188,57 @@ test "however near the edge, a shortened box breaks the condition" (x: F64, digi
     between = printed_side(breach_lines("never x in [{low}, {high}]", x, 0.0, digits)[0], "x")
     expect exact(low).is_below(above.low) and side(low, high).contains(between)
   }
+}
+
+// The lines for the point (x, y), which is inside the target or outside it.
+fn target_lines(target: List<Side?>, x: F64, y: F64, digits: Digits) -> List<Text> {
+  box = [x, y].map(Interval.point)
+  is_inside = region.is_inside(box, target)
+  expect is_inside or region.is_outside(box, target)
+  finding: Finding = if is_inside { :inside(target) } else { :outside(target) }
+  box_lines(["x", "y"], box, precision_to_show(finding, box, digits)).lines().map(line => "{line}")
+}
+
+test "only the ends that a target's verdict needs get more digits" {
+  (target, x, y) = each(
+    ("target x in [6.1, 6.2]", "6.1, 6.2", "-2.6, -2.5"),
+    ("target x in [6.1001, 6.15]", "6.1005, 6.11", "-2.6, -2.5"),
+    ("target x in [0, 7]; target y in [-2.544, 0]", "6.1, 6.2", "-2.544, -2.5"),
+    ("target x in [0, 6]", "6.1, 6.2", "-2.6, -2.5"),
+    ("target x in [0, 6.1]", "6.1005, 6.2", "-2.6, -2.5"),
+    ("target x in [6.11, 7]", "6.1, 6.101", "-2.6, -2.5"),
+    ("target x in [0, 6.1]; target y in [0, 1]", "6.1, 6.2", "-2.6, -2.5"),
+    ("target x in [6.2, 7]; target y in [-2.5, 1]", "6.1, 6.2", "-2.6, -2.54"),
+  )
+
+  problem = problem_of("x' = 0; y' = 0; start x in [0, 0]; start y in [0, 0]; {target}; time 1")
+  expect target_lines(problem.target, 6.100543, -2.54321, 2) == ["  x in [{x}]", "  y in [{y}]"]
+}
+
+expect target_lines([side("6", "7"), none], 6.15, F64.max_value(), 2)
+  == ["  x in [6.1, 6.2]", "  y in [1.7e+308, Infinity]"]
+
+test "however near the edge, a shortened box bears out a target's verdict" (
+  x: F64,
+  digits: Digits,
+) {
+  if not (x.abs() < 1e300) { return }
+  for places in 0..=14 {
+    margin = x.abs() * F64(10).powi(-places) + 1e-110
+    (low, high) = ("{x - margin}", "{x + margin}")
+    [inside, above, below] = [side(low, high), side("-1e301", low), side(high, "1e301")].map(
+      target => printed_side(target_lines([target, none], x, 0.0, digits)[0], "x")
+    ) else panic("there are three targets")
+    expect side(low, high).contains(inside)
+    expect exact(low).is_below(above.low) and below.high.is_below(exact(high))
+  }
+}
+
+// Printing widens the box past the edge, which is at 0.25 or just above it.
+test "a box is printed in full if no number of digits bears its verdict out" (digits: Digits) {
+  target = each(side("0", "0.25"), side("0.25000000000000000001", "1"))
+  full = full_lines(["x", "y"], [0.25, 1.0 / 3.0].map(Interval.point))
+  expect target_lines([target, none], 0.25, 1.0 / 3.0, digits).join("\n") == full.trim_end()
 }
 
 expect explanation(:too_close).contains("cross the target's edge: it may end too near")

@@ -28,6 +28,15 @@ def is_broken(problem, box):
     return all(holds) if condition.kind == "never" else not any(holds)
 
 
+def bears_out(verdict, problem, box):
+    if "breaks the condition" in verdict:
+        return is_broken(problem, box)
+    pairs = [(*map(Fraction, side), *wanted) for side, wanted in zip(box, problem.target) if wanted]
+    if verdict.startswith("proved"):
+        return all(least <= low and high <= most for low, high, least, most in pairs)
+    return any(high < least or most < low for low, high, least, most in pairs)
+
+
 def lengthened(text):
     """Returns each N for which the box has more than N digits."""
     Path("problem.txt").write_text(text)
@@ -42,8 +51,8 @@ def lengthened(text):
         down, up = Context(digits, ROUND_FLOOR), Context(digits, ROUND_CEILING)
         rounded = [(down.plus(low), up.plus(high)) for low, high in sides_of(full[-size:])]
         box = sides_of(lines[-size:])
-        if "breaks the condition" in full[0] and not is_broken(problem, rounded):
-            assert is_broken(problem, box), lines
+        if not bears_out(full[0], problem, rounded):
+            assert bears_out(full[0], problem, box), lines
             for outer, side, inner in zip(rounded, box, sides_of(full[-size:])):
                 assert outer[0] <= side[0] <= inner[0] and inner[1] <= side[1] <= outer[1], lines
             found.append(digits)
@@ -52,13 +61,23 @@ def lengthened(text):
     return found
 
 
-assert lengthened(example("lorenz")) == []
-assert lengthened(in_units(example("lorenz"), {"x": "3e-40", "z": "7e40"})) == []
+assert lengthened(example("lorenz")) == [1, 2]
+assert lengthened(in_units(example("lorenz"), {"x": "3e-40", "z": "7e40"})) == [1, 2, 3]
 
 # It ends at h = 6.0625 and v = -0.125.
 BALL = "h' = v\nv' = -10\nstart h in [1.1875, 1.1875]\nstart v in [9.875, 9.875]\ntime 1\n"
 
-assert lengthened(BALL + "target h in [0, 6.062]") == []
+for target, expected in [
+    ("h in [6, 7]", []),
+    ("h in [6.06, 6.1]", [1, 2]),
+    ("h in [0, 7]\ntarget v in [-0.1251, 0]", [1, 2, 3]),
+    ("h in [0, 5]", []),
+    ("h in [0, 6.062]", [1, 2, 3, 4]),
+    ("h in [6.1, 7]", [1, 2]),
+    ("h in [0, 6.062]\ntarget v in [0, 1]", []),
+]:
+    assert lengthened(f"{BALL}target {target}") == expected, target
+
 for condition, expected in [
     ("always h <= 5", []),
     ("always h <= 6.06", [1, 2, 3]),
