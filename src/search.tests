@@ -278,6 +278,26 @@ test "a claim has the same verdict in any units, from about as many steps" (
   expect 4 * (scaled.step_count - plain.step_count).abs() <= plain.step_count
 }
 
+// The same problem, with the equations that it begins with in the order of these positions.
+fn reordered(text: Str, positions: [Int]) -> Text {
+  lines = text.split(';').list()
+  List.filled_by(lines.size, at => lines[positions.get(at) else at]).join(";")
+}
+
+expect reordered("a;b;c;d", [2, 0, 1]) == "c;a;b;d"
+
+const all_orders = [[0, 1, 2], [0, 2, 1], [1, 0, 2], [1, 2, 0], [2, 0, 1], [2, 1, 0]]
+
+test "a spring with a running cost is proved in every order of its equations" {
+  rest = each(
+    "start x in [0, 1]; start y in [0, 1]; time 100; target x in [-2, 2]",
+    "start x in [-1, 1]; start y in [-1, 1]; time 10; target J in [-100, 100]",
+  )
+
+  text = "x' = y; y' = -x; J' = x^2 + y^2; start J in [0, 0]; {rest}"
+  expect run(reordered(text, all_orders[each(0..6)]), budget: 200).0.verdict() == :proved
+}
+
 const ball = "h' = v; v' = -10; start h in [1, 1]; start v in [9.9, 10.1]; time 2"
 
 const orbit = "x' = y; y' = -x; start x in [0.99, 1.01]; start y in [-0.01, 0.01]; time 6.28"
