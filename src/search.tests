@@ -298,6 +298,27 @@ test "a spring with a running cost is proved in every order of its equations" {
   expect run(reordered(text, all_orders[each(0..6)]), budget: 200).0.verdict() == :proved
 }
 
+const motions = [
+  "x' = y; y' = -x",
+  "x' = y; y' = -x - y/10",
+  "x' = y - x; y' = -x - y",
+  "x' = y; y' = -x - x^3/9",
+]
+
+const rates = ["x^2 + y^2", "x*y", "y^3 - z/10", "y + x*z", "1"]
+
+test "a claim has the same verdict in any order of its equations, from about as many steps" (
+  picks: [u8; 4],
+) {
+  motion = motions[Int(picks[0]) % motions.size] + ["", " - z/1e6"][picks[1] % 2]
+  text = "{motion}; z' = {rates[Int(picks[2]) % rates.size]}; start x in [0.3, 0.5]; "
+    + "start y in [0, 0.1]; start z in [0, 0]; target x in [-1, 1]; time 12"
+  (first, _) = run(text, budget: 400)
+  (other, _) = run(reordered(text, all_orders[1 + picks[3] % 5]), budget: 400)
+  expect first.verdict() == :proved and other.verdict() == :proved
+  expect 4 * (other.step_count - first.step_count).abs() <= first.step_count
+}
+
 const ball = "h' = v; v' = -10; start h in [1, 1]; start v in [9.9, 10.1]; time 2"
 
 const orbit = "x' = y; y' = -x; start x in [0.99, 1.01]; start y in [-0.01, 0.01]; time 6.28"
