@@ -24,7 +24,8 @@ def advance(problem, point, duration):
 
 
 def solve(matrix, vector):
-    rows = [[*map(Decimal, row), value] for row, value in zip(matrix, vector)]
+    """This is exact, since a frame's rows may be more than 50 digits apart in size."""
+    rows = [[*map(Fraction, row), Fraction(value)] for row, value in zip(matrix, vector)]
     for j in range(len(rows)):
         rows[j:] = sorted(rows[j:], key=lambda row: -abs(row[j]))
         pivot = [entry / rows[j][j] for entry in rows[j]]
@@ -55,7 +56,7 @@ def follow(problem, piece, steps, start):
             for x, c, row in zip(point, end["center"], end["linear"])
         ]
         for error, bound in zip(solve(end["frame"], rest), end["errors"]):
-            assert abs(error) <= Decimal(bound), (start, step)
+            assert abs(error) <= Fraction(bound), (start, step)
 
     sides = zip(point, problem.target)
     is_inside = all(side is None or side[0] <= Fraction(x) <= side[1] for x, side in sides)
