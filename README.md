@@ -11,9 +11,9 @@ Build it with `stet build`, which writes tmp/main. Then:
     $ tmp/main prove examples/lorenz.txt --out tmp/lorenz.jsonl
     proved: every trajectory from the starting box is in the target at time 2
     verified 1 piece in 67 steps, ending in
-      x in [3.4204664274707297, 3.4589765014089484]
-      y in [5.276096069102066, 5.3336090996888865]
-      z in [15.606069601579927, 15.642500476453646]
+      x in [3.4204281688450995, 3.459014760034582]
+      y in [5.2760320898505935, 5.333673078940366]
+      z in [15.60606092537089, 15.642509152662683]
     $ tmp/main check examples/lorenz.txt tmp/lorenz.jsonl
 
 `check` verifies each step against the problem file, and prints the same report.
@@ -97,7 +97,7 @@ true bounds:
     $ tmp/main check examples/lorenz.txt tmp/lorenz.jsonl --digits 4
     proved: every trajectory from the starting box is in the target at time 2
     verified 1 piece in 67 steps, ending in
-      x in [3.42, 3.459]
+      x in [3.42, 3.46]
       y in [5.276, 5.334]
       z in [15.6, 15.65]
 

@@ -138,7 +138,7 @@ fn zonotope_around(image: Image, weights: List<F64>) -> Zonotope? {
   center = image.center.map(side => side.middle())
   linear = middles(image.linear)
   directions = scaled_rows(middles(image.frame), weights)
-  orthogonal = frame_along(directions, image.error_box.map(side => side.high))
+  orthogonal = frame_along(directions, errors_to_follow(image))
   frame = scaled_rows(orthogonal, weights.map(weight => 1.0 / weight))
   set = Zonotope {
     center,
@@ -148,6 +148,17 @@ fn zonotope_around(image: Image, weights: List<F64>) -> Zonotope? {
   }
 
   if set.hull().all(side => side.is_bounded()) { set } else { none }
+}
+
+// The errors along each column of the old frame. A piece's first set has none, and its columns are
+// the axes, so the errors that the step adds to each variable stand in. A tie would be settled by
+// the order of the equations, and later frames would keep to that choice.
+fn errors_to_follow(image: Image) -> List<F64> {
+  carried = image.error_box.map(side => side.high)
+  if carried.any(error => error > 0.0) { return carried }
+  List.filled_by(carried.size, axis => {
+    image.center[axis].radius() + image.linear[axis].sum(entry => entry.radius())
+  })
 }
 
 fn middles(rows: matrix.Matrix) -> Floats { rows.map(row => row.map(entry => entry.middle())) }
