@@ -341,6 +341,17 @@ test "true conditions are proved" {
   expect run(text).0.verdict() == :proved
 }
 
+// x ends in [-1/3, 1], which takes a few splits to show.
+const swelling = "x' = x^2; start x in [-0.5, 0.5]; time 1"
+
+const from_ground = "h' = v; v' = -10; start h in [0, 0]; start v in [9.9, 10.1]"
+
+test "a ball that starts just above its floor doesn't lose another variable's target" {
+  (top, verdict) = each(("1.1", Verdict.proved), ("0.9", Verdict.disproved))
+  text = "{from_ground}; {swelling}; target x in [-0.7, {top}]; always h >= -1e-9"
+  expect run(text, budget: 1000).0.verdict() == verdict
+}
+
 // Returns where a trajectory that breaks a condition starts, and when it breaks the one on `line`.
 fn breach_in(text: Str, line: Size, budget: Size = 2000) -> (List<Rational>, Rational) {
   found = run(text, budget).0.counterexample else panic("it isn't disproved")
