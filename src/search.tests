@@ -352,6 +352,35 @@ test "a ball that starts just above its floor doesn't lose another variable's ta
   expect run(text, budget: 1000).0.verdict() == verdict
 }
 
+// These are true, and a wide piece needs far shorter steps for them than a point does.
+fn slowing_condition(pick: u8, power: u8) -> Text {
+  floor = "{from_ground}; always h >= -1e-{3 + power % 12}"
+  match pick % 4 {
+    0 => floor
+    1 => "{floor}; always h <= 5.101"
+    2 => "{floor}; p' = 0; start p in [0, 1]; always p^2 - p <= 0.1"
+    else => "h' = -h; start h in [1e-{1 + power % 4}, 1]; always h >= 0"
+  }
+}
+
+const claims_to_split = [
+  "{swelling}; target x in [-0.7, 1.1]",
+  "{swelling}; target x in [-0.7, 0.9]",
+  "{swelling}; always x <= 1.1",
+  "{swelling}; always x <= 0.9",
+  "x' = -x^3; start x in [-1, 1]; target x in [-0.6, 0.6]; time 1",
+]
+
+test "a true condition on other variables doesn't change a verdict, however short its steps are" (
+  picks: [u8; 3],
+) {
+  set_time_limit(120s)
+  text = claims_to_split[Int(picks[0]) % claims_to_split.size]
+  alone = run(text, budget: 500).0.verdict()
+  expect alone != :undecided
+  expect run("{text}; {slowing_condition(picks[1], picks[2])}", budget: 5000).0.verdict() == alone
+}
+
 // Returns where a trajectory that breaks a condition starts, and when it breaks the one on `line`.
 fn breach_in(text: Str, line: Size, budget: Size = 2000) -> (List<Rational>, Rational) {
   found = run(text, budget).0.counterexample else panic("it isn't disproved")
