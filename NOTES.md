@@ -61,7 +61,8 @@ None.
 - A piece is given up and split once a variable's errors outweigh the piece's own image in it, its
   target's radius and an eighth of its range, or once it takes four times the steps of any point that
   has been tried, and at least 30. A point's own errors and ranges raise those bounds. The target's
-  radius no longer counts once a step of the piece has failed to show a condition.
+  radius no longer counts once a step of the piece has failed to show a condition. Until then, nor do the
+  steps that a condition keeps short. From then on, a piece that takes too many is split for that condition.
 - The search takes no step that's shorter than 1e-60 of the time that's left.
 - Every verdict has a certificate. An undecided one holds the pieces that were finished.
 - A certificate doesn't name its problem, so it also serves for any target that its pieces end in,

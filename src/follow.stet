@@ -7,6 +7,7 @@ import ./region { Region, Side }
 import ./step { Order }
 import ./stepper { Proposal }
 import ./tube { Tube }
+import ./zonotope { Zonotope }
 
 // A piece may have this many times the errors of a single point, which no splitting can remove.
 const point_error_factor = 10.0
@@ -21,8 +22,13 @@ const least_step_limit = 30
 // Errors below this share of the range that their variable has covered may well shrink again.
 const harmless_share = 0.125
 
-// An attempt is `broken` if its last set wholly breaks a condition.
-pub type Ending = arrived | broken | loose | stalled | out_of_budget
+pub type Ending =
+  | arrived
+  | broken  // Its last set wholly breaks a condition.
+  | loose   // Its own bounds grew too wide.
+  | slow    // It was in doubt, and took too many steps.
+  | stalled
+  | out_of_budget
 
 pub data Attempt {
   tube: Tube,
@@ -44,10 +50,10 @@ pub fn Attempt.line_in_doubt(self, problem: Problem) -> Size? {
     else @doubts.first().map(doubt => problem.conditions[doubt.condition].line)
 }
 
-// How much each axis of the piece is to blame: for the doubts, if the attempt arrived with some,
-// and otherwise for the errors.
+// How much each axis of the piece is to blame: for the doubts, if the attempt arrived with some
+// or was slow, and otherwise for the errors.
 pub fn Attempt.blame(self, problem: Problem) -> List<F64> {
-  if @ending != :arrived or @doubts.is_empty() { return @bends }
+  if @ending is not :arrived | :slow or @doubts.is_empty() { return @bends }
   var total = List.filled(@bends.size, 0.0)
   for doubt in @doubts {
     set = @tube.set_after(doubt.step_count)
@@ -103,17 +109,18 @@ pub fn Tolerance.allow_for(edit self, point: Attempt) {
 // Errors are harmless, too, while the piece's own image outweighs them. A piece that's in doubt
 // will be split whatever its target, so it only goes on while its bounds may still point to a
 // breach.
-fn Tolerance.is_exceeded_by(self, tube: Tube, ranges: [Interval], is_in_doubt: Bool) -> Bool {
-  set = tube.last_set()
+fn Tolerance.allows_errors(self, set: Zonotope, ranges: [Interval], is_in_doubt: Bool) -> Bool {
   linear = set.linear_spread()
   for axis, error in set.error_spread() {
     harmless = max(linear[axis].magnitude(), harmless_share * ranges[axis].radius())
     room = if is_in_doubt { 0.0 } else { @target_radii[axis] }
-    if error.magnitude() > max(max(room, @errors[axis]), harmless) { return true }
+    if error.magnitude() > max(max(room, @errors[axis]), harmless) { return false }
   }
 
-  @steps is some(limit) and tube.steps.size >= limit
+  true
 }
+
+fn Tolerance.allows_steps(self, count: Size) -> Bool { count < (@steps else return true) }
 
 // Each step that's tried takes one from the budget. With no tolerance, the bounds never count as
 // loose.
@@ -128,8 +135,11 @@ pub fn follow(
 
   var tube = Tube.around(piece), bends = List.filled(piece.size, 0.0), length = F64.infinity()
   var ranges = tube.last_set().hull(), doubts = List<Doubt>(), slowed_by: Size? = none
+  var longest_count: Size = 0
   loop {
-    if ending_of(problem, tube, ranges, not doubts.is_empty(), tolerance, budget) is some(ending) {
+    is_in_doubt = not doubts.is_empty()
+    if ending_of(problem, tube, ranges, is_in_doubt, longest_count, tolerance, budget)
+        is some(ending) {
       return Attempt { tube, ending, bends, ranges, doubts, slowed_by }
     }
 
@@ -137,6 +147,7 @@ pub fn follow(
     (proposal, new_doubts) = next_step(problem, order, tube, length, ranges, edit slowed_by)
       else return Attempt { tube, ending: :stalled, bends, ranges, doubts, slowed_by }
     for axis, bend in proposal.bends { bends[axis] += bend }
+    if proposal.is_longest { longest_count += 1 }
     length = proposal.next_length
     ranges = proposal.ranges
     doubts.extend(new_doubts)
@@ -144,19 +155,24 @@ pub fn follow(
   }
 }
 
-// Returns none if the tube should get another step.
+// Returns none if the tube should get another step. `longest_count` is how many of its steps were
+// as long as its own bounds allow. The rest were kept short by a condition, perhaps in every piece,
+// so they only count against one that will be split for a doubt anyway.
 fn ending_of(
   problem: Problem,
   tube: Tube,
   ranges: [Interval],
   is_in_doubt: Bool,
+  longest_count: Size,
   tolerance: read Tolerance?,
   budget: Size,
 ) -> Ending? {
   if broken_at_end(problem, tube) is not none { return :broken }
   if tube.last_time() == problem.time { return :arrived }
-  if tolerance is some(limits) and limits.is_exceeded_by(tube, ranges, is_in_doubt) {
-    return :loose
+  if tolerance is some(limits) {
+    if not limits.allows_errors(tube.last_set(), ranges, is_in_doubt) { return :loose }
+    if not limits.allows_steps(longest_count) { return :loose }
+    if is_in_doubt and not limits.allows_steps(tube.steps.size) { return :slow }
   }
 
   if budget == 0 { :out_of_budget } else { none }

@@ -164,7 +164,7 @@ fn Search.obstacle_of(self, attempt: Attempt) -> Obstacle {
   line = attempt.line_in_doubt(@problem)
   match attempt.ending {
     :arrived | :broken => :near_edge(line else return :too_close)
-    :stalled | :loose => :stalled(attempt.tube.last_time())
+    :stalled | :loose | :slow => :stalled(attempt.tube.last_time())
     :out_of_budget => match @last_miss {
       some(:near_edge(missed)) => :out_of_budget_for(missed)
       some(_) => :out_of_budget

@@ -26,6 +26,7 @@ pub data Proposal {
   step: Step,
   ranges: List<Interval>,  // what each variable has covered, with this step
   next_length: F64,        // the length to try first for the step after it
+  is_longest: Bool,        // whether the set's own bounds rule out a much longer step
   bends: List<F64>,        // how much error each axis of the piece added
 }
 
@@ -62,10 +63,12 @@ pub fn propose(
     new_ranges = extended(ranges, enclosure)
     weights = weights_for(new_ranges)
     end = try zonotope_around(image, weights)
+    (accurate, grown) = (0.9 * allowed, 1.5 * length)
     return Proposal {
       step: Step { from, to, enclosure, end, weights },
       ranges: new_ranges,
-      next_length: min(0.9 * allowed, 1.5 * length),
+      next_length: min(accurate, grown),
+      is_longest: length < min(first_length, remaining) or accurate < grown,
       bends: bends_of(image, end.hull()),
     }
   }
