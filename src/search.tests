@@ -95,6 +95,12 @@ test "a solution that ends on the target's edge is too close to call" {
   expect ledger.verdict() == :undecided and obstacle == Obstacle.too_close
 }
 
+test "the logistic equation is proved from a box that begins at its unstable point" {
+  set_time_limit(120s)
+  wanted = each("target x in [-1, 2]", "always x <= 2")
+  expect run("x' = x*(1 - x); start x in [0, 1]; time 40; {wanted}").0.verdict() == :proved
+}
+
 // The solution from x0 blows up at time 1 / x0.
 test "a solution that blows up is undecided" {
   low = exact(each("1", "0.999999999"))
