@@ -101,6 +101,35 @@ test "the logistic equation is proved from a box that begins at its unstable poi
   expect run("x' = x*(1 - x); start x in [0, 1]; time 40; {wanted}").0.verdict() == :proved
 }
 
+// Each is true, but can only be shown in pieces near 0 that are about 10^-power of the starting
+// box.
+fn narrow_claim(pick: u8, power: Int) -> Text {
+  (tiny, huge) = ("1e-{power + 15}", "1e{power + 15}")
+  claims = [
+    "x' = x*(1 + x); start x in [-1, 0]; target x in [-2, 1]; time {power} * 2.3",
+    "x' = 0; start x in [0, 1]; target x in [-{tiny}, 2]; time 1",
+    "x' = 0; start x in [-{tiny}, 1]; target x in [-2 * {tiny}, 2]; time 1",
+    "x' = x; start x in [-{huge}, 0]; always x <= 1 during [1, 1]; time 1",
+    "x' = 0; y' = x; start x in [0, 1]; start y in [0, 0]; never y <= -{tiny} during [1, 1]; time 1",
+  ]
+
+  claims[Int(pick) % claims.size]
+}
+
+test "a piece near 0 gets as narrow as it needs to, however wide the starting box is" (
+  pick: u8,
+  power: u8,
+) {
+  set_time_limit(120s)
+  expect run(narrow_claim(pick, 15 + Int(power % 4))).0.verdict() == :proved
+}
+
+// Floats are fine enough there for 300 more splits, but none of them would help.
+test "a solution from 0 that touches an edge is soon too close to call" {
+  text = each("x' = 1; target x in [1, 3]", "x' = -x; target x in [0, 3]")
+  expect run("{text}; start x in [0, 1]; time 1", budget: 300).1 == Obstacle.too_close
+}
+
 // The solution from x0 blows up at time 1 / x0.
 test "a solution that blows up is undecided" {
   low = exact(each("1", "0.999999999"))
