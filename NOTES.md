@@ -63,6 +63,8 @@ None.
   has been tried, and at least 30. A point's own errors and ranges raise those bounds. The target's
   radius no longer counts once a step of the piece has failed to show a condition. Until then, nor do the
   steps that a condition keeps short. From then on, a piece that takes too many is split for that condition.
+- A side isn't split once it's about 1e-14 of its own numbers. Below that share of its starting size, it's
+  split only if the piece's part that's nearest to 0 is shown to keep the claim.
 - The search takes no step that's shorter than 1e-60 of the time that's left.
 - Every verdict has a certificate. An undecided one holds the pieces that were finished.
 - A certificate doesn't name its problem, so it also serves for any target that its pieces end in,

@@ -44,6 +44,10 @@ pub fn Attempt.end_box(self) -> List<Interval>? {
   if @ending == :arrived { @tube.last_set().hull() } else { none }
 }
 
+pub fn Attempt.shows_claim(self, problem: Problem) -> Bool {
+  @end_box() is some(end) and region.is_inside(end, problem.target) and @doubts.is_empty()
+}
+
 // The line of a condition that the attempt breaks, or else of the first that it doesn't show.
 pub fn Attempt.line_in_doubt(self, problem: Problem) -> Size? {
   broken_at_end(problem, @tube)

@@ -20,7 +20,7 @@ pub type Obstacle =
 
 type Outcome = proved | disproved | undecided(Obstacle)
 
-// A side that's this share of its starting size, or of its own numbers, is as fine as floats go.
+// A side that's this share of its own numbers is as fine as floats go.
 const finest_share = 1e-14
 
 type Search {
@@ -60,13 +60,11 @@ pub fn search<E>(
 fn Search.run<E>(edit self, emit: fn(Record) fails E) -> Outcome {
   @waiting.push_back(@problem.start)
   while @waiting.pop_front() is some(piece) {
-    axes = splittable_axes(piece, @problem.start)
+    axes = @splittable_axes(piece)
     tolerance: read Tolerance? = if axes.is_empty() { none } else { @tolerance }
     attempt = follow.follow(@problem, @order, piece, tolerance, edit @budget)
     if attempt.ending == :out_of_budget { return @undecided(attempt) }
-    if attempt.end_box() is some(end)
-        and region.is_inside(end, @problem.target)
-        and attempt.doubts.is_empty() {
+    if attempt.shows_claim(@problem) {
       emit(:piece(Piece.of(piece, attempt.tube)))
       for step in attempt.tube.steps { emit(:step(step)) }
       continue
@@ -136,15 +134,28 @@ fn Search.try_point<E>(edit self, point: Region, emit: fn(Record) fails E) -> Ou
   :disproved
 }
 
-fn splittable_axes(piece: Region, start: Region) -> List<Size> {
-  var axes = List<Size>()
+// Near 0, floats resolve far less than `finest_share` of a starting side. But if a solution touches
+// an edge there, all the pieces that are so fine may fail by their rounding alone, and would double
+// until the budget was gone. So they're only split if their part that's nearest to 0 passes.
+fn Search.splittable_axes(edit self, piece: Region) -> List<Size> {
+  var axes = List<Size>(), coarse_axes = List<Size>()
   for axis, side in piece {
     bounds = side.bounds()
-    scale = max(bounds.magnitude(), start[axis].bounds().radius())
-    if bounds.radius() > finest_share * scale + interval.negligible { axes.push(axis) }
+    if not is_resolved(bounds.radius(), bounds.magnitude()) { continue }
+    axes.push(axis)
+    if is_resolved(bounds.radius(), @problem.start[axis].bounds().radius()) {
+      coarse_axes.push(axis)
+    }
   }
 
-  axes
+  if axes == coarse_axes { return axes }
+  attempt =
+    follow.follow(@problem, @order, suspect.nearest_to_zero(piece, axes), none, edit @budget)
+  if attempt.shows_claim(@problem) { axes } else { coarse_axes }
+}
+
+fn is_resolved(radius: F64, scale: F64) -> Bool {
+  radius > finest_share * scale + interval.negligible
 }
 
 // Takes the axis that's most to blame. If no step was taken, that's the one that has the

@@ -126,7 +126,12 @@ test "a piece near 0 gets as narrow as it needs to, however wide the starting bo
 
 // Floats are fine enough there for 300 more splits, but none of them would help.
 test "a solution from 0 that touches an edge is soon too close to call" {
-  text = each("x' = 1; target x in [1, 3]", "x' = -x; target x in [0, 3]")
+  text = each(
+    "x' = 1; target x in [1, 3]",
+    "x' = -x; target x in [0, 3]",
+    "x' = 0; y' = 0; z' = y - x; start y in [0, 1]; start z in [0, 0]; target z in [-2, 1]",
+  )
+
   expect run("{text}; start x in [0, 1]; time 1", budget: 300).1 == Obstacle.too_close
 }
 
