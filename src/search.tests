@@ -501,6 +501,16 @@ test "touching an edge doesn't hide a clear breach, or a missed target" {
   expect run("{ball}; always h <= 6.1005; target v in [-10, 0]").0.verdict() == :disproved
 }
 
+// y ends as p², so it's below 0.01 only in a small part of the box.
+const bowl = "p' = 0; y' = p^2; start p in [-1, 2]; start y in [0, 0]; time 1"
+
+test "a ball that starts on its floor doesn't hide a missed target, in any units" {
+  unit = "e{each(-12..=12)}"
+  thrown = "h' = v; v' = -10{unit}; start h in [0, 0]; start v in [9.9{unit}, 10.1{unit}]"
+  text = "{thrown}; {bowl}; target y in [0.01, 5]; always h >= 0"
+  expect run(text, budget: 30).0.verdict() == :disproved
+}
+
 // The variables x0, x1 and so on all start from 0 to 1, and rise by 4.
 fn rising(count: Size) -> Text {
   List.filled_by(count, axis => "x{axis}' = 1; start x{axis} in [0, 1]; ").join("") + "time 4"
