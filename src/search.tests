@@ -511,6 +511,36 @@ test "a ball that starts on its floor doesn't hide a missed target, in any units
   expect run(text, budget: 30).0.verdict() == :disproved
 }
 
+// Its test is touched at time 0, whatever the speed is. Heights and speeds have their own units.
+fn launch(pick: u8, height: Str, speed: Str) -> (Text, Text) {
+  (rate, floor) = [("-10", "0"), ("-10", "1"), ("0", "0"), ("-v / {speed}", "0")][pick % 4]
+  equations = "h' = v / {speed} * {height}; v' = {rate} * {speed}"
+  start = "start h in [{floor} * {height}, {floor} * {height}]; start v in [9.9 * {speed}, 10.1 * {speed}]"
+  ("{equations}; {start}", "h / {height} >= {floor}")
+}
+
+test "beside a touched edge, the same counterexample is found in any units" (
+  powers: [Power; 2],
+  picks: [u8; 2],
+) {
+  starts = [("1", "1"), ("1e{powers[0] * 3 / 4}", "1e{powers[1] * 3 / 4}")].map(
+    ((height, speed)) => {
+      (thrown, touched) = launch(picks[0], height, speed)
+      claims = [
+        "target y in [0.001, 5]; always {touched}",
+        "always y >= 0.001 during [1, 1]; always {touched}",
+        "t' = 1; start t in [0, 0]; always {touched} and y + 1 - t >= 0.001",
+      ]
+
+      text = "{bowl}; {thrown}; {claims[Int(picks[1]) % claims.size]}"
+      found = run(text, budget: 300).0.counterexample else panic("it isn't disproved")
+      copy found.start[0]
+    }
+  )
+
+  expect starts[0] == starts[1]
+}
+
 // The variables x0, x1 and so on all start from 0 to 1, and rise by 4.
 fn rising(count: Size) -> Text {
   List.filled_by(count, axis => "x{axis}' = 1; start x{axis} in [0, 1]; ").join("") + "time 4"
