@@ -54,11 +54,11 @@ pub fn Attempt.line_in_doubt(self, problem: Problem) -> Size? {
     else @doubts.first().map(doubt => problem.conditions[doubt.condition].line)
 }
 
-// How much each axis of the piece is to blame: for the doubts, if the attempt arrived with some
-// or was slow, and otherwise for the errors.
+// How much each axis of the piece is to blame for the doubts. They don't count if the attempt was
+// ended by its errors.
 pub fn Attempt.blame(self, problem: Problem) -> List<F64> {
-  if @ending is not :arrived | :slow or @doubts.is_empty() { return @bends }
   var total = List.filled(@bends.size, 0.0)
+  if @ending is not :arrived | :slow { return total }
   for doubt in @doubts {
     set = @tube.set_after(doubt.step_count)
     for axis, share in lookout.blame(

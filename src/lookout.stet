@@ -125,10 +125,14 @@ pub fn blame(field: Field, condition: Condition, set: Zonotope, bends: [F64]) ->
     estimates.retain(estimate => is_undecided(estimate.bounds()))
   }
 
+  // A slope of 0 is widened too, and is then multiplied by an axis's own numbers, in whatever
+  // units.
+  least_width = interval.negligible * (1.0 + set.hull().sum(side => side.radius()))
   all_bends = bends.sum() + interval.negligible
   List.filled_by(bends.size, axis => estimates.sum(estimate => {
     from_errors = estimate.error.magnitude() * (bends[axis] / all_bends)
-    share = (estimate.linear[axis].magnitude() + from_errors) / estimate.bounds().radius()
-    if share.is_finite() { share } else { 0.0 }
+    width = estimate.linear[axis].magnitude() + from_errors
+    share = width / estimate.bounds().radius()
+    if width > least_width and share.is_finite() { share } else { 0.0 }
   }))
 }

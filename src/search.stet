@@ -75,8 +75,7 @@ fn Search.run<E>(edit self, emit: fn(Record) fails E) -> Outcome {
       if @try_point(point, emit) is some(outcome) { return outcome }
     }
 
-    axis = axis_to_split(axes, piece, @problem.start, attempt.blame(@problem))
-      else return @undecided(attempt)
+    axis = @axis_to_split(axes, piece, attempt) else return @undecided(attempt)
     at = piece[axis].low.midpoint(piece[axis].high)
     (lower, upper) = region.cut(piece, axis, at) else panic("a splittable side has some width")
     emit(:split(Split { axis, at }))
@@ -158,11 +157,13 @@ fn is_resolved(radius: F64, scale: F64) -> Bool {
   radius > finest_share * scale + interval.negligible
 }
 
-// Takes the axis that's most to blame. If no step was taken, that's the one that has the
-// largest share of its starting side.
-fn axis_to_split(axes: [Size], piece: Region, start: Region, blame: [F64]) -> Size? {
+// Takes the axis that's most to blame for the doubts, or if none is, for the errors. If no step was
+// taken, that's the one that has the largest share of its starting side.
+fn Search.axis_to_split(self, axes: [Size], piece: Region, attempt: Attempt) -> Size? {
+  blame = attempt.blame(@problem)
   axes.max_by(axis => {
-    (blame[axis], piece[axis].bounds().radius() / start[axis].bounds().radius())
+    share = piece[axis].bounds().radius() / @problem.start[axis].bounds().radius()
+    (blame[axis], attempt.bends[axis], share)
   })
 }
 
