@@ -541,6 +541,11 @@ test "beside a touched edge, the same counterexample is found in any units" (
   expect starts[0] == starts[1]
 }
 
+test "a square that touches 0 doesn't hide a missed target" {
+  text = "{swelling}; v' = -1; start v in [0.2, 0.3]; target x in [-1, 0.95]; always v^2 >= 0"
+  expect run(text, budget: 1000).0.verdict() == :disproved
+}
+
 // The variables x0, x1 and so on all start from 0 to 1, and rise by 4.
 fn rising(count: Size) -> Text {
   List.filled_by(count, axis => "x{axis}' = 1; start x{axis} in [0, 1]; ").join("") + "time 4"
