@@ -546,6 +546,35 @@ test "a square that touches 0 doesn't hide a missed target" {
   expect run(text, budget: 1000).0.verdict() == :disproved
 }
 
+// Each is true or just fails to be, so no piece along its edge ever shows it or breaks it.
+const touched_conditions = [
+  "v' = -1; start v in [0.2, 0.3]; always v^2 >= 0",
+  "v' = -1; start v in [0.2, 0.3]; never v in [0, 0]",
+  "v' = 0; start v in [0, 1]; always v >= 0",
+  "{from_ground}; always h >= 0",
+  "{from_ground}; always h >= -1e-9; always v <= 10.1",
+  "u' = 0; v' = 0; start u in [0, 1]; start v in [0, 1]; always u*v >= 0",
+  "u' = -1; v' = -1; start u in [0.5, 0.6]; start v in [0.2, 0.3]; always u^2 >= 0; never v in [0, 0]",
+]
+
+test "a touched condition doesn't hide a counterexample, however many splits that takes to find" (
+  picks: [u8; 3],
+) {
+  set_time_limit(120s)
+  margin = "1e-{1 + picks[0] % 8}"
+  false_claims = [
+    "{swelling}; target x in [-1, 1 - {margin}]",
+    "{swelling}; always x <= 1 - {margin}",
+    "{bowl}; target y in [{margin}, 5]",
+    "{bowl}; never y <= {margin} during [1, 1]",
+  ]
+
+  text = false_claims[Int(picks[1]) % false_claims.size]
+  touched = touched_conditions[Int(picks[2]) % touched_conditions.size]
+  expect run(text, budget: 500).0.verdict() == :disproved
+  expect run("{text}; {touched}", budget: 4000).0.verdict() == :disproved
+}
+
 // The variables x0, x1 and so on all start from 0 to 1, and rise by 4.
 fn rising(count: Size) -> Text {
   List.filled_by(count, axis => "x{axis}' = 1; start x{axis} in [0, 1]; ").join("") + "time 4"
