@@ -32,7 +32,8 @@ None.
   another point might disprove the claim. With conditions, it goes on looking for one, which may
   take the whole budget.
 - A trajectory that touches a condition's edge doesn't stop the search for one that clearly breaks the
-  claim. The instant that's reported needn't be the first.
+  claim. The first time that a point is found to touch, up to half of the budget that's left goes to a
+  search without the conditions that it touches. The instant that's reported needn't be the first.
 - A run that's undecided names a condition if that's what the last piece to arrive failed on, even when
   the budget ran out. If none has failed, it names one that was in doubt or shortening the steps. A
   trajectory that can't be followed is named first. `check` prints no such line.

@@ -4,6 +4,7 @@ import ./certificate { Conclusion, Header, Piece, Record, Split }
 import ./follow { Attempt, Tolerance }
 import ./interval
 import ./ledger { Verdict }
+import ./lookout { Doubt }
 import ./problem { Problem }
 import ./rational { Rational }
 import ./region { Region }
@@ -33,6 +34,12 @@ type Search {
   unfinished_count: Size = 0,  // how many pieces didn't get as far as the problem's time
   last_miss: Obstacle? = none,  // why the last piece that wasn't given up was split all the same
   stall: Obstacle? = none,  // the first point that couldn't be followed, which rules out a proof
+  has_touch: Bool = false,  // whether a point has touched a condition's edge, which does too
+  is_partial: Bool = false,  // With some conditions left out, its pieces prove nothing.
+}
+
+fn Search.new(problem: Problem, order: Order, budget: Size) -> Search {
+  Search { problem, order, budget, tolerance: Tolerance.for_target(problem.target) }
 }
 
 // Passes the certificate's records to `emit`, and tries no more than `budget` steps.
@@ -45,7 +52,7 @@ pub fn search<E>(
   // A problem with no conditions needs nothing from format 3, so older checkers can read its proof.
   format = if problem.conditions.is_empty() { 2 } else { 3 }
   emit(:header(Header { format, variables: problem.variables, order }))
-  var state = Search { problem, order, budget, tolerance: Tolerance.for_target(problem.target) }
+  var state = Search.new(problem, order, budget)
   outcome = state.run(emit)
   verdict: Verdict = match outcome {
     :proved => :proved
@@ -65,6 +72,7 @@ fn Search.run<E>(edit self, emit: fn(Record) fails E) -> Outcome {
     attempt = follow.follow(@problem, @order, piece, tolerance, edit @budget)
     if attempt.ending == :out_of_budget { return @undecided(attempt) }
     if attempt.shows_claim(@problem) {
+      if @is_partial { continue }
       emit(:piece(Piece.of(piece, attempt.tube)))
       for step in attempt.tube.steps { emit(:step(step)) }
       continue
@@ -78,7 +86,7 @@ fn Search.run<E>(edit self, emit: fn(Record) fails E) -> Outcome {
     axis = @axis_to_split(axes, piece, attempt) else return @undecided(attempt)
     at = piece[axis].low.midpoint(piece[axis].high)
     (lower, upper) = region.cut(piece, axis, at) else panic("a splittable side has some width")
-    emit(:split(Split { axis, at }))
+    if not @is_partial { emit(:split(Split { axis, at })) }
     @waiting.push_back(lower)
     @waiting.push_back(upper)
   }
@@ -92,7 +100,7 @@ fn Search.suspects_in(edit self, piece: Region, axes: [Size], attempt: Attempt) 
   var points = List<Region>()
   @failed_count += 1
   if suspect.near_breach(@problem, piece, axes, attempt, @failed_count) is some(found)
-      and (found.is_likely or attempt.ending == :arrived) {
+      and (found.is_likely or attempt.ending is :arrived | :slow) {
     points.push(found.point)
   }
 
@@ -125,12 +133,29 @@ fn Search.try_point<E>(edit self, point: Region, emit: fn(Record) fails E) -> Ou
   } else {
     end = attempt.end_box() else return @undecided(attempt)
     @tolerance.allow_for(attempt)
-    if not region.is_outside(end, @problem.target) { return none }
+    if not region.is_outside(end, @problem.target) { return @search_past(attempt.doubts, emit) }
     emit(:counterexample(Piece.of(point, attempt.tube)))
   }
 
   for step in attempt.tube.steps { emit(:step(step)) }
   :disproved
+}
+
+// No split settles a doubt that a single point has, so the pieces along that edge could take the
+// whole budget. The first time, half of what's left goes to a search without those conditions.
+fn Search.search_past<E>(edit self, touches: [Doubt], emit: fn(Record) fails E) -> Outcome? {
+  if touches.is_empty() or @has_touch { return none }
+  @has_touch = true
+  lines = touches.map(touch => @problem.conditions[touch.condition].line)
+  conditions = @problem.conditions.filter(condition => not lines.has(condition.line))
+  if conditions.is_empty() and not @problem.has_target() { return none }
+
+  share = @budget / 2
+  var partial = Search.new(Problem { ..@problem, conditions }, @order, share)
+  partial.is_partial = true
+  outcome = partial.run(emit)
+  @budget -= share - partial.budget
+  if outcome is :disproved { outcome } else { none }
 }
 
 // Near 0, floats resolve far less than `finest_share` of a starting side. But if a solution touches

@@ -508,7 +508,7 @@ test "a ball that starts on its floor doesn't hide a missed target, in any units
   unit = "e{each(-12..=12)}"
   thrown = "h' = v; v' = -10{unit}; start h in [0, 0]; start v in [9.9{unit}, 10.1{unit}]"
   text = "{thrown}; {bowl}; target y in [0.01, 5]; always h >= 0"
-  expect run(text, budget: 30).0.verdict() == :disproved
+  expect run(text, budget: 60).0.verdict() == :disproved
 }
 
 // Its test is touched at time 0, whatever the speed is. Heights and speeds have their own units.
@@ -572,7 +572,14 @@ test "a touched condition doesn't hide a counterexample, however many splits tha
   text = false_claims[Int(picks[1]) % false_claims.size]
   touched = touched_conditions[Int(picks[2]) % touched_conditions.size]
   expect run(text, budget: 500).0.verdict() == :disproved
-  expect run("{text}; {touched}", budget: 4000).0.verdict() == :disproved
+  expect run("{text}; {touched}", budget: 8000).0.verdict() == :disproved
+}
+
+// Every trajectory ends on the target's edge, so a search for it alone would take any budget.
+test "a condition that's touched can still be found broken, whatever the rest of the claim costs" {
+  text =
+    "{bowl}; t' = 1; start t in [0, 0]; target t in [0, 1]; always y + 1 - t >= 0.001 and t >= 0"
+  expect run(text, budget: 2000).0.counterexample?.breach is not none
 }
 
 // The variables x0, x1 and so on all start from 0 to 1, and rise by 4.
