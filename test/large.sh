@@ -47,6 +47,11 @@ done > problem
 echo "time 1" >> problem
 expect_verdict proved 0 --order 60
 
+# Its box is shortened in all forty variables, and one needs more digits to stay in a tight target.
+"$PROGRAM" check problem proof | awk '$1 == "x39" { gsub(/[][,]/, ""); printf "target x39 in [%s - 1e-9, %s + 1e-9]\n", $3, $4 }' > tight
+grep -v '^target x39' problem >> tight
+"$PROGRAM" check tight proof --digits 1 | tail -n 1 | grep -Eq '^  x39 in \[-?[0-9.]{8,}, -?[0-9.]{8,}\]$'
+
 # The same, with a condition on all of them that has little room at the start.
 echo "always $(seq -s ' + ' -f 'x%g^2' 0 39) >= 205.3" >> problem
 expect_verdict proved 0

@@ -35,10 +35,11 @@ for text in [SPRING, LORENZ, example("van-der-pol")]:
         for factor in ["1e-12", "0.003", "10", "1e12"]:
             assert steps_to("proved", in_units(text, {name: factor})) <= 1.1 * plain, (name, factor)
 
-# These are twice the steps that the examples took before there were weights.
-assert steps_to("proved", example("lorenz")) <= 136
-assert steps_to("proved", example("van-der-pol")) <= 12756
-steps_to("disproved", example("lotka-volterra"), "--budget", "590")
+# These are twice the steps that the examples took before the search's rules were last changed.
+assert steps_to("proved", example("lorenz")) <= 134
+assert steps_to("proved", example("van-der-pol")) <= 6812
+assert steps_to("proved", example("orbit")) <= 42
+assert steps_to("disproved", example("lotka-volterra"), "--budget", "590") <= 122
 
 BALL = "h' = v\nv' = -10\nstart h in [1, 1]\nstart v in [9.9, 10.1]\ntime 2\n"
 
