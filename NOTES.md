@@ -24,7 +24,8 @@ None.
     reported as outside shares no point with it. If no number of digits will do, it's printed in full.
 
 ## Other rules
-- Whether a claim is decided doesn't depend on its variables' units, within README.md's limits.
+- Whether a claim is decided doesn't depend on its variables' units or its equations' order, within
+  README.md's limits.
 - A trajectory "reaches" the target if it's inside at exactly the given time. Passing through it
   earlier doesn't count.
 - Beside SPEC.md's two verdicts there's "disproved", which needs a verified counterexample.

@@ -77,8 +77,8 @@ A ball that's thrown upward peaks at up to 6.1005, so `always h <= 6.11` is prov
       h in [1, 1]
       v in [10.1, 10.1]
     and is then in
-      h in [6.1004999999999745, 6.100500000000024]
-      v in [-1.643130076445272e-14, 1.5543122344752595e-14]
+      h in [6.100499999999968, 6.1005000000000305]
+      v in [-4.129484663061102e-14, 4.0406668210910895e-14]
 
 What that trajectory does afterward doesn't matter. But a proof follows every trajectory to the
 problem's time, even once the windows are over. There are these limits:
@@ -116,6 +116,22 @@ that's that near the target's edge may then cross it.
 A condition is tested by interval arithmetic on the printed decimals. That may ask for more digits than are
 needed if a variable occurs twice in a test, or with a very high power or an infinite end. With a condition
 of thousands of terms, or hundreds of variables, choosing the digits can take seconds.
+
+## What the search may miss
+The search halves the widest pieces first, and tries single points as counterexamples. The order of the
+equations only settles its ties. No search suits every problem, and these limits can leave a claim undecided,
+but can't make a verdict wrong:
+- **Every variable's errors cost splits,** even if the claim doesn't depend on it. With `p' = 0` from [-1, 1]
+  and `q' = p^2` from 0 beside it, the Van der Pol problem above needs over ten times the default budget. So
+  leave out the variables that you don't need.
+- **A piece is no narrower than about 1e-14 of its own numbers, or 1e-100.** That limits how long a box can be
+  followed from an unstable point, and one at 0 is best. From [0, 1], `x' = x*(1 - x)` is proved to be in
+  [-1, 2] at time 200, but not 250. `x' = -x*(1 - x)` is unstable at 1, and is proved at time 30, but not 40.
+- **A touched edge can still hide a counterexample.** Once a point is found to touch a condition's edge, no
+  proof is possible, so up to half of the budget that's left goes to the claim without that line. That
+  doesn't help if the breach is of the same line, so give each test of an `always` a line of its own. Nor
+  does it if no point that's tried touches the edge, or if the edge is the target's.
+- With no conditions, the search stops at the first point that it can't follow to the end.
 
 ## Units
 Write each variable in any units. **The search measures a variable's errors against the range of
@@ -201,5 +217,8 @@ if one is rejected. So a fault in the search can't make a false verdict or a bad
 | `--digits` rounds each end to its neighbor, alike in both modes, and changes nothing else | Exact fractions, and Python's rounding for every N |
 | A shortened box bears out its verdict | Edges at all distances from the box, ones that it just touches, and random polynomials |
 | The search finds a proof or a counterexample, within its budget | Problems whose answer is known |
+| The equations' order doesn't change the verdict or its cost | Springs with a third variable, in all six orders |
+| A condition on other variables doesn't lose a verdict | True ones that shorten the steps, and touched ones beside a false claim, also in units from 1e-15 to 1e15 |
+| A piece near 0 gets narrow enough | Claims that need 1e-15 to 1e-18 of the starting box |
 | Units don't change the verdict or its cost | Six small problems with every variable in units from 1e-20 to 1e20, and three larger ones with each in turn from 1e-12 to 1e12. Six with conditions, with each in turn from 1e-80 to 1e80 |
 | A certificate is saved whole or not at all | Simulated crashes and failing disks |
