@@ -109,6 +109,25 @@ test "bounds that have outgrown the target aren't just blamed on its edge" with 
   })
 }
 
+test "a point that only touches an edge is undecided, and the last line says which edge"
+    with scenarios {
+  with_tool(() => {
+    (wanted, advice) = each(
+      ("target x in [0, 2]", "the target's edge: it may end"),
+      (
+        "always x <= 9\nalways x >= 1\ntarget x in [0, 3]",
+        "the edge of the condition on line 4: it may pass",
+      ),
+    )
+
+    write_file("problem", "x' = 1\nstart x in [1, 1]\n{wanted}\ntime 1\n")
+    stdout = "undecided: the claim may be true or false\n"
+      + "verified 0 pieces in 0 steps, with 1 piece left open\n"
+      + "a trajectory's bounds cross {advice} too near the edge, or have outgrown its precision\n"
+    expect run_command("prove problem --out proof") == CommandResult { exit_code: 1, stdout }
+  })
+}
+
 test "however far its precision is outgrown, the run names that" with scenarios {
   with_tool(() => {
     write_file("balanced", balanced(40 * each(1..=20)))
@@ -167,6 +186,41 @@ test "a certificate is rejected for a condition that's broken between its steps'
     write_file("proof", shared_proof.join("\n"))
     message = "line 3: the step may break the condition on line 7 of the problem"
     expect run_command("check swing proof") == refusal(4, "certificate rejected: {message}")
+  })
+}
+
+const drift = "x' = 2\nstart x in [0, 1]\nalways x >= -0.1\ntarget x in [1.5, 3.5]\ntime 1\n"
+
+// This was written by hand, as someone else's program might write it.
+const drift_proof = [
+  `{"type":"header","format":3,"variables":["x"],"order":4}`,
+  `{"type":"split","axis":0,"at":"1/2"}`,
+  `{"type":"piece","box":[{"low":"0","high":"1/2"}],"center":[0.25],"radius":[0.26]}`,
+  `{"type":"step","from":"0","to":"1/4","enclosure":[{"low":-1,"high":5}],"end":{"center":[0.75],"linear":[[0.26]],"frame":[[1]],"errors":[0.001]},"weights":[1]}`,
+  `{"type":"step","from":"1/4","to":"1","enclosure":[{"low":-1,"high":5}],"end":{"center":[2.25],"linear":[[0.26]],"frame":[[1]],"errors":[0.002]},"weights":[1]}`,
+  `{"type":"piece","box":[{"low":"1/2","high":"1"}],"center":[0.75],"radius":[0.26]}`,
+  `{"type":"step","from":"0","to":"1","enclosure":[{"low":-1,"high":5}],"end":{"center":[2.75],"linear":[[0.26]],"frame":[[1]],"errors":[0.001]},"weights":[1]}`,
+  `{"type":"verdict","verdict":"proved"}`,
+]
+
+test "someone else's certificate in format 3 proves a target and a condition" with scenarios {
+  with_tool(() => {
+    write_file("drift", drift)
+    write_file("proof", drift_proof.join("\n") + "\n")
+    stdout = "proved: every trajectory from the starting box keeps the conditions up to time 1, "
+      + "and is then in the target\n"
+      + "verified 2 pieces in 3 steps, ending in\n"
+      + "  x in [1.98, 3.02]\n"
+    expect run_command("check drift proof --digits 3") == CommandResult { exit_code: 0, stdout }
+  })
+}
+
+test "a certificate that says proved with a piece left out is rejected" with scenarios {
+  with_tool(() => {
+    write_file("drift", drift)
+    write_file("proof", "{drift_proof[..5].join("\n")}\n{drift_proof[7]}\n")
+    message = "line 6: the verdict is proved, but the lines above it show undecided"
+    expect run_command("check drift proof") == refusal(4, "certificate rejected: {message}")
   })
 }
 
