@@ -7,7 +7,6 @@ import ./region { Region, Side }
 import ./step { Order }
 import ./stepper { Proposal }
 import ./tube { Tube }
-import ./zonotope { Zonotope }
 
 // A piece may have this many times the errors of a single point, which no splitting can remove.
 const point_error_factor = 10.0
@@ -24,19 +23,29 @@ const harmless_share = 0.125
 
 pub type Ending =
   | arrived
-  | broken  // Its last set wholly breaks a condition.
-  | loose   // Its own bounds grew too wide.
-  | slow    // It was in doubt, and took too many steps.
-  | stalled
+  | broken            // Its last set wholly breaks a condition.
+  | loose             // Its errors grew too large.
+  | slowed_by_bounds  // Its own bounds made it take too many steps.
+  | slowed_in_doubt   // It was in doubt, and took too many steps of any kind.
+  | stalled           // Not even the shortest step had an enclosure.
   | out_of_budget
 
+// How far a piece has been followed, and what was learned on the way.
 pub data Attempt {
   tube: Tube,
-  ending: Ending,
-  bends: List<F64>,        // how much error each axis of the piece added, over all the steps
-  ranges: List<Interval>,  // what each variable has covered
-  doubts: List<Doubt>,     // where the steps don't show a condition
-  slowed_by: Size?,        // the line of the last condition that shortened a step
+  ending: Ending = :out_of_budget,    // Until something else ends it, all that it lacks is steps.
+  bends: List<F64>,                   // how much error each axis of the piece added, in all
+  ranges: List<Interval>,             // what each variable has covered
+  doubts: List<Doubt> = [],           // where the steps don't show a condition
+  slowed_by: Size? = none,            // the line of the last condition that shortened a step
+  steps_limited_by_bounds: Size = 0,  // how many steps were as long as its own bounds allow
+  next_length: F64 = F64.infinity(),  // the length to try first for the next step
+}
+
+fn Attempt.new(piece: Region) -> Attempt {
+  tube = Tube.around(piece)
+  ranges = tube.last_set().hull()
+  Attempt { tube, bends: List.filled(piece.size, 0.0), ranges }
 }
 
 // A box that the solutions are in at the problem's time, if the attempt got that far.
@@ -54,11 +63,13 @@ pub fn Attempt.line_in_doubt(self, problem: Problem) -> Size? {
     else @doubts.first().map(doubt => problem.conditions[doubt.condition].line)
 }
 
-// How much each axis of the piece is to blame for the doubts. They don't count if the attempt was
-// ended by its errors.
+// The doubts of an attempt whose own bounds ran away say little about the conditions.
+pub fn Attempt.has_reliable_doubts(self) -> Bool { @ending is :arrived | :slowed_in_doubt }
+
+// How much each axis of the piece is to blame for the doubts.
 pub fn Attempt.blame(self, problem: Problem) -> List<F64> {
   var total = List.filled(@bends.size, 0.0)
-  if @ending is not :arrived | :slow { return total }
+  if not @has_reliable_doubts() { return total }
   for doubt in @doubts {
     set = @tube.set_after(doubt.step_count)
     for axis, share in lookout.blame(
@@ -113,11 +124,12 @@ pub fn Tolerance.allow_for(edit self, point: Attempt) {
 // Errors are harmless, too, while the piece's own image outweighs them. A piece that's in doubt
 // will be split whatever its target, so it only goes on while its bounds may still point to a
 // breach.
-fn Tolerance.allows_errors(self, set: Zonotope, ranges: [Interval], is_in_doubt: Bool) -> Bool {
+fn Tolerance.allows_errors(self, attempt: Attempt) -> Bool {
+  set = attempt.tube.last_set()
   linear = set.linear_spread()
   for axis, error in set.error_spread() {
-    harmless = max(linear[axis].magnitude(), harmless_share * ranges[axis].radius())
-    room = if is_in_doubt { 0.0 } else { @target_radii[axis] }
+    harmless = max(linear[axis].magnitude(), harmless_share * attempt.ranges[axis].radius())
+    room = if attempt.doubts.is_empty() { @target_radii[axis] } else { 0.0 }
     if error.magnitude() > max(max(room, @errors[axis]), harmless) { return false }
   }
 
@@ -126,8 +138,16 @@ fn Tolerance.allows_errors(self, set: Zonotope, ranges: [Interval], is_in_doubt:
 
 fn Tolerance.allows_steps(self, count: Size) -> Bool { count < (@steps else return true) }
 
-// Each step that's tried takes one from the budget. With no tolerance, the bounds never count as
-// loose.
+// A condition may keep the steps short in every piece, so those steps only count against one that
+// will be split for a doubt anyway.
+fn Tolerance.reason_to_give_up(self, attempt: Attempt) -> Ending? {
+  if not @allows_errors(attempt) { return :loose }
+  if not @allows_steps(attempt.steps_limited_by_bounds) { return :slowed_by_bounds }
+  if attempt.doubts.is_empty() or @allows_steps(attempt.tube.steps.size) { return none }
+  :slowed_in_doubt
+}
+
+// Each step that's tried takes one from the budget. With no tolerance, the piece is never given up.
 pub fn follow(
   problem: Problem,
   order: Order,
@@ -137,67 +157,35 @@ pub fn follow(
 ) -> Attempt {
   claim result.tube.steps.size <= old budget - budget
 
-  var tube = Tube.around(piece), bends = List.filled(piece.size, 0.0), length = F64.infinity()
-  var ranges = tube.last_set().hull(), doubts = List<Doubt>(), slowed_by: Size? = none
-  var longest_count: Size = 0
+  var attempt = Attempt.new(piece)
   loop {
-    is_in_doubt = not doubts.is_empty()
-    if ending_of(problem, tube, ranges, is_in_doubt, longest_count, tolerance, budget)
-        is some(ending) {
-      return Attempt { tube, ending, bends, ranges, doubts, slowed_by }
+    if attempt.reason_to_stop(problem, tolerance) is some(ending) {
+      return Attempt { ..attempt, ending }
     }
 
+    if budget == 0 { return attempt }
     budget -= 1
-    (proposal, new_doubts) = next_step(problem, order, tube, length, ranges, edit slowed_by)
-      else return Attempt { tube, ending: :stalled, bends, ranges, doubts, slowed_by }
-    for axis, bend in proposal.bends { bends[axis] += bend }
-    if proposal.is_longest { longest_count += 1 }
-    length = proposal.next_length
-    ranges = proposal.ranges
-    doubts.extend(new_doubts)
-    tube.steps.push(proposal.step)
+    (proposal, doubts) = attempt.next_step(problem, order)
+      else return Attempt { ..attempt, ending: :stalled }
+    attempt.add(proposal, doubts)
   }
 }
 
-// Returns none if the tube should get another step. `longest_count` is how many of its steps were
-// as long as its own bounds allow. The rest were kept short by a condition, perhaps in every piece,
-// so they only count against one that will be split for a doubt anyway.
-fn ending_of(
-  problem: Problem,
-  tube: Tube,
-  ranges: [Interval],
-  is_in_doubt: Bool,
-  longest_count: Size,
-  tolerance: read Tolerance?,
-  budget: Size,
-) -> Ending? {
-  if broken_at_end(problem, tube) is not none { return :broken }
-  if tube.last_time() == problem.time { return :arrived }
-  if tolerance is some(limits) {
-    if not limits.allows_errors(tube.last_set(), ranges, is_in_doubt) { return :loose }
-    if not limits.allows_steps(longest_count) { return :loose }
-    if is_in_doubt and not limits.allows_steps(tube.steps.size) { return :slow }
-  }
-
-  if budget == 0 { :out_of_budget } else { none }
+fn Attempt.reason_to_stop(self, problem: Problem, tolerance: read Tolerance?) -> Ending? {
+  if broken_at_end(problem, @tube) is not none { return :broken }
+  if @tube.last_time() == problem.time { return :arrived }
+  (try tolerance).reason_to_give_up(self)
 }
 
 // Halves the step for as long as a condition needs that. A step can't pass over a breach, so this
 // closes in on one, however brief it is.
-fn next_step(
-  problem: Problem,
-  order: Order,
-  tube: Tube,
-  take length: F64,
-  ranges: [Interval],
-  edit slowed_by: Size?,
-) -> (Proposal, List<Doubt>)? {
-  (set, time) = (tube.last_set(), tube.last_time())
+fn Attempt.next_step(edit self, problem: Problem, order: Order) -> (Proposal, List<Doubt>)? {
+  (set, time) = (@tube.last_set(), @tube.last_time())
   stop = lookout.next_stop(problem, time)
-  var longest: (Proposal, List<Doubt>)? = none
-  while stepper.propose(problem.field, order, set, time, stop, length, ranges) is some(proposal) {
+  var length = @next_length, first_try: (Proposal, List<Doubt>)? = none
+  while stepper.propose(problem.field, order, set, time, stop, length, @ranges) is some(proposal) {
     step = proposal.step
-    review = lookout.review(problem, order, tube, step)
+    review = lookout.review(problem, order, @tube, step)
     if review.too_long_for is none
         or broken_line(problem.conditions, step.to, step.end.hull()) is not none {
       // A step that a window cut short says nothing about the next one's length.
@@ -205,11 +193,20 @@ fn next_step(
       return (Proposal { ..proposal, next_length }, review.doubts)
     }
 
-    slowed_by = review.too_long_for
+    @slowed_by = review.too_long_for
     length = min(length, Interval.of(step.to.minus(time)).high) / 2.0
-    if longest is none { longest = (proposal, review.doubts) }
+    if first_try is none { first_try = (proposal, review.doubts) }
   }
 
   // Even the shortest step didn't help.
-  longest
+  first_try
+}
+
+fn Attempt.add(edit self, take proposal: Proposal, doubts: [Doubt]) {
+  for axis, bend in proposal.bends { @bends[axis] += bend }
+  if proposal.is_limited_by_bounds { @steps_limited_by_bounds += 1 }
+  @next_length = proposal.next_length
+  @ranges = proposal.ranges
+  @doubts.extend(doubts)
+  @tube.steps.push(proposal.step)
 }

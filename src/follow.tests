@@ -44,3 +44,18 @@ test "a piece that's in doubt is given up once its bounds run away, though it ha
   (result, _) = attempt("x' = -x^3; start x in [-2, 2]; always x <= 2.1; time 10")
   expect result.ending == :loose and result.tube.steps.size < 30
 }
+
+test "a piece that takes too many steps ends by what kept them short" {
+  (text, ending) = each(
+    ("x' = -x; start x in [1, 2]; target x in [0, 1]; time 100", Ending.slowed_by_bounds),
+    (
+      "x' = 1; start x in [0, 1]; never x in [0.5, 0.6] during [0, 0.1]; time 1",
+      Ending.slowed_in_doubt,
+    ),
+  )
+
+  problem = problem_of(text)
+  tolerance = Tolerance { ..Tolerance.for_target(problem.target), steps: 1 }
+  var budget: Size = 100
+  expect follow(problem, 16, problem.start, tolerance, edit budget).ending == ending
+}

@@ -100,7 +100,7 @@ fn Search.suspects_in(edit self, piece: Region, axes: [Size], attempt: Attempt) 
   var points = List<Region>()
   @failed_count += 1
   if suspect.near_breach(@problem, piece, axes, attempt, @failed_count) is some(found)
-      and (found.is_likely or attempt.ending is :arrived | :slow) {
+      and (found.is_likely or attempt.has_reliable_doubts()) {
     points.push(found.point)
   }
 
@@ -201,7 +201,7 @@ fn Search.obstacle_of(self, attempt: Attempt) -> Obstacle {
   line = attempt.line_in_doubt(@problem)
   match attempt.ending {
     :arrived | :broken => :near_edge(line else return :too_close)
-    :stalled | :loose | :slow => :stalled(attempt.tube.last_time())
+    :stalled | :loose | :slowed_by_bounds | :slowed_in_doubt => :stalled(attempt.tube.last_time())
     :out_of_budget => match @last_miss {
       some(:near_edge(missed)) => :out_of_budget_for(missed)
       some(_) => :out_of_budget

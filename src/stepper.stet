@@ -24,10 +24,10 @@ const max_weight = 1.0 / negligible
 
 pub data Proposal {
   step: Step,
-  ranges: List<Interval>,  // what each variable has covered, with this step
-  next_length: F64,        // the length to try first for the step after it
-  is_longest: Bool,        // whether the set's own bounds rule out a much longer step
-  bends: List<F64>,        // how much error each axis of the piece added
+  ranges: List<Interval>,      // what each variable has covered, with this step
+  next_length: F64,            // the length to try first for the step after it
+  is_limited_by_bounds: Bool,  // whether the set's own bounds rule out a much longer step
+  bends: List<F64>,            // how much error each axis of the piece added
 }
 
 // Returns a step toward `until`, or none if even the shortest has no enclosure. `ranges` has what
@@ -68,7 +68,7 @@ pub fn propose(
       step: Step { from, to, enclosure, end, weights },
       ranges: new_ranges,
       next_length: min(accurate, grown),
-      is_longest: length < min(first_length, remaining) or accurate < grown,
+      is_limited_by_bounds: length < min(first_length, remaining) or accurate < grown,
       bends: bends_of(image, end.hull()),
     }
   }
