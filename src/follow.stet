@@ -2,7 +2,7 @@
 import ./condition { broken_line }
 import ./interval { Interval }
 import ./lookout { Doubt }
-import ./problem { Problem }
+import ./problem { ConditionId, Problem }
 import ./region { Region, Side }
 import ./step { Order }
 import ./stepper { Proposal }
@@ -37,7 +37,7 @@ pub data Attempt {
   bends: List<F64>,                   // how much error each axis of the piece added, in all
   ranges: List<Interval>,             // what each variable has covered
   doubts: List<Doubt> = [],           // where the steps don't show a condition
-  slowed_by: Size? = none,            // the line of the last condition that shortened a step
+  slowed_by: ConditionId? = none,     // the last condition that shortened a step
   steps_limited_by_bounds: Size = 0,  // how many steps were as long as its own bounds allow
   next_length: F64 = F64.infinity(),  // the length to try first for the next step
 }

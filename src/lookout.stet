@@ -4,7 +4,7 @@ import ./condition { Condition }
 import ./field { Field }
 import ./interval { Interval }
 import ./passage { Passage, is_clear_of }
-import ./problem { Problem }
+import ./problem { ConditionId, Problem }
 import ./rational { Rational }
 import ./step { Order, Step }
 import ./taylor { Degree }
@@ -19,15 +19,15 @@ const least_gain = 1.0 / 256.0
 // short enough step gets away from any set that doesn't wholly break the condition.
 const hidden_radii = 3.0
 
-// A condition that a step doesn't show, by its position in the problem's list.
+// A condition that a step doesn't show.
 pub data Doubt {
-  condition: Size,
+  condition: ConditionId,
   step_count: Size,  // The set that's most in doubt comes after this many steps.
 }
 
 pub data Review {
   doubts: List<Doubt> = [],
-  too_long_for: Size? = none,  // the line of a condition that needs a shorter step
+  too_long_for: ConditionId? = none,  // a condition that needs a shorter step
 }
 
 // Steps stop at each end of a window, so that even a single instant is looked at.
@@ -49,7 +49,7 @@ pub fn review(problem: Problem, order: Order, tube: Tube, step: Step) -> Review 
   start = tube.last_set()
   passage = Passage.of_step(problem.field, order, start, step)
   var found = Review {}
-  for at, condition in problem.conditions {
+  for id: ConditionId, condition in problem.conditions {
     if is_clear_of(condition, step) { continue }
     over_step = passage.excesses(condition, step)
     if condition.is_kept_by(over_step) { continue }
@@ -57,9 +57,9 @@ pub fn review(problem: Problem, order: Order, tube: Tube, step: Step) -> Review 
     // Shorter steps tend to the bounds at the start, so only those need the step's own degree.
     first = Instant.new(problem.field, order, condition, start, step.from)
     last = Instant.new(problem.field, 1, condition, step.end, step.to)
-    if needs_shortening(condition, over_step, first, last) { found.too_long_for = condition.line }
+    if needs_shortening(condition, over_step, first, last) { found.too_long_for = id }
     steps_more = if first.is_in_doubt and not last.is_in_doubt { 0 } else { 1 }
-    found.doubts.push(Doubt { condition: at, step_count: tube.steps.size + steps_more })
+    found.doubts.push(Doubt { condition: id, step_count: tube.steps.size + steps_more })
   }
 
   found

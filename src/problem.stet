@@ -16,6 +16,9 @@ pub data Problem {
   time: Rational,
 }
 
+// The search knows a condition by this. Only what's reported to a user gives its line.
+pub type ConditionId = index of Problem.conditions
+
 pub fn Problem.has_target(self) -> Bool { @target.any(side => side is not none) }
 
 pub data ProblemError { message: Text }

@@ -205,7 +205,10 @@ fn Search.obstacle_of(self, attempt: Attempt) -> Obstacle {
     :out_of_budget => match @last_miss {
       some(:near_edge(missed)) => :out_of_budget_for(missed)
       some(_) => :out_of_budget
-      none => :out_of_budget_for(line else attempt.slowed_by else return :out_of_budget)
+      none => {
+        slowing_line = attempt.slowed_by.map(id => @problem.conditions[id].line)
+        :out_of_budget_for(line else slowing_line else return :out_of_budget)
+      }
     }
   }
 }
