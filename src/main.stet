@@ -6,9 +6,10 @@ import system
 import ./checker { Checker, Rejection }
 import ./ledger { Ledger }
 import ./numeral { Digits, all_digits }
+import ./obstacle { Obstacle }
 import ./problem { Problem, ProblemError }
 import ./report
-import ./search { Obstacle }
+import ./search
 import ./step { Order }
 
 // Proves that every trajectory from a starting box keeps some conditions, or ends in a target.

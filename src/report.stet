@@ -3,10 +3,10 @@ import ./condition { Condition }
 import ./interval { Interval }
 import ./ledger { Counterexample, Ledger, Verdict }
 import ./numeral { Digits, all_digits, rounded_text }
+import ./obstacle { Obstacle }
 import ./problem { Problem }
 import ./rational { Rational }
 import ./region { Side }
-import ./search { Obstacle }
 
 // The digits that each side's lower and upper end are printed with.
 type Precision = List<[Digits; 2]>

@@ -5,19 +5,11 @@ import ./follow { Attempt, Tolerance }
 import ./interval
 import ./ledger { Verdict }
 import ./lookout { Doubt }
+import ./obstacle { Diagnosis, Obstacle }
 import ./problem { Problem }
-import ./rational { Rational }
 import ./region { Region }
 import ./step { Order }
 import ./suspect
-
-// Why a search ended undecided.
-pub type Obstacle =
-  | out_of_budget
-  | stalled(Rational)  // A point, or a piece that's too small to split, couldn't pass this time.
-  | too_close  // Such a piece ended neither inside the target nor outside it.
-  | near_edge(Size)  // It neither kept nor broke the condition on this line.
-  | out_of_budget_for(Size)  // The budget was going on the condition on this line.
 
 type Outcome = proved | disproved | undecided(Obstacle)
 
@@ -32,9 +24,9 @@ type Search {
   waiting: Deque<Region> = Deque(),
   failed_count: Size = 0,
   unfinished_count: Size = 0,  // how many pieces didn't get as far as the problem's time
-  last_miss: Obstacle? = none,  // why the last piece that wasn't given up was split all the same
-  stall: Obstacle? = none,  // the first point that couldn't be followed, which rules out a proof
-  has_touch: Bool = false,  // whether a point has touched a condition's edge, which does too
+  diagnosis: Diagnosis = Diagnosis.new(),
+  // whether a point has touched a condition's edge, which rules out a proof
+  has_touch: Bool = false,
   is_partial: Bool = false,  // With some conditions left out, its pieces prove nothing.
 }
 
@@ -78,7 +70,7 @@ fn Search.run<E>(edit self, emit: fn(Record) fails E) -> Outcome {
       continue
     }
 
-    if attempt.ending is :arrived | :broken { @last_miss = @obstacle_of(attempt) }
+    @diagnosis.note_failed_piece(@problem, attempt)
     for point in @suspects_in(piece, axes, attempt) {
       if @try_point(point, emit) is some(outcome) { return outcome }
     }
@@ -124,7 +116,7 @@ fn Search.try_point<E>(edit self, point: Region, emit: fn(Record) fails E) -> Ou
   attempt = follow.follow(@problem, @order, point, none, edit @budget)
   if attempt.ending == :stalled and not @problem.conditions.is_empty() {
     // Another point may still break a condition before it blows up.
-    @stall = @stall else @obstacle_of(attempt)
+    @diagnosis.note_stalled_point(attempt)
     return none
   }
 
@@ -194,21 +186,5 @@ fn Search.axis_to_split(self, axes: [Size], piece: Region, attempt: Attempt) -> 
 
 // The outcome of a search that can go no further than this attempt.
 fn Search.undecided(self, attempt: Attempt) -> Outcome {
-  :undecided(@stall else @obstacle_of(attempt))
-}
-
-fn Search.obstacle_of(self, attempt: Attempt) -> Obstacle {
-  line = attempt.line_in_doubt(@problem)
-  match attempt.ending {
-    :arrived | :broken => :near_edge(line else return :too_close)
-    :stalled | :loose | :slowed_by_bounds | :slowed_in_doubt => :stalled(attempt.tube.last_time())
-    :out_of_budget => match @last_miss {
-      some(:near_edge(missed)) => :out_of_budget_for(missed)
-      some(_) => :out_of_budget
-      none => {
-        slowing_line = attempt.slowed_by.map(id => @problem.conditions[id].line)
-        :out_of_budget_for(line else slowing_line else return :out_of_budget)
-      }
-    }
-  }
+  :undecided(@diagnosis.obstacle_after(@problem, attempt))
 }

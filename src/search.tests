@@ -2,6 +2,7 @@ import random
 import ./checker { Checker }
 import ./helpers { exact, holds, problem_of, side }
 import ./ledger { Ledger }
+import ./rational { Rational }
 
 // Searches, and has the checker read all that the search writes.
 fn run(text: Str, budget: Size = 20_000, order: Order = 16) -> (Ledger, Obstacle?) {
