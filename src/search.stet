@@ -9,7 +9,7 @@ import ./obstacle { Diagnosis, Obstacle }
 import ./problem { Problem }
 import ./region { Region }
 import ./step { Order }
-import ./suspect
+import ./suspect { Picker }
 
 type Outcome = proved | disproved | undecided(Obstacle)
 
@@ -22,8 +22,7 @@ type Search {
   budget: Size,
   tolerance: Tolerance,
   waiting: Deque<Region> = Deque(),
-  failed_count: Size = 0,
-  unfinished_count: Size = 0,  // how many pieces didn't get as far as the problem's time
+  picker: Picker = Picker.new(),
   diagnosis: Diagnosis = Diagnosis.new(),
   // whether a point has touched a condition's edge, which rules out a proof
   has_touch: Bool = false,
@@ -71,7 +70,7 @@ fn Search.run<E>(edit self, emit: fn(Record) fails E) -> Outcome {
     }
 
     @diagnosis.note_failed_piece(@problem, attempt)
-    for point in @suspects_in(piece, axes, attempt) {
+    for point in @picker.points_in(@problem, piece, axes, attempt) {
       if @try_point(point, emit) is some(outcome) { return outcome }
     }
 
@@ -84,31 +83,6 @@ fn Search.run<E>(edit self, emit: fn(Record) fails E) -> Outcome {
   }
 
   :proved
-}
-
-fn Search.suspects_in(edit self, piece: Region, axes: [Size], attempt: Attempt) -> List<Region> {
-  if attempt.ending == :broken { return [suspect.middle(piece)] }
-
-  var points = List<Region>()
-  @failed_count += 1
-  if suspect.near_breach(@problem, piece, axes, attempt, @failed_count) is some(found)
-      and (found.is_likely or attempt.has_reliable_doubts()) {
-    points.push(found.point)
-  }
-
-  if attempt.ending == :arrived {
-    if suspect.stray_corner(piece, attempt.tube.last_set(), @problem.target) is some(corner) {
-      points.push(corner)
-    }
-
-    return points
-  }
-
-  // Most unfinished pieces are just too wide, so only the 1st, 2nd, 4th, 8th and so on are looked
-  // into.
-  @unfinished_count += 1
-  if (@unfinished_count & (@unfinished_count - 1)) == 0 { points.push(suspect.middle(piece)) }
-  points
 }
 
 // Returns an outcome if this point ends the search. No piece can go where a point in it can't.

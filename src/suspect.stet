@@ -19,13 +19,53 @@ const finest_move = 1e-9
 // At each length of move, a point goes through its axes no more than this many times.
 const most_passes = 4
 
+// Counts the failed pieces that it has been asked about, so that it can vary its picks.
+pub type Picker {
+  piece_count: Size = 0,
+  unfinished_count: Size = 0,  // how many of them didn't get as far as the problem's time
+}
+
+pub fn Picker.new() -> Picker { Picker {} }
+
+// The points to try in a piece whose attempt failed. `axes` are those that it may be split along.
+pub fn Picker.points_in(
+  edit self,
+  problem: Problem,
+  piece: Region,
+  axes: [Size],
+  attempt: Attempt,
+) -> List<Region> {
+  if attempt.ending == :broken { return [middle(piece)] }
+
+  var points = List<Region>()
+  @piece_count += 1
+  if near_breach(problem, piece, axes, attempt, @piece_count) is some(found)
+      and (found.is_likely or attempt.has_reliable_doubts()) {
+    points.push(found.point)
+  }
+
+  if attempt.ending == :arrived {
+    if stray_corner(piece, attempt.tube.last_set(), problem.target) is some(stray) {
+      points.push(stray)
+    }
+
+    return points
+  }
+
+  // Most unfinished pieces are just too wide, so only the 1st, 2nd, 4th, 8th and so on are looked
+  // into.
+  @unfinished_count += 1
+  if (@unfinished_count & (@unfinished_count - 1)) == 0 { points.push(middle(piece)) }
+  points
+}
+
 // `is_likely` if the piece's own bounds say that the point breaks a condition.
-pub data Suspect { point: Region, is_likely: Bool }
+data Suspect { point: Region, is_likely: Bool }
 
 // The point that comes nearest to breaking a condition where the attempt left one in doubt. It only
 // moves along `axes`. Each turn looks into other doubts, so one that leads nowhere can't hide the
 // rest.
-pub fn near_breach(
+fn near_breach(
   problem: Problem,
   piece: Region,
   axes: [Size],
@@ -115,7 +155,7 @@ fn point_in(piece: Region, place: [F64]) -> Region {
 }
 
 // The corner of the piece that the linear part of its end set takes out of the target, if any.
-pub fn stray_corner(piece: Region, end: Zonotope, target: [Side?]) -> Region? {
+fn stray_corner(piece: Region, end: Zonotope, target: [Side?]) -> Region? {
   for axis, side in target {
     wanted = side?.bounds() else continue
     slopes = end.linear[axis]
@@ -127,7 +167,7 @@ pub fn stray_corner(piece: Region, end: Zonotope, target: [Side?]) -> Region? {
   none
 }
 
-pub fn middle(piece: Region) -> Region { piece.map(side => point(side.low.midpoint(side.high))) }
+fn middle(piece: Region) -> Region { piece.map(side => point(side.low.midpoint(side.high))) }
 
 // What's left of the piece if these axes are split without end, toward 0.
 pub fn nearest_to_zero(take piece: Region, axes: [Size]) -> Region {
