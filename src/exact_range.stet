@@ -18,7 +18,7 @@ pub fn values(nodes: [Node], numbers: Map<Size, Rational>, box: [Side?]) -> List
 fn range_of(node: Node, at: Size, numbers: Map<Size, Rational>, earlier: [Side?]) -> Side? {
   range = match node {
     :variable => panic("the box has a side for each variable")
-    :constant(_) => point(numbers[at])
+    :constant(_) => Side.point(numbers[at])
     :negation(a) => negation(try earlier[a])
     :sum(a, b) => sum(try earlier[a], try earlier[b])
     :scaled(_, a) => scaled(try earlier[a], numbers[at])
@@ -30,8 +30,6 @@ fn range_of(node: Node, at: Size, numbers: Map<Size, Rational>, earlier: [Side?]
   if is_short { range } else { Side.from_bounds(range.bounds()) }
 }
 
-fn point(number: Rational) -> Side { Side { low: number, high: number } }
-
 fn negation(range: Side) -> Side {
   Side { low: range.high.negated(), high: range.low.negated() }
 }
@@ -41,7 +39,7 @@ fn sum(left: Side, right: Side) -> Side {
 }
 
 fn scaled(range: Side, factor: Rational) -> Side {
-  hull(point(range.low.times(factor)), point(range.high.times(factor)))
+  hull(Side.point(range.low.times(factor)), Side.point(range.high.times(factor)))
 }
 
 fn product(left: Side, right: Side) -> Side {
@@ -49,8 +47,8 @@ fn product(left: Side, right: Side) -> Side {
 }
 
 fn square(range: Side) -> Side {
-  zero = point(Rational.from_int(0))
-  ends = hull(point(range.low.times(range.low)), point(range.high.times(range.high)))
+  zero = Side.point(Rational.from_int(0))
+  ends = hull(Side.point(range.low.times(range.low)), Side.point(range.high.times(range.high)))
   if range.contains(zero) { hull(ends, zero) } else { ends }
 }
 

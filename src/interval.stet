@@ -187,3 +187,22 @@ pub fn Interval.is_bounded(self) -> Bool { @low.is_finite() and @high.is_finite(
 pub fn Interval.is_strictly_inside(self, outer: Interval) -> Bool {
   outer.low < @low and @high < outer.high
 }
+
+pub spec fn covers(outer: [Interval], inner: [Interval]) -> Bool {
+  outer.size == inner.size and every axis, side in outer { side.covers(inner[axis]) }
+}
+
+// The smallest box that holds both boxes. This is exact.
+pub fn joined(first: [Interval], second: [Interval]) -> List<Interval> {
+  require first.size == second.size
+
+  claim covers(result, second)
+  claim every box: List<Interval> {
+    if covers(first, box) { covers(result, box) }
+  }
+
+  List.filled_by(first.size, axis => Interval {
+    low: min(first[axis].low, second[axis].low),
+    high: max(first[axis].high, second[axis].high),
+  })
+}

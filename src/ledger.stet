@@ -1,7 +1,7 @@
 // Keeps account of the starting box: which pieces are settled, and which still wait. Every verdict
 // comes from here.
 import ./condition
-import ./interval { Interval }
+import ./interval { Interval, covers }
 import ./problem { Problem }
 import ./rational { Rational, at_most }
 import ./region { Region, has_point, lies_inside, lies_outside }
@@ -88,10 +88,6 @@ spec fn Counterexample.is_shown_by(self, tube: Tube, problem: Problem, order: Or
     }
 }
 
-spec fn covers(outer: [Interval], inner: [Interval]) -> Bool {
-  outer.size == inner.size and every axis, side in outer { side.covers(inner[axis]) }
-}
-
 pub fn Ledger.new(problem: Problem, order: Order) -> Ledger {
   claim identical(result.problem, problem)
 
@@ -121,7 +117,7 @@ pub fn Ledger.settle(edit self, piece: Region, tube: Tube) {
   @settled = proof_only(@settled + [Settled { piece, tube, end }])
   @piece_count += 1
   @step_count += tube.steps.size
-  @ends = if @ends is some(others) { joined(others, end) } else { end }
+  @ends = if @ends is some(others) { interval.joined(others, end) } else { end }
 }
 
 // Disproves the claim, if the tube takes a part of the starting box wholly outside the target.
@@ -176,18 +172,4 @@ pub fn Ledger.verdict(self) -> Verdict {
 
   if @counterexample is not none { return :disproved }
   if @waiting.is_empty() { :proved } else { :undecided }
-}
-
-fn joined(first: [Interval], second: [Interval]) -> List<Interval> {
-  require first.size == second.size
-
-  claim covers(result, second)
-  claim every box: List<Interval> {
-    if covers(first, box) { covers(result, box) }
-  }
-
-  List.filled_by(first.size, axis => Interval {
-    low: min(first[axis].low, second[axis].low),
-    high: max(first[axis].high, second[axis].high),
-  })
 }

@@ -15,6 +15,8 @@ pub spec fn has_point(region: [Side], point: [Rational]) -> Bool {
   point.size == region.size and every axis in 0..region.size { region[axis].has(point[axis]) }
 }
 
+pub fn Side.point(at: Rational) -> Side { Side { low: at, high: at } }
+
 pub fn Side.bounds(self) -> Interval { Interval.enclosing(@low, @high) }
 
 pub fn Side.contains(self, inner: Side) -> Bool {

@@ -60,7 +60,7 @@ pub fn propose(
     }
 
     image = expansion.image(field, enclosed)
-    new_ranges = extended(ranges, enclosure)
+    new_ranges = interval.joined(ranges, enclosure)
     weights = weights_for(new_ranges)
     end = try zonotope_around(image, weights)
     (accurate, grown) = (0.9 * allowed, 1.5 * length)
@@ -120,13 +120,6 @@ fn bends_of(image: Image, hull: [Interval]) -> List<F64> {
   }
 
   bends
-}
-
-fn extended(ranges: [Interval], enclosure: [Interval]) -> List<Interval> {
-  List.filled_by(ranges.size, axis => Interval {
-    low: min(ranges[axis].low, enclosure[axis].low),
-    high: max(ranges[axis].high, enclosure[axis].high),
-  })
 }
 
 // These make every range as wide as the widest, so the frame is the same in any units. The set's

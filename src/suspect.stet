@@ -150,7 +150,7 @@ fn point_in(piece: Region, place: [F64]) -> Region {
   List.filled_by(piece.size, axis => {
     side = piece[axis]
     share = Rational.from_float((place[axis] + 1.0) / 2.0) else panic("it's from 0 to 1")
-    point(side.low.plus(side.high.minus(side.low).times(share)))
+    Side.point(side.low.plus(side.high.minus(side.low).times(share)))
   })
 }
 
@@ -167,7 +167,7 @@ fn stray_corner(piece: Region, end: Zonotope, target: [Side?]) -> Region? {
   none
 }
 
-fn middle(piece: Region) -> Region { piece.map(side => point(side.low.midpoint(side.high))) }
+fn middle(piece: Region) -> Region { piece.map(side => Side.point(side.low.midpoint(side.high))) }
 
 // What's left of the piece if these axes are split without end, toward 0.
 pub fn nearest_to_zero(take piece: Region, axes: [Size]) -> Region {
@@ -175,7 +175,8 @@ pub fn nearest_to_zero(take piece: Region, axes: [Size]) -> Region {
   for axis in axes {
     side = piece[axis]
     at_least_low = if zero.is_below(side.low) { side.low } else { zero }
-    piece[axis] = point(if side.high.is_below(at_least_low) { side.high } else { at_least_low })
+    piece[axis] =
+      Side.point(if side.high.is_below(at_least_low) { side.high } else { at_least_low })
   }
 
   piece
@@ -183,8 +184,6 @@ pub fn nearest_to_zero(take piece: Region, axes: [Size]) -> Region {
 
 fn corner(piece: Region, slopes: [F64], direction: F64) -> Region {
   List.filled_by(piece.size, axis => {
-    point(if slopes[axis] * direction > 0.0 { piece[axis].high } else { piece[axis].low })
+    Side.point(if slopes[axis] * direction > 0.0 { piece[axis].high } else { piece[axis].low })
   })
 }
-
-fn point(at: Rational) -> Side { Side { low: at, high: at } }
