@@ -1,20 +1,17 @@
 // Looks for a certificate: follows each piece, and halves those that may break a condition or miss
 // the target. The widest pieces go first, which is the order that the ledger expects.
-import ./certificate { Conclusion, Header, Piece, Record, Split }
+import ./certificate { Conclusion, Header, Piece, Record }
 import ./follow { Attempt, Tolerance }
-import ./interval
 import ./ledger { Verdict }
 import ./lookout { Doubt }
 import ./obstacle { Diagnosis, Obstacle }
 import ./problem { Problem }
 import ./region { Region }
+import ./splitting
 import ./step { Order }
 import ./suspect { Picker }
 
 type Outcome = proved | disproved | undecided(Obstacle)
-
-// A side that's this share of its own numbers is as fine as floats go.
-const finest_share = 1e-14
 
 type Search {
   problem: Problem,
@@ -58,7 +55,7 @@ pub fn search<E>(
 fn Search.run<E>(edit self, emit: fn(Record) fails E) -> Outcome {
   @waiting.push_back(@problem.start)
   while @waiting.pop_front() is some(piece) {
-    axes = @splittable_axes(piece)
+    axes = splitting.probe_axes(@problem, @order, piece, edit @budget)
     tolerance: read Tolerance? = if axes.is_empty() { none } else { @tolerance }
     attempt = follow.follow(@problem, @order, piece, tolerance, edit @budget)
     if attempt.ending == :out_of_budget { return @undecided(attempt) }
@@ -74,10 +71,9 @@ fn Search.run<E>(edit self, emit: fn(Record) fails E) -> Outcome {
       if @try_point(point, emit) is some(outcome) { return outcome }
     }
 
-    axis = @axis_to_split(axes, piece, attempt) else return @undecided(attempt)
-    at = piece[axis].low.midpoint(piece[axis].high)
-    (lower, upper) = region.cut(piece, axis, at) else panic("a splittable side has some width")
-    if not @is_partial { emit(:split(Split { axis, at })) }
+    split = splitting.choose(@problem, piece, axes, attempt) else return @undecided(attempt)
+    (lower, upper) = region.cut(piece, split.axis, split.at) else panic("that side has some width")
+    if not @is_partial { emit(:split(split)) }
     @waiting.push_back(lower)
     @waiting.push_back(upper)
   }
@@ -122,40 +118,6 @@ fn Search.search_past<E>(edit self, touches: [Doubt], emit: fn(Record) fails E) 
   outcome = partial.run(emit)
   @budget -= share - partial.budget
   if outcome is :disproved { outcome } else { none }
-}
-
-// Near 0, floats resolve far less than `finest_share` of a starting side. But if a solution touches
-// an edge there, all the pieces that are so fine may fail by their rounding alone, and would double
-// until the budget was gone. So they're only split if their part that's nearest to 0 passes.
-fn Search.splittable_axes(edit self, piece: Region) -> List<Size> {
-  var axes = List<Size>(), coarse_axes = List<Size>()
-  for axis, side in piece {
-    bounds = side.bounds()
-    if not is_resolved(bounds.radius(), bounds.magnitude()) { continue }
-    axes.push(axis)
-    if is_resolved(bounds.radius(), @problem.start[axis].bounds().radius()) {
-      coarse_axes.push(axis)
-    }
-  }
-
-  if axes == coarse_axes { return axes }
-  attempt =
-    follow.follow(@problem, @order, suspect.nearest_to_zero(piece, axes), none, edit @budget)
-  if attempt.shows_claim(@problem) { axes } else { coarse_axes }
-}
-
-fn is_resolved(radius: F64, scale: F64) -> Bool {
-  radius > finest_share * scale + interval.negligible
-}
-
-// Takes the axis that's most to blame for the doubts, or if none is, for the errors. If no step was
-// taken, that's the one that has the largest share of its starting side.
-fn Search.axis_to_split(self, axes: [Size], piece: Region, attempt: Attempt) -> Size? {
-  blame = attempt.blame(@problem)
-  axes.max_by(axis => {
-    share = piece[axis].bounds().radius() / @problem.start[axis].bounds().radius()
-    (blame[axis], attempt.bends[axis], share)
-  })
 }
 
 // The outcome of a search that can go no further than this attempt.

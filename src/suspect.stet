@@ -169,19 +169,6 @@ fn stray_corner(piece: Region, end: Zonotope, target: [Side?]) -> Region? {
 
 fn middle(piece: Region) -> Region { piece.map(side => Side.point(side.low.midpoint(side.high))) }
 
-// What's left of the piece if these axes are split without end, toward 0.
-pub fn nearest_to_zero(take piece: Region, axes: [Size]) -> Region {
-  zero = Rational.from_int(0)
-  for axis in axes {
-    side = piece[axis]
-    at_least_low = if zero.is_below(side.low) { side.low } else { zero }
-    piece[axis] =
-      Side.point(if side.high.is_below(at_least_low) { side.high } else { at_least_low })
-  }
-
-  piece
-}
-
 fn corner(piece: Region, slopes: [F64], direction: F64) -> Region {
   List.filled_by(piece.size, axis => {
     Side.point(if slopes[axis] * direction > 0.0 { piece[axis].high } else { piece[axis].low })
