@@ -1,8 +1,10 @@
 // Looks for a certificate: follows each piece, and halves those that may break a condition or miss
 // the target. The widest pieces go first, which is the order that the ledger expects.
-import ./certificate { Conclusion, Header, Piece, Record }
+//
+// Its other rules each have a module. follow.stet says when a piece is given up, suspect.stet which
+// of its points to try, splitting.stet where to halve it, and obstacle.stet why a search failed.
+import ./certificate { Conclusion, Header, Piece, Record, Split }
 import ./follow { Attempt, Tolerance }
-import ./ledger { Verdict }
 import ./lookout { Doubt }
 import ./obstacle { Diagnosis, Obstacle }
 import ./problem { Problem }
@@ -10,24 +12,29 @@ import ./region { Region }
 import ./splitting
 import ./step { Order }
 import ./suspect { Picker }
+import ./tube { Tube }
 
-type Outcome = proved | disproved | undecided(Obstacle)
+// What came of one piece. The last two end the search.
+type Outcome = shown(Tube) | split(Split) | disproved(Disproof) | undecided(Obstacle)
+
+// A starting point that breaks a condition, or else misses the target.
+type Disproof { point: Region, tube: Tube, is_breach: Bool }
 
 type Search {
   problem: Problem,
   order: Order,
   budget: Size,
+  waiting: Deque<Region>,
   tolerance: Tolerance,
-  waiting: Deque<Region> = Deque(),
   picker: Picker = Picker.new(),
   diagnosis: Diagnosis = Diagnosis.new(),
-  // whether a point has touched a condition's edge, which rules out a proof
-  has_touch: Bool = false,
-  is_partial: Bool = false,  // With some conditions left out, its pieces prove nothing.
+  detour: Detour = Detour {},
 }
 
 fn Search.new(problem: Problem, order: Order, budget: Size) -> Search {
-  Search { problem, order, budget, tolerance: Tolerance.for_target(problem.target) }
+  var waiting = Deque<Region>()
+  waiting.push_back(problem.start)
+  Search { problem, order, budget, waiting, tolerance: Tolerance.for_target(problem.target) }
 }
 
 // Passes the certificate's records to `emit`, and tries no more than `budget` steps.
@@ -40,87 +47,119 @@ pub fn search<E>(
   // A problem with no conditions needs nothing from format 3, so older checkers can read its proof.
   format = if problem.conditions.is_empty() { 2 } else { 3 }
   emit(:header(Header { format, variables: problem.variables, order }))
+
   var state = Search.new(problem, order, budget)
-  outcome = state.run(emit)
-  verdict: Verdict = match outcome {
-    :proved => :proved
-    :disproved => :disproved
-    :undecided(_) => :undecided
+  while state.waiting.pop_front() is some(piece) {
+    match state.try_piece(piece) {
+      :shown(tube) => emit_tube(:piece(Piece.of(piece, tube)), tube, emit)
+      :split(split) => emit(:split(split))
+      :disproved(disproof) => {
+        emit_tube(disproof.opening(), disproof.tube, emit)
+        emit(:verdict(Conclusion { verdict: :disproved }))
+        return none
+      }
+      :undecided(obstacle) => {
+        emit(:verdict(Conclusion { verdict: :undecided }))
+        return obstacle
+      }
+    }
   }
 
-  emit(:verdict(Conclusion { verdict }))
-  if outcome is :undecided(obstacle) { obstacle } else { none }
+  emit(:verdict(Conclusion { verdict: :proved }))
+  none
 }
 
-fn Search.run<E>(edit self, emit: fn(Record) fails E) -> Outcome {
-  @waiting.push_back(@problem.start)
-  while @waiting.pop_front() is some(piece) {
-    axes = splitting.probe_axes(@problem, @order, piece, edit @budget)
-    tolerance: read Tolerance? = if axes.is_empty() { none } else { @tolerance }
-    attempt = follow.follow(@problem, @order, piece, tolerance, edit @budget)
-    if attempt.ending == :out_of_budget { return @undecided(attempt) }
-    if attempt.shows_claim(@problem) {
-      if @is_partial { continue }
-      emit(:piece(Piece.of(piece, attempt.tube)))
-      for step in attempt.tube.steps { emit(:step(step)) }
-      continue
-    }
+fn emit_tube<E>(opening: Record, tube: Tube, emit: fn(Record) fails E) {
+  emit(opening)
+  for step in tube.steps { emit(:step(step)) }
+}
 
-    @diagnosis.note_failed_piece(@problem, attempt)
-    for point in @picker.points_in(@problem, piece, axes, attempt) {
-      if @try_point(point, emit) is some(outcome) { return outcome }
-    }
+fn Disproof.opening(self) -> Record {
+  piece = Piece.of(@point, @tube)
+  if @is_breach { :breach(piece) } else { :counterexample(piece) }
+}
 
-    split = splitting.choose(@problem, piece, axes, attempt) else return @undecided(attempt)
-    (lower, upper) = region.cut(piece, split.axis, split.at) else panic("that side has some width")
-    if not @is_partial { emit(:split(split)) }
-    @waiting.push_back(lower)
-    @waiting.push_back(upper)
+// Follows the piece. If that doesn't show the claim, it tries some of the piece's points, and then
+// leaves its two halves waiting.
+fn Search.try_piece(edit self, piece: Region) -> Outcome {
+  axes = splitting.probe_axes(@problem, @order, piece, edit @budget)
+  tolerance: read Tolerance? = if axes.is_empty() { none } else { @tolerance }
+  attempt = follow.follow(@problem, @order, piece, tolerance, edit @budget)
+  if attempt.ending == :out_of_budget { return @give_up(attempt) }
+  if attempt.shows_claim(@problem) { return :shown(attempt.tube) }
+
+  @diagnosis.note_failed_piece(@problem, attempt)
+  for point in @picker.points_in(@problem, piece, axes, attempt) {
+    if @try_point(point) is some(outcome) { return outcome }
   }
 
-  :proved
+  split = splitting.choose(@problem, piece, axes, attempt) else return @give_up(attempt)
+  (lower, upper) = region.cut(piece, split.axis, split.at) else panic("that side has some width")
+  @waiting.push_back(lower)
+  @waiting.push_back(upper)
+  :split(split)
 }
 
 // Returns an outcome if this point ends the search. No piece can go where a point in it can't.
-fn Search.try_point<E>(edit self, point: Region, emit: fn(Record) fails E) -> Outcome? {
+fn Search.try_point(edit self, point: Region) -> Outcome? {
   attempt = follow.follow(@problem, @order, point, none, edit @budget)
+  if attempt.ending == :broken {
+    return :disproved(Disproof { point, tube: attempt.tube, is_breach: true })
+  }
+
   if attempt.ending == :stalled and not @problem.conditions.is_empty() {
     // Another point may still break a condition before it blows up.
     @diagnosis.note_stalled_point(attempt)
     return none
   }
 
-  if attempt.ending == :broken {
-    emit(:breach(Piece.of(point, attempt.tube)))
-  } else {
-    end = attempt.end_box() else return @undecided(attempt)
-    @tolerance.allow_for(attempt)
-    if not region.is_outside(end, @problem.target) { return @search_past(attempt.doubts, emit) }
-    emit(:counterexample(Piece.of(point, attempt.tube)))
+  end = attempt.end_box() else return @give_up(attempt)
+  if region.is_outside(end, @problem.target) {
+    return :disproved(Disproof { point, tube: attempt.tube, is_breach: false })
   }
 
-  for step in attempt.tube.steps { emit(:step(step)) }
-  :disproved
+  @tolerance.allow_for(attempt)
+  :disproved(try @detour.search_past(attempt.doubts, @problem, @order, edit @budget))
 }
 
-// No split settles a doubt that a single point has, so the pieces along that edge could take the
-// whole budget. The first time, half of what's left goes to a search without those conditions.
-fn Search.search_past<E>(edit self, touches: [Doubt], emit: fn(Record) fails E) -> Outcome? {
-  if touches.is_empty() or @has_touch { return none }
-  @has_touch = true
-  lines = touches.map(touch => @problem.conditions[touch.condition].line)
-  conditions = @problem.conditions.filter(condition => not lines.has(condition.line))
-  if conditions.is_empty() and not @problem.has_target() { return none }
-
-  share = @budget / 2
-  var partial = Search.new(Problem { ..@problem, conditions }, @order, share)
-  partial.is_partial = true
-  outcome = partial.run(emit)
-  @budget -= share - partial.budget
-  if outcome is :disproved { outcome } else { none }
+fn Search.give_up(self, last: Attempt) -> Outcome {
+  :undecided(@diagnosis.obstacle_after(@problem, last))
 }
 
-// The outcome of a search that can go no further than this attempt.
-fn Search.undecided(self, attempt: Attempt) -> Outcome {
-  :undecided(@diagnosis.obstacle_after(@problem, attempt))
+// No split settles a doubt that a single point has, so the pieces along the edge that it touches
+// could take the whole budget. The first time, half of what's left goes to a search without those
+// conditions.
+type Detour { is_taken: Bool = false }
+
+fn Detour.search_past(
+  edit self,
+  touches: [Doubt],
+  problem: Problem,
+  order: Order,
+  edit budget: Size,
+) -> Disproof? {
+  if touches.is_empty() or @is_taken { return none }
+  @is_taken = true
+  lines = touches.map(touch => problem.conditions[touch.condition].line)
+  conditions = problem.conditions.filter(condition => not lines.has(condition.line))
+  if conditions.is_empty() and not problem.has_target() { return none }
+
+  share = budget / 2
+  var rest = Search.new(Problem { ..problem, conditions }, order, share)
+  found = rest.find_disproof()
+  budget -= share - rest.budget
+  found
+}
+
+// What disproves a part of a claim disproves all of it, but the pieces that show a part are no use.
+fn Search.find_disproof(edit self) -> Disproof? {
+  while @waiting.pop_front() is some(piece) {
+    match @try_piece(piece) {
+      :shown(_) | :split(_) => {}
+      :disproved(disproof) => return disproof
+      :undecided(_) => return none
+    }
+  }
+
+  none
 }

@@ -1,7 +1,7 @@
 import random
 import ./checker { Checker }
 import ./helpers { exact, holds, problem_of, side }
-import ./ledger { Ledger }
+import ./ledger { Ledger, Verdict }
 import ./rational { Rational }
 
 // Searches, and has the checker read all that the search writes.

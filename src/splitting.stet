@@ -10,8 +10,7 @@ import ./step { Order }
 // A side that's this share of its own numbers is as fine as floats go.
 const finest_share = 1e-14
 
-// Finds the axes that the piece may be split along. To do so it may follow a trial, out of
-// `budget`.
+// Finds the axes that the piece may be split along, which may take a trial out of `budget`.
 //
 // Near 0, floats resolve far less than `finest_share` of a starting side. But if a solution touches
 // an edge there, all the pieces that are so fine may fail by their rounding alone, and would double
