@@ -2,12 +2,12 @@
 // guides the search. `passage.unshown_line` decides what a step shows.
 import ./condition { Condition }
 import ./field { Field }
+import ./instant { Instant }
 import ./interval { Interval }
 import ./passage { Passage, is_clear_of }
 import ./problem { ConditionId, Problem }
 import ./rational { Rational }
 import ./step { Order, Step }
-import ./taylor { Degree }
 import ./tube { Tube }
 import ./zonotope { Zonotope }
 
@@ -55,34 +55,14 @@ pub fn review(problem: Problem, order: Order, tube: Tube, step: Step) -> Review 
     if condition.is_kept_by(over_step) { continue }
 
     // Shorter steps tend to the bounds at the start, so only those need the step's own degree.
-    first = Instant.new(problem.field, order, condition, start, step.from)
-    last = Instant.new(problem.field, 1, condition, step.end, step.to)
+    first = Instant.new(problem.field, condition, start, step.from, degree: order)
+    last = Instant.new(problem.field, condition, step.end, step.to)
     if needs_shortening(condition, over_step, first, last) { found.too_long_for = id }
     steps_more = if first.is_in_doubt and not last.is_in_doubt { 0 } else { 1 }
     found.doubts.push(Doubt { condition: id, step_count: tube.steps.size + steps_more })
   }
 
   found
-}
-
-// A condition's excesses at one end of a step, bounded over the set itself and over its hull.
-data Instant { over_set: List<Interval>, over_hull: List<Interval>, is_in_doubt: Bool }
-
-fn Instant.new(
-  field: Field,
-  degree: Degree,
-  condition: Condition,
-  set: Zonotope,
-  time: Rational,
-) -> Instant {
-  over_set = passage.estimates_at(field, degree, set, condition).map(estimate => estimate.bounds())
-  over_hull = condition.excesses_over(set.hull())
-  is_kept = condition.is_kept_by(over_set) or condition.is_kept_by(over_hull)
-  Instant { over_set, over_hull, is_in_doubt: condition.applies_at(time) and not is_kept }
-}
-
-fn Instant.uncertainty(self, test: Size) -> F64 {
-  @over_set[test].radius() + @over_hull[test].radius()
 }
 
 // While both its ends keep the condition, a shorter step may show it. Otherwise none can, but the
@@ -118,7 +98,7 @@ fn is_undecided(excess: Interval) -> Bool { not (excess.high <= 0.0 or excess.lo
 // How much each axis of a piece does to keep a set in doubt. An axis gets its own share of each
 // undecided excess's width, and a share of the errors by the `bends` that it has added.
 pub fn blame(field: Field, condition: Condition, set: Zonotope, bends: [F64]) -> List<F64> {
-  var estimates = passage.estimates_at(field, 1, set, condition)
+  var estimates = instant.estimates(field, condition, set)
 
   // A doubt about the times between two sets may leave nothing undecided at either.
   if estimates.any(estimate => is_undecided(estimate.bounds())) {

@@ -69,7 +69,7 @@ pub type Passage {
 }
 
 // The solutions have to stay in the enclosure for the whole duration.
-fn Passage.new(
+pub fn Passage.new(
   field: Field,
   degree: Degree,
   set: Zonotope,
@@ -111,21 +111,10 @@ pub fn Estimate.bounds(self) -> Interval {
   sum
 }
 
-// Each excess at one instant, over the set that the solutions are then in. This is what ever
-// shorter steps of this degree come to, with all their widening.
-pub fn estimates_at(
-  field: Field,
-  degree: Degree,
-  set: Zonotope,
-  condition: Condition,
-) -> List<Estimate> {
-  Passage.new(field, degree, set, set.hull(), interval.zero).estimates(condition, taylor.whole_step)
-}
-
 // An excess has a Taylor series of its own along each solution, so the mean value theorem bounds it
 // as it does a step's image. One that hardly changes, such as an energy, then gets tight bounds
 // however far the solutions move.
-fn Passage.estimates(self, condition: Condition, times: Interval) -> List<Estimate> {
+pub fn Passage.estimates(self, condition: Condition, times: Interval) -> List<Estimate> {
   at_center = @at_center.along(condition.nodes)
   over_hull = @over_hull.along(condition.nodes)
   slopes = @slopes.map(of_solutions => over_hull.derivative_along(condition.nodes, of_solutions))

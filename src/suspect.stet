@@ -3,8 +3,8 @@
 import ./condition { Condition }
 import ./field { Field }
 import ./follow { Attempt }
+import ./instant
 import ./matrix
-import ./passage
 import ./problem { Problem }
 import ./rational { Rational }
 import ./region { Region, Side }
@@ -90,7 +90,7 @@ fn near_breach(
 // Returns the place that's reached, from -1 to 1 in each axis, and whether the condition is broken
 // there.
 fn approach(field: Field, condition: Condition, set: Zonotope, axes: [Size]) -> (List<F64>, Bool) {
-  scales = passage.estimates_at(field, 1, set, condition).map(excess => excess.bounds().radius())
+  scales = instant.estimates(field, condition, set).map(excess => excess.bounds().radius())
   var place = List.filled(set.center.size, 0.0), move = 1.0
   while move > finest_move {
     var best = nearness(condition, position(set, place), scales, move)
