@@ -1,6 +1,8 @@
 import ./follow
 import ./helpers { exact, exact_float, problem_of, side }
+import ./numeral { all_digits }
 import ./region { Region, Side }
+import ./rounding { Finding, uniform }
 import ./tube { Tube }
 
 // Reads "  x in [1, 2]" as someone who quotes it would: as exact decimals.
@@ -155,7 +157,7 @@ test "a box that breaks a condition still does as it's printed" (x: F64) {
 fn breach_lines(text: Str, x: F64, y: F64, digits: Digits) -> List<Text> {
   (broken, box) = (helpers.condition_of(text), [x, y, 0.123456].map(Interval.point))
   expect broken.is_broken_in(box)
-  lines = box_lines(["x", "y", "z"], box, precision_to_show(:breaks(broken), box, digits))
+  lines = box_lines(["x", "y", "z"], box, precision_to_bear_out(:breaks(broken), box, digits))
   lines.lines().map(line => "{line}")
 }
 
@@ -196,7 +198,9 @@ fn target_lines(target: List<Side?>, x: F64, y: F64, digits: Digits) -> List<Tex
   is_inside = region.is_inside(box, target)
   expect is_inside or region.is_outside(box, target)
   finding: Finding = if is_inside { :inside(target) } else { :outside(target) }
-  box_lines(["x", "y"], box, precision_to_show(finding, box, digits)).lines().map(line => "{line}")
+  box_lines(["x", "y"], box, precision_to_bear_out(finding, box, digits))
+    .lines()
+    .map(line => "{line}")
 }
 
 test "only the ends that a target's verdict needs get more digits" {
