@@ -94,14 +94,7 @@ pub fn is_inside(box: [Interval], target: [Side?]) -> Bool {
 
   claim if result { lies_inside(box, target) }
 
-  for axis, wanted in target {
-    if wanted is some(outer)
-        and not (Side.from_bounds(box[axis]) is some(inner) and outer.contains(inner)) {
-      return false
-    }
-  }
-
-  true
+  has_all_sides_inside(target, axis => Side.from_bounds(box[axis]))
 }
 
 // Whether a box of floats has no point in the target. The comparison is exact.
@@ -110,15 +103,7 @@ pub fn is_outside(box: [Interval], target: [Side?]) -> Bool {
 
   claim if result { lies_outside(box, target) }
 
-  for axis, wanted in target {
-    if wanted is some(side)
-        and Side.from_bounds(box[axis]) is some(other)
-        and side.is_apart_from(other) {
-      return true
-    }
-  }
-
-  false
+  has_a_side_outside(target, axis => Side.from_bounds(box[axis]))
 }
 
 // The same two tests, for a box with exact corners. A side is none if it isn't bounded.
@@ -131,13 +116,7 @@ pub fn is_inside_exact(box: [Side?], target: [Side?]) -> Bool {
     }
   }
 
-  for axis, wanted in target {
-    if wanted is some(outer) and not (box[axis] is some(inner) and outer.contains(inner)) {
-      return false
-    }
-  }
-
-  true
+  has_all_sides_inside(target, axis => box[axis])
 }
 
 pub fn is_outside_exact(box: [Side?], target: [Side?]) -> Bool {
@@ -149,8 +128,23 @@ pub fn is_outside_exact(box: [Side?], target: [Side?]) -> Bool {
       and not (at_most(wanted.low, side.high) and at_most(side.low, wanted.high))
   }
 
+  has_a_side_outside(target, axis => box[axis])
+}
+
+// These two ask for a box's sides one at a time, since making one exact is slow.
+inline fn has_all_sides_inside(target: [Side?], side_at: fn(Size) -> Side?) -> Bool {
   for axis, wanted in target {
-    if wanted is some(side) and box[axis] is some(other) and side.is_apart_from(other) {
+    if wanted is some(outer) and not (side_at(axis) is some(inner) and outer.contains(inner)) {
+      return false
+    }
+  }
+
+  true
+}
+
+inline fn has_a_side_outside(target: [Side?], side_at: fn(Size) -> Side?) -> Bool {
+  for axis, wanted in target {
+    if wanted is some(side) and side_at(axis) is some(other) and side.is_apart_from(other) {
       return true
     }
   }
