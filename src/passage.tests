@@ -1,7 +1,7 @@
-import random { Rng }
-import ./fractions
+import random
 import ./helpers { condition_of, exact, field_in_xyz, holds }
 import ./polynomials
+import ./random_sets { random_corner, random_set }
 import ./rational { Rational }
 
 // A step from time 5, with room to spare in its enclosure. Its end set isn't looked at.
@@ -58,20 +58,12 @@ test "a condition's own remainder is counted" {
   expect shows("x' = 1; y' = 0; z' = 0", origin, "1", "always x^5 <= 1.001", 4)
 }
 
-fn random_size(edit rng: Rng) -> F64 { [0.0, 1e-9, 1e-4, 0.03][rng.below(4)] }
-
 // With g = 1 + y t, the solution is (x g, y / g, z - t/3).
 test "the bounds hold a random polynomial along the exact solutions" (seed: u64) {
   var rng = random.new(seed)
   field = field_in_xyz("x' = x*y; y' = -y^2; z' = -1/3")
   order = Order(4 + rng.below(12))
-  start = Zonotope {
-    center: fractions.random_floats(edit rng, 3, 1.0),
-    linear: fractions.random_square(edit rng, 3, random_size(edit rng)),
-    frame: fractions.random_frame(edit rng, 3, random_size(edit rng)),
-    errors: List.filled_by(3, _ => random_size(edit rng)),
-  }
-
+  start = random_set(edit rng)
   (text, polynomial) = polynomials.random_expression(edit rng, 2)
   first = rng.below(8)
   last = first + rng.below(8 - first)
@@ -81,15 +73,7 @@ test "the bounds hold a random polynomial along the exact solutions" (seed: u64)
     else panic("there's one test")
 
   for instant in first..=last {
-    u = fractions.of(fractions.random_signs(edit rng, 3))
-    signs = fractions.random_signs(edit rng, 3)
-    r = fractions.of(List.filled_by(3, axis => signs[axis] * start.errors[axis]))
-    offset = fractions.add(
-      fractions.apply(fractions.of_rows(start.linear), u),
-      fractions.apply(fractions.of_rows(start.frame), r),
-    )
-
-    [x, y, z] = fractions.add(fractions.of(start.center), offset) else panic("there are three")
+    ([x, y, z], _) = random_corner(edit rng, start) else panic("there are three")
     growth = exact("1").plus(y.times(exact("{instant}/70")))
     shrinkage = growth.reciprocal() else panic("it's near 1")
     reached = [x.times(growth), y.times(shrinkage), z.minus(exact("{instant}/210"))]

@@ -1,6 +1,7 @@
-import random { Rng }
+import random
 import ./fractions { Vector }
 import ./helpers { exact, field_in_xyz, holds, problem_of }
+import ./random_sets { linear_part, random_corner, random_set, random_size }
 
 // The first tests are about x' = x², whose solution x0 / (1 - x0 t) blows up at time 1 / x0.
 fn flaw_from(start: Zonotope, step: Step, order: Order = 12) -> Flaw? {
@@ -254,9 +255,6 @@ fn coupled_solution(start: Vector, time: Rational) -> Vector {
   ]
 }
 
-// The sizes are far apart, so that each source of error is sometimes the only one that counts.
-fn random_size(edit rng: Rng) -> F64 { [0.0, 1e-9, 1e-4, 0.03][rng.below(4)] }
-
 // The search only writes frames that are orthogonal to 15 digits, and the best center and linear
 // part. Someone else's certificate needn't.
 test "whatever its shape, an end set that's accepted holds the exact solutions" (seed: u64) {
@@ -264,13 +262,7 @@ test "whatever its shape, an end set that's accepted holds the exact solutions" 
   field = field_in_xyz(coupled)
   order = Order(4 + rng.below(12))
   time = exact("{1 + rng.below(7)}/70")
-  start = Zonotope {
-    center: fractions.random_floats(edit rng, 3, 1.0),
-    linear: fractions.random_square(edit rng, 3, random_size(edit rng)),
-    frame: fractions.random_frame(edit rng, 3, random_size(edit rng)),
-    errors: List.filled_by(3, _ => random_size(edit rng)),
-  }
-
+  start = random_set(edit rng)
   expansion = Expansion.new(field, order, start, Interval.of(time))
   enclosure =
     expansion.over_hull.at(taylor.whole_step).map(side => side.plus(Interval.within(1e-3)))
@@ -291,18 +283,10 @@ test "whatever its shape, an end set that's accepted holds the exact solutions" 
 
   inverse = fractions.inverse(fractions.of_rows(frame))
   for _ in 0..6 {
-    u = fractions.of(fractions.random_signs(edit rng, 3))
-    signs = fractions.random_signs(edit rng, 3)
-    r = fractions.of(List.filled_by(3, axis => signs[axis] * start.errors[axis]))
-    point = fractions.add(linear_part(start, u), fractions.apply(fractions.of_rows(start.frame), r))
+    (point, u) = random_corner(edit rng, start)
     reached = coupled_solution(point, time)
     for axis, offset in fractions.apply(inverse, fractions.subtract(reached, linear_part(end, u))) {
       expect holds(Interval.within(errors[axis]), offset)
     }
   }
-}
-
-// c + C u, exactly.
-fn linear_part(set: Zonotope, u: Vector) -> Vector {
-  fractions.add(fractions.of(set.center), fractions.apply(fractions.of_rows(set.linear), u))
 }
