@@ -1,10 +1,13 @@
 import scan
 import ./condition { Condition, Kind }
 import ./field { Field }
+import ./follow
 import ./interval { Interval }
 import ./problem { Problem }
 import ./rational { Rational }
-import ./region { Side }
+import ./region { Region, Side }
+import ./step { Order }
+import ./tube { Tube }
 
 pub fn exact(text: Str) -> Rational { Rational.parse(text) else panic("{text} isn't a number") }
 
@@ -45,4 +48,10 @@ pub fn condition_of(text: Str) -> Condition {
   parsed = condition.read_condition(edit input, 1, kind, ["x", "y", "z"])
   input.expect_end()
   parsed
+}
+
+// A good tube, which takes the piece to the problem's time.
+pub fn tube_for(problem: Problem, order: Order, piece: Region) -> Tube {
+  var budget: Size = 1000
+  follow.follow(problem, order, piece, none, edit budget).tube
 }

@@ -1,4 +1,3 @@
-import ./follow
 import ./helpers { exact, holds, problem_of, side }
 
 // The solutions end in [1, 2].
@@ -6,10 +5,7 @@ fn drift(target: Str = "0.5, 2.5") -> Ledger {
   Ledger.new(problem_of("x' = 1; start x in [0, 1]; target x in [{target}]; time 1"), 8)
 }
 
-fn Ledger.tube_for(self, piece: Region) -> Tube {
-  var budget: Size = 100
-  follow.follow(@problem, @order, piece, none, edit budget).tube
-}
+fn Ledger.tube_for(self, piece: Region) -> Tube { helpers.tube_for(@problem, @order, piece) }
 
 fn Ledger.settle_range(edit self, low: Str, high: Str) {
   piece: Region = [side(low, high)]

@@ -1,9 +1,7 @@
-import ./follow
-import ./helpers { exact, exact_float, problem_of, side }
+import ./helpers { exact, exact_float, problem_of, side, tube_for }
 import ./numeral { all_digits }
 import ./region { Region, Side }
 import ./rounding { Finding, uniform }
-import ./tube { Tube }
 
 // Reads "  x in [1, 2]" as someone who quotes it would: as exact decimals.
 fn printed_side(line: Str, variable: Str) -> Side {
@@ -62,14 +60,9 @@ fn drift(target: Str) -> Ledger {
   Ledger.new(problem_of("x' = 1; y' = -2; {start}; target y in [{target}]; time 1/2"), 8)
 }
 
-fn tube_for(ledger: Ledger, piece: Region) -> Tube {
-  var budget: Size = 1
-  follow.follow(ledger.problem, 8, piece, none, edit budget).tube
-}
-
 fn settle_next(edit ledger: Ledger) {
   piece = ledger.waiting[0]
-  tube = tube_for(ledger, piece)
+  tube = tube_for(ledger.problem, 8, piece)
   ledger.settle(piece, tube)
 }
 
@@ -102,7 +95,7 @@ test "a summary counts all the pieces, and a proof's bounds hold all their solut
 test "a counterexample's start is printed exactly, and its end holds its solutions" {
   var ledger = drift("2, 3.25")
   part: Region = [side("0", "1/3"), side("4.5", "5")]
-  tube = tube_for(ledger, part)
+  tube = tube_for(ledger.problem, 8, part)
   ledger.refute(part, tube)
   text = summary(ledger, all_digits)
   (start, some(end)) = text.cut_text("and ends in\n") else panic("{text}")
@@ -122,8 +115,7 @@ test "a breach is reported with its condition's line, its exact time and its box
   text = "x' = 1; start x in [0, 1]; always x <= 5; # x passes 1.2; always x <= 1.2; time 1"
   var ledger = Ledger.new(problem_of(text), 8)
   part: Region = [side("0.9", "1")]
-  tube =
-    tube_for(Ledger.new(problem_of("x' = 1; start x in [0, 1]; always x <= 5; time 1/3"), 8), part)
+  tube = tube_for(problem_of("x' = 1; start x in [0, 1]; always x <= 5; time 1/3"), 8, part)
   ledger.refute_by_breach(part, tube)
   printed = summary(ledger, all_digits)
   expect printed.lines()[..4] == [

@@ -1,15 +1,11 @@
-import ./follow
-import ./helpers { exact, holds, problem_of, side }
+import ./helpers { exact, holds, problem_of, side, tube_for }
 
 // The solution is x0 / (1 + x0 t).
 fn sample() -> Problem {
   problem_of("x' = -x^2; start x in [1, 1.01]; target x in [0, 1]; time 3")
 }
 
-fn good_tube() -> Tube {
-  var budget: Size = 1000
-  follow.follow(sample(), 16, sample().start, none, edit budget).tube
-}
+fn good_tube() -> Tube { tube_for(sample(), 16, sample().start) }
 
 fn verified(tube: Tube) -> List<Interval> { tube.verify(sample(), 16, sample().start) }
 
@@ -71,10 +67,7 @@ fn coupled() -> Problem {
   problem_of("x' = y*z; y' = -x; z' = x - y^2; {start}; target x in [-9, 9]; time 1")
 }
 
-fn coupled_tube() -> Tube {
-  var budget: Size = 1000
-  follow.follow(coupled(), 16, coupled().start, none, edit budget).tube
-}
+fn coupled_tube() -> Tube { tube_for(coupled(), 16, coupled().start) }
 
 expect flaw_of(coupled_tube(), coupled()) is none and coupled_tube().steps.size > 2
 
