@@ -153,28 +153,35 @@ const shared_proof = [
   `{"type":"step","from":"0.17","to":"0.34","enclosure":[{"low":0.8741554530834984,"high":0.9825528510279259},{"low":-0.6758141327483509,"high":-0.3247847590297133}],"end":{"center":[0.8876528306074818,-0.6422370073709367],"linear":[[0.008335823389989542,6.422370286829604e-121],[-0.009393190560936408,1.675580631831253e-120]],"frame":[[0.6860219019186855,-0.7275808890342499],[0.7275808890342499,0.6860219019186855]],"errors":[0.000058283601186269865,0.00004867271220603493]}}`,
   `{"type":"step","from":"0.34","to":"0.5","enclosure":[{"low":0.7509896024505134,"high":0.8982959657551607},{"low":-0.9280885610388213,"high":-0.6282246272934893}],"end":{"center":[0.764758396288219,-0.8852283364971398],"linear":[[0.006563472177442655,8.85228404506402e-121],[-0.012586405211070656,1.3496142178371928e-120]],"frame":[[-0.5225833738933372,-0.8525881874212524],[0.8525881874212524,-0.5225833738933372]],"errors":[0.00008330397888634477,0.00006764031278711389]}}`,
   `{"type":"verdict","verdict":"proved"}`,
-]
+].join("\n")
+
+// Checks a certificate that came from elsewhere.
+fn run_check(problem: Str, certificate: Str, options: Str = "") -> CommandResult {
+  write_file("problem", problem)
+  write_file("proof", certificate)
+  run_command("check problem proof {options}")
+}
+
+// What's printed for `shared_proof`, with these sides.
+fn swing_report(x: Str, y: Str) -> CommandResult {
+  stdout = "proved: every trajectory from the starting box is in the target at time 0.5\n"
+    + "verified 1 piece in 3 steps, ending in\n"
+    + "  x in [{x}]\n"
+    + "  y in [{y}]\n"
+  CommandResult { exit_code: 0, stdout }
+}
 
 test "a certificate in format 1 checks with the report that it always had" with scenarios {
   with_tool(() => {
-    write_file("swing", swing)
-    write_file("proof", shared_proof.join("\n"))
-    stdout = "proved: every trajectory from the starting box is in the target at time 0.5\n"
-      + "verified 1 piece in 3 steps, ending in\n"
-      + "  x in [0.758093721504755, 0.771423071071683]\n"
-      + "  y in [-0.8979211133994421, -0.8725355595948375]\n"
-    expect run_command("check swing proof") == CommandResult { exit_code: 0, stdout }
+    (x, y) = ("0.758093721504755, 0.771423071071683", "-0.8979211133994421, -0.8725355595948375")
+    expect run_check(swing, shared_proof) == swing_report(x, y)
   })
 }
 
 test "a certificate in format 1 whose last center has been moved is rejected" with scenarios {
   with_tool(() => {
-    write_file("swing", swing)
-    write_file(
-      "proof",
-      shared_proof.join("\n").replace("-0.8852283364971398", "-0.7852283364971399"),
-    )
-    expect run_command("check swing proof")
+    moved = shared_proof.replace("-0.8852283364971398", "-0.7852283364971399")
+    expect run_check(swing, moved)
       == refusal(4, "certificate rejected: line 5: the solutions may miss the step's end set")
   })
 }
@@ -182,10 +189,9 @@ test "a certificate in format 1 whose last center has been moved is rejected" wi
 test "a certificate is rejected for a condition that's broken between its steps' ends"
     with scenarios {
   with_tool(() => {
-    write_file("swing", "{swing}\nnever y in [-0.2, -0.1]\n")
-    write_file("proof", shared_proof.join("\n"))
     message = "line 3: the step may break the condition on line 7 of the problem"
-    expect run_command("check swing proof") == refusal(4, "certificate rejected: {message}")
+    expect run_check("{swing}\nnever y in [-0.2, -0.1]\n", shared_proof)
+      == refusal(4, "certificate rejected: {message}")
   })
 }
 
@@ -205,22 +211,20 @@ const drift_proof = [
 
 test "someone else's certificate in format 3 proves a target and a condition" with scenarios {
   with_tool(() => {
-    write_file("drift", drift)
-    write_file("proof", drift_proof.join("\n") + "\n")
     stdout = "proved: every trajectory from the starting box keeps the conditions up to time 1, "
       + "and is then in the target\n"
       + "verified 2 pieces in 3 steps, ending in\n"
       + "  x in [1.98, 3.02]\n"
-    expect run_command("check drift proof --digits 3") == CommandResult { exit_code: 0, stdout }
+    expect run_check(drift, drift_proof.join("\n") + "\n", "--digits 3")
+      == CommandResult { exit_code: 0, stdout }
   })
 }
 
 test "a certificate that says proved with a piece left out is rejected" with scenarios {
   with_tool(() => {
-    write_file("drift", drift)
-    write_file("proof", "{drift_proof[..5].join("\n")}\n{drift_proof[7]}\n")
+    shorter = "{drift_proof[..5].join("\n")}\n{drift_proof[7]}\n"
     message = "line 6: the verdict is proved, but the lines above it show undecided"
-    expect run_command("check drift proof") == refusal(4, "certificate rejected: {message}")
+    expect run_check(drift, shorter) == refusal(4, "certificate rejected: {message}")
   })
 }
 
@@ -314,25 +318,16 @@ test "a proof's box is shortened, and its certificate still gives the full one" 
 
 test "a certificate in format 1 is shortened too" with scenarios {
   with_tool(() => {
-    write_file("swing", swing)
-    write_file("proof", shared_proof.join("\n"))
-    stdout = "proved: every trajectory from the starting box is in the target at time 0.5\n"
-      + "verified 1 piece in 3 steps, ending in\n"
-      + "  x in [0.758, 0.772]\n"
-      + "  y in [-0.898, -0.872]\n"
-    expect run_command("check swing proof --digits 3") == CommandResult { exit_code: 0, stdout }
+    expect run_check(swing, shared_proof, "--digits 3")
+      == swing_report("0.758, 0.772", "-0.898, -0.872")
   })
 }
 
 test "a proof's shortened box is inside the target" with scenarios {
   with_tool(() => {
-    write_file("swing", swing.replace("[0.7, 0.8]", "[0.758, 0.8]\ntarget y in [-1, -0.8722]"))
-    write_file("proof", shared_proof.join("\n"))
-    stdout = "proved: every trajectory from the starting box is in the target at time 0.5\n"
-      + "verified 1 piece in 3 steps, ending in\n"
-      + "  x in [0.758, 0.78]\n"
-      + "  y in [-0.9, -0.8725]\n"
-    expect run_command("check swing proof --digits 2") == CommandResult { exit_code: 0, stdout }
+    tight = swing.replace("[0.7, 0.8]", "[0.758, 0.8]\ntarget y in [-1, -0.8722]")
+    expect run_check(tight, shared_proof, "--digits 2")
+      == swing_report("0.758, 0.78", "-0.9, -0.8725")
   })
 }
 
