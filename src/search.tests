@@ -12,8 +12,15 @@ fn run(text: Str, budget: Size = 20_000, order: Order = 16) -> (Ledger, Obstacle
   (checker.finish(), obstacle)
 }
 
+// Any generated number picks one of the choices.
+fn pick(choices: [Str], number: u8) -> Text { choices[Int(number) % choices.size] }
+
 // The solution is x0 / (1 + x0 t), so the box ends as [1/3, 4/5].
 const crowding = "x' = -x^2; start x in [1/2, 4]; target x in [0.333, 0.801]; time 1"
+
+fn crowded(start: Rational, time: Rational) -> Rational {
+  start.times(start.times(time).plus(exact("1")).reciprocal() else panic("it's positive"))
+}
 
 test "a wide box is split until its pieces fit" {
   (ledger, obstacle) = run(crowding)
@@ -104,7 +111,7 @@ test "the logistic equation is proved from a box that begins at its unstable poi
 
 // Each is true, but can only be shown in pieces near 0 that are about 10^-power of the starting
 // box.
-fn narrow_claim(pick: u8, power: Int) -> Text {
+fn narrow_claim(kind: u8, power: Int) -> Text {
   (tiny, huge) = ("1e-{power + 15}", "1e{power + 15}")
   claims = [
     "x' = x*(1 + x); start x in [-1, 0]; target x in [-2, 1]; time {power} * 2.3",
@@ -114,15 +121,15 @@ fn narrow_claim(pick: u8, power: Int) -> Text {
     "x' = 0; y' = x; start x in [0, 1]; start y in [0, 0]; never y <= -{tiny} during [1, 1]; time 1",
   ]
 
-  claims[Int(pick) % claims.size]
+  pick(claims, kind)
 }
 
 test "a piece near 0 gets as narrow as it needs to, however wide the starting box is" (
-  pick: u8,
+  kind: u8,
   power: u8,
 ) {
   set_time_limit(120s)
-  expect run(narrow_claim(pick, 15 + Int(power % 4))).0.verdict() == :proved
+  expect run(narrow_claim(kind, 15 + Int(power % 4))).0.verdict() == :proved
 }
 
 // Floats are fine enough there for 300 more splits, but none of them would help.
@@ -182,8 +189,7 @@ test "the verdict is the truth, unless a solution ends on the target's edge" (
   (a, b) = (exact("{min(start.0, start.1)}/64"), exact("{max(start.0, start.1)}/64"))
   wanted = side("{Int(min(target.0, target.1)) - 1}/256", "{max(target.0, target.1)}/256")
   time = exact("{quarters % 16 + 1}/4")
-  low = a.times(a.times(time).plus(exact("1")).reciprocal() else panic("it's positive"))
-  high = b.times(b.times(time).plus(exact("1")).reciprocal() else panic("it's positive"))
+  (low, high) = (crowded(a, time), crowded(b, time))
   is_true = wanted.contains(region.Side { low, high })
   is_on_edge = [low, high].any(end => end == wanted.low or end == wanted.high)
 
@@ -214,11 +220,12 @@ fn extreme_range(edit rng: random.Rng) -> Text {
   if a.is_below(b) { "[{a}, {b}]" } else if rng.below(2) == 0 { "[{b}, {a}]" } else { "[{a}, {a}]" }
 }
 
-test "numbers that overflow or underflow still give a certificate that checks" (seed: u64) {
-  var rng = random.new(seed)
-  terms = ["1", "x", "y", "x*y", "y^2"]
-  var text =
-    "time {extremes[1 + rng.below(extremes.size - 1)]}; target x in {extreme_range(edit rng)}"
+fn extreme_time(edit rng: random.Rng) -> Text { extremes[1 + rng.below(extremes.size - 1)] }
+
+const terms = ["1", "x", "y", "x*y", "y^2"]
+
+// Adds extreme equations and starts in x and y, and searches. The checker has to accept the result.
+fn expect_sound_search(edit rng: random.Rng, take text: Text) {
   for name in ["x", "y"] {
     text.add("; {name}' = {extreme(edit rng)} * {terms[rng.below(terms.size)]}")
     text.add("; start {name} in {extreme_range(edit rng)}")
@@ -227,6 +234,12 @@ test "numbers that overflow or underflow still give a certificate that checks" (
   (ledger, obstacle) = run(text, budget: 30, order: Order(4 + rng.below(8)))
   expect (ledger.verdict() == :undecided) == (obstacle is not none)
   expect ledger.step_count <= 30
+}
+
+test "numbers that overflow or underflow still give a certificate that checks" (seed: u64) {
+  var rng = random.new(seed)
+  text = "time {extreme_time(edit rng)}; target x in {extreme_range(edit rng)}"
+  expect_sound_search(edit rng, text)
 }
 
 const spring = """
@@ -309,9 +322,9 @@ const coupled_claims = [
 test "a claim has the same verdict in any units, from about as many steps" (
   powers: [Power; 3],
   digits: [u8; 3],
-  pick: u8,
+  which_claim: u8,
 ) {
-  text = coupled_claims[Int(pick) % coupled_claims.size]
+  text = pick(coupled_claims, which_claim)
   factors = List.filled_by(3, axis => "{1 + digits[axis] % 9}e{powers[axis]}")
   (plain, _) = run(text, budget: 1000)
   (scaled, _) = run(in_units(text, factors), budget: 1000)
@@ -349,13 +362,16 @@ const motions = [
 const rates = ["x^2 + y^2", "x*y", "y^3 - z/10", "y + x*z", "1"]
 
 test "a claim has the same verdict in any order of its equations, from about as many steps" (
-  picks: [u8; 4],
+  which_motion: u8,
+  is_fed_back: Bool,
+  which_rate: u8,
+  which_order: u8,
 ) {
-  motion = motions[Int(picks[0]) % motions.size] + ["", " - z/1e6"][picks[1] % 2]
-  text = "{motion}; z' = {rates[Int(picks[2]) % rates.size]}; start x in [0.3, 0.5]; "
+  motion = pick(motions, which_motion) + if is_fed_back { " - z/1e6" } else { "" }
+  text = "{motion}; z' = {pick(rates, which_rate)}; start x in [0.3, 0.5]; "
     + "start y in [0, 0.1]; start z in [0, 0]; target x in [-1, 1]; time 12"
   (first, _) = run(text, budget: 400)
-  (other, _) = run(reordered(text, all_orders[1 + picks[3] % 5]), budget: 400)
+  (other, _) = run(reordered(text, all_orders[1 + which_order % 5]), budget: 400)
   expect first.verdict() == :proved and other.verdict() == :proved
   expect 4 * (other.step_count - first.step_count).abs() <= first.step_count
 }
@@ -385,7 +401,12 @@ test "true conditions are proved" {
 // x ends in [-1/3, 1], which takes a few splits to show.
 const swelling = "x' = x^2; start x in [-0.5, 0.5]; time 1"
 
-const from_ground = "h' = v; v' = -10; start h in [0, 0]; start v in [9.9, 10.1]"
+// A ball that's thrown from the ground, with a suffix such as "e6" on each of its numbers.
+fn from_ground_in(unit: Str) -> Text {
+  "h' = v; v' = -10{unit}; start h in [0, 0]; start v in [9.9{unit}, 10.1{unit}]"
+}
+
+const from_ground = from_ground_in("")
 
 test "a ball that starts just above its floor doesn't lose another variable's target" {
   (top, verdict) = each(("1.1", Verdict.proved), ("0.9", Verdict.disproved))
@@ -394,9 +415,9 @@ test "a ball that starts just above its floor doesn't lose another variable's ta
 }
 
 // These are true, and a wide piece needs far shorter steps for them than a point does.
-fn slowing_condition(pick: u8, power: u8) -> Text {
+fn slowing_condition(kind: u8, power: u8) -> Text {
   floor = "{from_ground}; always h >= -1e-{3 + power % 12}"
-  match pick % 4 {
+  match kind % 4 {
     0 => floor
     1 => "{floor}; always h <= 5.101"
     2 => "{floor}; p' = 0; start p in [0, 1]; always p^2 - p <= 0.1"
@@ -413,13 +434,16 @@ const claims_to_split = [
 ]
 
 test "a true condition on other variables doesn't change a verdict, however short its steps are" (
-  picks: [u8; 3],
+  which_claim: u8,
+  which_condition: u8,
+  power: u8,
 ) {
   set_time_limit(120s)
-  text = claims_to_split[Int(picks[0]) % claims_to_split.size]
+  text = pick(claims_to_split, which_claim)
   alone = run(text, budget: 500).0.verdict()
   expect alone != :undecided
-  expect run("{text}; {slowing_condition(picks[1], picks[2])}", budget: 5000).0.verdict() == alone
+  condition = slowing_condition(which_condition, power)
+  expect run("{text}; {condition}", budget: 5000).0.verdict() == alone
 }
 
 // Returns where a trajectory that breaks a condition starts, and when it breaks the one on `line`.
@@ -497,8 +521,7 @@ test "a point that blows up doesn't hide another's breach" {
 }
 
 test "touching an edge doesn't hide a clear breach, or a missed target" {
-  thrown = "h' = v; v' = -10; start h in [0, 0]; start v in [9.9, 10.1]; time 2; always h >= 0"
-  expect exact("1.98").is_below(breach_in(thrown, 6).1)
+  expect exact("1.98").is_below(breach_in("{from_ground}; time 2; always h >= 0", 6).1)
   expect run("{ball}; always h <= 6.1005; target v in [-10, 0]").0.verdict() == :disproved
 }
 
@@ -506,38 +529,38 @@ test "touching an edge doesn't hide a clear breach, or a missed target" {
 const bowl = "p' = 0; y' = p^2; start p in [-1, 2]; start y in [0, 0]; time 1"
 
 test "a ball that starts on its floor doesn't hide a missed target, in any units" {
-  unit = "e{each(-12..=12)}"
-  thrown = "h' = v; v' = -10{unit}; start h in [0, 0]; start v in [9.9{unit}, 10.1{unit}]"
+  thrown = from_ground_in("e{each(-12..=12)}")
   text = "{thrown}; {bowl}; target y in [0.01, 5]; always h >= 0"
   expect run(text, budget: 60).0.verdict() == :disproved
 }
 
 // Its test is touched at time 0, whatever the speed is. Heights and speeds have their own units.
-fn launch(pick: u8, height: Str, speed: Str) -> (Text, Text) {
-  (rate, floor) = [("-10", "0"), ("-10", "1"), ("0", "0"), ("-v / {speed}", "0")][pick % 4]
+fn launch(kind: u8, height: Str, speed: Str) -> (Text, Text) {
+  (rate, floor) = [("-10", "0"), ("-10", "1"), ("0", "0"), ("-v / {speed}", "0")][kind % 4]
   equations = "h' = v / {speed} * {height}; v' = {rate} * {speed}"
   start = "start h in [{floor} * {height}, {floor} * {height}]; start v in [9.9 * {speed}, 10.1 * {speed}]"
   ("{equations}; {start}", "h / {height} >= {floor}")
 }
 
 test "beside a touched edge, the same counterexample is found in any units" (
-  powers: [Power; 2],
-  picks: [u8; 2],
+  height_power: Power,
+  speed_power: Power,
+  which_launch: u8,
+  which_claim: u8,
 ) {
-  starts = [("1", "1"), ("1e{powers[0] * 3 / 4}", "1e{powers[1] * 3 / 4}")].map(
-    ((height, speed)) => {
-      (thrown, touched) = launch(picks[0], height, speed)
-      claims = [
-        "target y in [0.001, 5]; always {touched}",
-        "always y >= 0.001 during [1, 1]; always {touched}",
-        "t' = 1; start t in [0, 0]; always {touched} and y + 1 - t >= 0.001",
-      ]
+  units = [("1", "1"), ("1e{height_power * 3 / 4}", "1e{speed_power * 3 / 4}")]
+  starts = units.map(((height, speed)) => {
+    (thrown, touched) = launch(which_launch, height, speed)
+    claims = [
+      "target y in [0.001, 5]; always {touched}",
+      "always y >= 0.001 during [1, 1]; always {touched}",
+      "t' = 1; start t in [0, 0]; always {touched} and y + 1 - t >= 0.001",
+    ]
 
-      text = "{bowl}; {thrown}; {claims[Int(picks[1]) % claims.size]}"
-      found = run(text, budget: 300).0.counterexample else panic("it isn't disproved")
-      copy found.start[0]
-    }
-  )
+    text = "{bowl}; {thrown}; {pick(claims, which_claim)}"
+    found = run(text, budget: 300).0.counterexample else panic("it isn't disproved")
+    copy found.start[0]
+  })
 
   expect starts[0] == starts[1]
 }
@@ -559,10 +582,12 @@ const touched_conditions = [
 ]
 
 test "a touched condition doesn't hide a counterexample, however many splits that takes to find" (
-  picks: [u8; 3],
+  power: u8,
+  which_claim: u8,
+  which_condition: u8,
 ) {
   set_time_limit(120s)
-  margin = "1e-{1 + picks[0] % 8}"
+  margin = "1e-{1 + power % 8}"
   false_claims = [
     "{swelling}; target x in [-1, 1 - {margin}]",
     "{swelling}; always x <= 1 - {margin}",
@@ -570,8 +595,8 @@ test "a touched condition doesn't hide a counterexample, however many splits tha
     "{bowl}; never y <= {margin} during [1, 1]",
   ]
 
-  text = false_claims[Int(picks[1]) % false_claims.size]
-  touched = touched_conditions[Int(picks[2]) % touched_conditions.size]
+  text = pick(false_claims, which_claim)
+  touched = pick(touched_conditions, which_condition)
   expect run(text, budget: 500).0.verdict() == :disproved
   expect run("{text}; {touched}", budget: 8000).0.verdict() == :disproved
 }
@@ -612,10 +637,6 @@ test "a piece is split along an axis that only reaches a condition through its e
   expect run(text, budget: 400).0.verdict() == :proved
 }
 
-fn crowded(start: Rational, time: Rational) -> Rational {
-  start.times(start.times(time).plus(exact("1")).reciprocal() else panic("it's positive"))
-}
-
 // x' = -x² only falls, so the values that it takes in a window are known exactly.
 test "the verdict on a condition is the truth, unless a solution touches its edge" (
   start: (u8, u8),
@@ -648,16 +669,9 @@ test "the verdict on a condition is the truth, unless a solution touches its edg
 
 test "a condition that overflows or underflows still gives a certificate that checks" (seed: u64) {
   var rng = random.new(seed)
-  terms = ["1", "x", "y", "x*y", "y^2"]
-  time = extremes[1 + rng.below(extremes.size - 1)]
+  time = extreme_time(edit rng)
   var text = "time {time}; {["always", "never"][rng.below(2)]} {terms[rng.below(terms.size)]}"
   text.add(" >= {extreme(edit rng)} * x and y in {extreme_range(edit rng)}")
   text.add(["", " during [0, 1e-400]", " during [{time} / 3, {time} / 3]"][rng.below(3)])
-  for name in ["x", "y"] {
-    text.add("; {name}' = {extreme(edit rng)} * {terms[rng.below(terms.size)]}")
-    text.add("; start {name} in {extreme_range(edit rng)}")
-  }
-
-  (ledger, obstacle) = run(text, budget: 30, order: Order(4 + rng.below(8)))
-  expect (ledger.verdict() == :undecided) == (obstacle is not none)
+  expect_sound_search(edit rng, text)
 }
