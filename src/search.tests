@@ -1,25 +1,11 @@
 import random
-import ./checker { Checker }
-import ./helpers { exact, holds, problem_of, side }
-import ./ledger { Ledger, Verdict }
+import ./helpers { exact, holds, side }
+import ./ledger { Verdict }
 import ./rational { Rational }
-
-// Searches, and has the checker read all that the search writes.
-fn run(text: Str, budget: Size = 20_000, order: Order = 16) -> (Ledger, Obstacle?) {
-  problem = problem_of(text)
-  var checker = Checker.new(problem)
-  obstacle = search(problem, order, budget, record => checker.read_line(record.line()))
-  (checker.finish(), obstacle)
-}
-
-// Any generated number picks one of the choices.
-fn pick(choices: [Str], number: u8) -> Text { choices[Int(number) % choices.size] }
-
-// The solution is x0 / (1 + x0 t), so the box ends as [1/3, 4/5].
-const crowding = "x' = -x^2; start x in [1/2, 4]; target x in [0.333, 0.801]; time 1"
-
-fn crowded(start: Rational, time: Rational) -> Rational {
-  start.times(start.times(time).plus(exact("1")).reciprocal() else panic("it's positive"))
+import ./region { Side }
+import ./search_helpers {
+  Power, ball, bowl, breach_in, crowded, crowding, from_ground, from_ground_in, orbit, pick, rising,
+  run, swelling,
 }
 
 test "a wide box is split until its pieces fit" {
@@ -49,31 +35,6 @@ test "an axis that doesn't matter isn't split" {
 test "adding a clock doesn't lose the proof for a narrow target" {
   text = "x' = -x; t' = 1; start x in [1, 2]; start t in [0, 0]; target x in [0, 1e-15]; time 40"
   expect run(text, budget: 300).0.verdict() == :proved
-}
-
-type Power = Int where -20 <= it <= 20
-
-// `crowding`, beside a variable y that has no bearing on it and whose unit is 10^power.
-fn with_bystander(power: Power, width: Str) -> Text {
-  unit = "1e{power}"
-  rate = each("0", "{unit}", "y", "-y^2 / {unit}")
-  "{crowding}; y' = {rate}; start y in [{unit}, (1 + {width}) * {unit}]"
-}
-
-test "a variable that starts at a point doesn't lose a proof, whatever its size" (power: Power) {
-  expect run(with_bystander(power, "0"), budget: 400).0.verdict() == :proved
-}
-
-// This is `crowding` in units of 1e-9, where y's errors are larger numbers but do no harm.
-test "a variable in small units still gets its splits" {
-  small = "x' = -1e9 * x^2; start x in [0.5e-9, 4e-9]; target x in [0.333e-9, 0.801e-9]; time 1"
-  expect run("{small}; y' = -y^2; start y in [1, 1.1]", budget: 600).0.verdict() == :proved
-}
-
-test "a variable that has some width doesn't take all the splits, whatever its size" (
-  power: Power,
-) {
-  expect run(with_bystander(power, "0.1"), budget: 1000).0.verdict() == :proved
 }
 
 // The bounds on y run away in wide pieces, which would each take hundreds of steps to stall.
@@ -172,14 +133,6 @@ test "a blow-up in a part of the box is reported, before the budget is gone" {
   expect obstacle is some(:stalled(_))
 }
 
-// No step can be taken from so wide a box, and only a split of x brings a point that stalls too.
-test "a piece that takes no step isn't only split along the variable with the largest numbers" (
-  power: Power,
-) {
-  text = "x' = x^2; y' = 0; start x in [-1e200, 1e200]; start y in [0, 1e{15 * power}]"
-  expect run("{text}; target x in [-1, 1]; time 1", budget: 50).1 is some(:stalled(_))
-}
-
 // x' = -x² takes [a, b] to [a / (1 + a t), b / (1 + b t)], so the truth is known exactly.
 test "the verdict is the truth, unless a solution ends on the target's edge" (
   start: (u8, u8),
@@ -190,7 +143,7 @@ test "the verdict is the truth, unless a solution ends on the target's edge" (
   wanted = side("{Int(min(target.0, target.1)) - 1}/256", "{max(target.0, target.1)}/256")
   time = exact("{quarters % 16 + 1}/4")
   (low, high) = (crowded(a, time), crowded(b, time))
-  is_true = wanted.contains(region.Side { low, high })
+  is_true = wanted.contains(Side { low, high })
   is_on_edge = [low, high].any(end => end == wanted.low or end == wanted.high)
 
   (ledger, _) =
@@ -242,144 +195,6 @@ test "numbers that overflow or underflow still give a certificate that checks" (
   expect_sound_search(edit rng, text)
 }
 
-const spring = """
-  x' = v; v' = -100*(x + x^3) - v
-  start x in [0.95, 1.05]; start v in [-0.5, 0.5]; target x in [-1, 1]; time 2
-  """
-
-const tall_lorenz = """
-  x' = 10*(y - x); y' = x*(28 - z/10) - y; z' = 10*x*y - 8/3*z
-  start x in [14.99, 15.01]; start y in [14.99, 15.01]; start z in [359.9, 360.1]
-  target x in [3, 4]; time 2
-  """
-
-const tall_van_der_pol = """
-  x' = y/1000; y' = (1 - x^2)*y - 1000*x
-  start x in [1.25, 1.55]; start y in [2350, 2450]
-  target x in [1.75, 1.95]; target y in [750, 1350]; time 7
-  """
-
-const molecules = """
-  m' = -m; n' = 6e23*m
-  start m in [1, 2]; start n in [0, 0]; target n in [5e23, 13e23]; time 10
-  """
-
-const at_rest =
-  "x' = 6e23*y; y' = 0; start x in [0, 0]; start y in [0, 0]; target x in [-1, 1]; time 1"
-
-test "a true claim is proved in the units of its field" {
-  expect run(each(spring, tall_lorenz, tall_van_der_pol, molecules, at_rest)).0.verdict() == :proved
-}
-
-// The rate multiplies the least widening of y, which no shorter step makes any smaller beside x.
-test "a variable at 0 doesn't shorten the steps of one in other units" (
-  first: Power,
-  second: Power,
-) {
-  text = "x' = y; y' = {each("0", "-y", "-x")}; start x in [0, 0]; start y in [0, 0]; target x in [-1, 1]; time 1"
-  expect run(in_units(text, ["1e{first}", "1e{second}", "1"]), budget: 10).0.verdict() == :proved
-}
-
-test "a false claim is disproved in the units of its field" {
-  expect run(molecules.replace("13e23", "11.99e23")).0.verdict() == :disproved
-}
-
-// Rewrites a problem in x, y and z, so that each one's numbers are multiplied by its factor.
-fn in_units(text: Str, factors: [Text]) -> Text {
-  names = ["x", "y", "z"]
-  var lines = List<Text>()
-  for line in text.split(';') {
-    axis = names.find_where(name => line.contains("{name}' =") or line.contains("{name} in")) else {
-      lines.push(line)
-      continue
-    }
-
-    if line.cut('=') is (left, some(right)) {
-      var rate = copy right
-      for other, name in names { rate = rate.replace(name, "({name} / {factors[other]})") }
-      lines.push("{left}= {factors[axis]} * ({rate})")
-    } else {
-      lines.push(line.replace(",", " * {factors[axis]},").replace("]", " * {factors[axis]}]"))
-    }
-  }
-
-  lines.join(";")
-}
-
-expect in_units("x' = y; y' = 1; start y in [1, 2]; time 3", ["4", "5", "6"])
-  == "x' = 4 * ( (y / 5)); y' = 5 * ( 1); start y in [1 * 5, 2 * 5]; time 3"
-
-// Each variable moves another, and most of these need splits.
-const coupled_claims = [
-  "x' = y; y' = -x - x^3; start x in [0.8, 1.2]; start y in [-0.2, 0.2]; target x in [-1.3, -0.5]; time 2",
-  "x' = y; y' = (1 - x^2)*y - x; start x in [1, 1.5]; start y in [2, 2.5]; target y in [-1, 0]; time 3/2",
-  "x' = y*z; y' = -x*z; z' = x*y; start x in [0.9, 1.1]; start y in [0, 0]; start z in [0.9, 1.1]; target z in [0.35, 0.9]; time 1",
-  "x' = -x; y' = x; start x in [1, 2]; start y in [0, 0]; target y in [0.8, 1.999]; time 10",
-  "x' = -x; y' = x - y^3; start x in [-2, 2]; start y in [0, 0]; target y in [-1, 1]; time 2",
-  "x' = 0; y' = x^2; start x in [-1, 2]; start y in [0, 0]; target y in [1e-3, 5]; time 1",
-]
-
-test "a claim has the same verdict in any units, from about as many steps" (
-  powers: [Power; 3],
-  digits: [u8; 3],
-  which_claim: u8,
-) {
-  text = pick(coupled_claims, which_claim)
-  factors = List.filled_by(3, axis => "{1 + digits[axis] % 9}e{powers[axis]}")
-  (plain, _) = run(text, budget: 1000)
-  (scaled, _) = run(in_units(text, factors), budget: 1000)
-  expect plain.verdict() != :undecided and scaled.verdict() == plain.verdict()
-  expect 4 * (scaled.step_count - plain.step_count).abs() <= plain.step_count
-}
-
-// The same problem, with the equations that it begins with in the order of these positions.
-fn reordered(text: Str, positions: [Int]) -> Text {
-  lines = text.split(';').list()
-  List.filled_by(lines.size, at => lines[positions.get(at) else at]).join(";")
-}
-
-expect reordered("a;b;c;d", [2, 0, 1]) == "c;a;b;d"
-
-const all_orders = [[0, 1, 2], [0, 2, 1], [1, 0, 2], [1, 2, 0], [2, 0, 1], [2, 1, 0]]
-
-test "a spring with a running cost is proved in every order of its equations" {
-  rest = each(
-    "start x in [0, 1]; start y in [0, 1]; time 100; target x in [-2, 2]",
-    "start x in [-1, 1]; start y in [-1, 1]; time 10; target J in [-100, 100]",
-  )
-
-  text = "x' = y; y' = -x; J' = x^2 + y^2; start J in [0, 0]; {rest}"
-  expect run(reordered(text, all_orders[each(0..6)]), budget: 200).0.verdict() == :proved
-}
-
-const motions = [
-  "x' = y; y' = -x",
-  "x' = y; y' = -x - y/10",
-  "x' = y - x; y' = -x - y",
-  "x' = y; y' = -x - x^3/9",
-]
-
-const rates = ["x^2 + y^2", "x*y", "y^3 - z/10", "y + x*z", "1"]
-
-test "a claim has the same verdict in any order of its equations, from about as many steps" (
-  which_motion: u8,
-  is_fed_back: Bool,
-  which_rate: u8,
-  which_order: u8,
-) {
-  motion = pick(motions, which_motion) + if is_fed_back { " - z/1e6" } else { "" }
-  text = "{motion}; z' = {pick(rates, which_rate)}; start x in [0.3, 0.5]; "
-    + "start y in [0, 0.1]; start z in [0, 0]; target x in [-1, 1]; time 12"
-  (first, _) = run(text, budget: 400)
-  (other, _) = run(reordered(text, all_orders[1 + which_order % 5]), budget: 400)
-  expect first.verdict() == :proved and other.verdict() == :proved
-  expect 4 * (other.step_count - first.step_count).abs() <= first.step_count
-}
-
-const ball = "h' = v; v' = -10; start h in [1, 1]; start v in [9.9, 10.1]; time 2"
-
-const orbit = "x' = y; y' = -x; start x in [0.99, 1.01]; start y in [-0.01, 0.01]; time 6.28"
-
 const orbit_conditions = """
   always x^2 + y^2 in [0.95, 1.05]
   never x in [-0.65, 0.65] and y in [-0.65, 0.65]
@@ -397,16 +212,6 @@ test "true conditions are proved" {
 
   expect run(text).0.verdict() == :proved
 }
-
-// x ends in [-1/3, 1], which takes a few splits to show.
-const swelling = "x' = x^2; start x in [-0.5, 0.5]; time 1"
-
-// A ball that's thrown from the ground, with a suffix such as "e6" on each of its numbers.
-fn from_ground_in(unit: Str) -> Text {
-  "h' = v; v' = -10{unit}; start h in [0, 0]; start v in [9.9{unit}, 10.1{unit}]"
-}
-
-const from_ground = from_ground_in("")
 
 test "a ball that starts just above its floor doesn't lose another variable's target" {
   (top, verdict) = each(("1.1", Verdict.proved), ("0.9", Verdict.disproved))
@@ -446,14 +251,6 @@ test "a true condition on other variables doesn't change a verdict, however shor
   expect run("{text}; {condition}", budget: 5000).0.verdict() == alone
 }
 
-// Returns where a trajectory that breaks a condition starts, and when it breaks the one on `line`.
-fn breach_in(text: Str, line: Size, budget: Size = 2000) -> (List<Rational>, Rational) {
-  found = run(text, budget).0.counterexample else panic("it isn't disproved")
-  breach = found.breach else panic("no condition is broken")
-  expect breach.line == line and found.start.all(each_side => each_side.low == each_side.high)
-  (found.start.map(each_side => copy each_side.low), breach.time)
-}
-
 test "a peak that's barely too high is found" {
   ([_, v], t) = breach_in("{ball}; always h <= 6.1; target h in [0, 2]", 6) else panic("h and v")
   expect exact("5.1").is_below(t.times(v.minus(exact("5").times(t))))
@@ -463,7 +260,7 @@ test "a breach is found, however brief it is" {
   (top, time) = (each("0.500001", "0.500000000001"), each("1", "1e9"))
   ([x], t) = breach_in("x' = 1; start x in [0, 0.1]; never x in [0.5, {top}]; time {time}", 3)
     else panic("there's one variable")
-  expect side("0.5", top).contains(region.Side { low: x.plus(t), high: x.plus(t) })
+  expect side("0.5", top).contains(Side { low: x.plus(t), high: x.plus(t) })
 }
 
 test "a breach counts though its trajectory blows up later" {
@@ -524,9 +321,6 @@ test "touching an edge doesn't hide a clear breach, or a missed target" {
   expect exact("1.98").is_below(breach_in("{from_ground}; time 2; always h >= 0", 6).1)
   expect run("{ball}; always h <= 6.1005; target v in [-10, 0]").0.verdict() == :disproved
 }
-
-// y ends as p², so it's below 0.01 only in a small part of the box.
-const bowl = "p' = 0; y' = p^2; start p in [-1, 2]; start y in [0, 0]; time 1"
 
 test "a ball that starts on its floor doesn't hide a missed target, in any units" {
   thrown = from_ground_in("e{each(-12..=12)}")
@@ -608,11 +402,6 @@ test "a condition that's touched can still be found broken, whatever the rest of
   expect run(text, budget: 2000).0.counterexample?.breach is not none
 }
 
-// The variables x0, x1 and so on all start from 0 to 1, and rise by 4.
-fn rising(count: Size) -> Text {
-  List.filled_by(count, axis => "x{axis}' = 1; start x{axis} in [0, 1]; ").join("") + "time 4"
-}
-
 test "a breach that few starting points make is found, without splitting down to them" {
   condition = each(
     "always x0 + x1 + x2 + x3 + x4 <= 24.99",
@@ -647,7 +436,7 @@ test "the verdict on a condition is the truth, unless a solution touches its edg
   (a, b) = (exact("{min(start.0, start.1)}/64"), exact("{max(start.0, start.1)}/64"))
   wanted = side("{Int(min(range.0, range.1)) - 1}/100", "{max(range.0, range.1)}/100")
   times = side("{min(window.0, window.1)}/85", "{max(window.0, window.1)}/85")
-  taken = region.Side { low: crowded(a, times.high), high: crowded(b, times.low) }
+  taken = Side { low: crowded(a, times.high), high: crowded(b, times.low) }
   is_true = if is_always { wanted.contains(taken) } else { wanted.is_apart_from(taken) }
   is_on_edge = [taken.low, taken.high].any(end => end == wanted.low or end == wanted.high)
 
@@ -661,8 +450,8 @@ test "the verdict on a condition is the truth, unless a solution touches its edg
       found = ledger.counterexample else panic("a disproof has a counterexample")
       time = found.breach?.time else panic("there's no target")
       reached = crowded(found.start[0].low, time)
-      expect times.contains(region.Side { low: time, high: time }) and holds(found.end[0], reached)
-      expect wanted.contains(region.Side { low: reached, high: reached }) != is_always
+      expect times.contains(Side { low: time, high: time }) and holds(found.end[0], reached)
+      expect wanted.contains(Side { low: reached, high: reached }) != is_always
     }
   }
 }
