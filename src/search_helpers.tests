@@ -5,10 +5,10 @@ import ./ledger { Ledger }
 import ./obstacle { Obstacle }
 import ./rational { Rational }
 import ./search
-import ./step
+import ./step { Order }
 
 // Searches, and has the checker read all that the search writes.
-pub fn run(text: Str, budget: Size = 20_000, order: step.Order = 16) -> (Ledger, Obstacle?) {
+pub fn run(text: Str, budget: Size = 20_000, order: Order = 16) -> (Ledger, Obstacle?) {
   problem = problem_of(text)
   var checker = Checker.new(problem)
   obstacle = search.search(problem, order, budget, record => checker.read_line(record.line()))
