@@ -2,7 +2,9 @@
 """Does to a breach what forgeries.py does to the other records."""
 from forging import forge, misshapen
 from second_checker import expected_code
-from support import COUPLED, REJECTED, Problem, certificate_for, run_check
+from support.problems import Problem
+from support.program import REJECTED, certificate_for, run_check
+from support.samples import COUPLED
 
 BREACHED = COUPLED + "never y <= -0.02 and z >= -1.9 during [0.1, 1/8]"
 breach = certificate_for(BREACHED, "--order", "5")

@@ -8,7 +8,8 @@ from fractions import Fraction
 from itertools import product
 from pathlib import Path
 
-from support import Problem, evaluate, example, in_units
+from support.problems import Problem, evaluate
+from support.samples import example, in_units
 
 
 def run(*arguments):

@@ -3,7 +3,9 @@
 to reject just the copies that the second checker does."""
 from forging import forge, misshapen
 from second_checker import expected_code
-from support import COUPLED, EXIT_CODES, REJECTED, Problem, certificate_for, certificate_in_format_1, run_check
+from support.problems import Problem
+from support.program import EXIT_CODES, REJECTED, certificate_for, run_check
+from support.samples import COUPLED, certificate_in_format_1
 
 
 def misshape(problem, records, verdict):

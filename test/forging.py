@@ -1,6 +1,6 @@
 """Ways to change a certificate in one place, which the scripts share."""
 from second_checker import expected_code
-from support import EXIT_CODES, REJECTED, run_check
+from support.program import EXIT_CODES, REJECTED, run_check
 
 
 def places(value):

@@ -4,7 +4,9 @@ import re
 from fractions import Fraction
 
 from second_checker import check_certificate
-from support import Problem, certificate_for, example, in_units, run_check
+from support.problems import Problem
+from support.program import certificate_for, run_check
+from support.samples import example, in_units
 
 
 def recheck(text, *options):

@@ -5,7 +5,8 @@ from decimal import ROUND_CEILING, ROUND_FLOOR, Context, Decimal
 from fractions import Fraction
 from math import isfinite
 
-from support import EXIT_CODES, REJECTED, box_of, tubes
+from support.program import EXIT_CODES, REJECTED
+from support.records import box_of, tubes
 
 DOWN, UP = Context(prec=40, rounding=ROUND_FLOOR), Context(prec=40, rounding=ROUND_CEILING)
 

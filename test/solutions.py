@@ -6,7 +6,10 @@ from decimal import Decimal, getcontext
 from fractions import Fraction
 from itertools import product
 
-from support import Problem, box_of, certificate_for, example, in_units, run_check, tubes
+from support.problems import Problem
+from support.program import certificate_for, run_check
+from support.records import box_of, tubes
+from support.samples import example, in_units
 
 getcontext().prec = 50
 rng = random.Random(1)

@@ -1,6 +1,8 @@
 #!/usr/bin/env python3
 """Decides whole problems with the default options, and with each variable in turn in other units."""
-from support import Problem, certificate_for, example, in_units
+from support.problems import Problem
+from support.program import certificate_for
+from support.samples import example, in_units
 
 SPRING = """
 x' = v
