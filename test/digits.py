@@ -1,24 +1,19 @@
 #!/usr/bin/env python3
 """Compares --digits with Python's own rounding of the full report."""
-import os
-import re
-import subprocess
 from decimal import ROUND_CEILING, ROUND_FLOOR, Context, Decimal
 from fractions import Fraction
 from itertools import product
 from pathlib import Path
 
 from support.problems import Problem, evaluate
+from support.program import boxes_in, run
 from support.samples import example, in_units
 
 
-def run(*arguments):
-    result = subprocess.run([os.environ["PROGRAM"], *arguments], capture_output=True, text=True)
-    return result.stdout.splitlines(), result.returncode, Path("proof").read_bytes()
-
-
-def sides_of(lines):
-    return [tuple(map(Decimal, re.search(r"\[(.*), (.*)\]", line).groups())) for line in lines]
+def outcome_of(*arguments):
+    """The report, the exit code and the certificate."""
+    result = run(*arguments)
+    return result.stdout, result.returncode, Path("proof").read_bytes()
 
 
 def is_broken(problem, box):
@@ -43,22 +38,23 @@ def lengthened(text):
     Path("problem.txt").write_text(text)
     problem, found = Problem(text), []
     size = len(problem.equations)
-    full, *outcome = run("prove", "problem.txt", "--out", "proof")
+    full, *outcome = outcome_of("prove", "problem.txt", "--out", "proof")
+    verdict, full_box = full.splitlines()[0], boxes_in(full, problem, Decimal)[-1]
     for digits in range(1, 18):
-        lines, *rest = run("prove", "problem.txt", "--out", "proof", "--digits", str(digits))
-        assert rest == outcome and lines[:-size] == full[:-size]
-        assert run("check", "problem.txt", "proof", "--digits", str(digits)) == (lines, *outcome)
+        report, *rest = outcome_of("prove", "problem.txt", "--out", "proof", "--digits", str(digits))
+        assert rest == outcome and report.splitlines()[:-size] == full.splitlines()[:-size]
+        assert outcome_of("check", "problem.txt", "proof", "--digits", str(digits)) == (report, *outcome)
 
         down, up = Context(digits, ROUND_FLOOR), Context(digits, ROUND_CEILING)
-        rounded = [(down.plus(low), up.plus(high)) for low, high in sides_of(full[-size:])]
-        box = sides_of(lines[-size:])
-        if not bears_out(full[0], problem, rounded):
-            assert bears_out(full[0], problem, box), lines
-            for outer, side, inner in zip(rounded, box, sides_of(full[-size:])):
-                assert outer[0] <= side[0] <= inner[0] and inner[1] <= side[1] <= outer[1], lines
+        rounded = [(down.plus(low), up.plus(high)) for low, high in full_box]
+        box = boxes_in(report, problem, Decimal)[-1]
+        if not bears_out(verdict, problem, rounded):
+            assert bears_out(verdict, problem, box), report
+            for outer, side, inner in zip(rounded, box, full_box):
+                assert outer[0] <= side[0] <= inner[0] and inner[1] <= side[1] <= outer[1], report
             found.append(digits)
         else:
-            assert box == rounded, lines
+            assert box == rounded, report
     return found
 
 
@@ -66,7 +62,7 @@ assert lengthened(example("lorenz")) == [1, 2]
 assert lengthened(in_units(example("lorenz"), {"x": "3e-40", "z": "7e40"})) == [1, 2, 3]
 
 # It ends at h = 6.0625 and v = -0.125.
-BALL = "h' = v\nv' = -10\nstart h in [1.1875, 1.1875]\nstart v in [9.875, 9.875]\ntime 1\n"
+SINGLE_THROW = "h' = v\nv' = -10\nstart h in [1.1875, 1.1875]\nstart v in [9.875, 9.875]\ntime 1\n"
 
 for target, expected in [
     ("h in [6, 7]", []),
@@ -77,7 +73,7 @@ for target, expected in [
     ("h in [6.1, 7]", [1, 2]),
     ("h in [0, 6.062]\ntarget v in [0, 1]", []),
 ]:
-    assert lengthened(f"{BALL}target {target}") == expected, target
+    assert lengthened(f"{SINGLE_THROW}target {target}") == expected, target
 
 for condition, expected in [
     ("always h <= 5", []),
@@ -88,4 +84,4 @@ for condition, expected in [
     ("always h^2/3 + v^2 <= 12", []),
     ("always h <= 6.0625 - 1e-12", list(range(1, 14))),
 ]:
-    assert lengthened(f"{BALL}{condition} during [1, 1]") == expected, condition
+    assert lengthened(f"{SINGLE_THROW}{condition} during [1, 1]") == expected, condition

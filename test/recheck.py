@@ -1,22 +1,18 @@
 #!/usr/bin/env python3
 """The second checker has to accept the program's certificates, and end inside its printed bounds."""
-import re
-from fractions import Fraction
-
 from second_checker import check_certificate
 from support.problems import Problem
-from support.program import certificate_for, run_check
-from support.samples import example, in_units
+from support.program import boxes_in, certificate_for, run_check
+from support.samples import BALL, example, in_units
 
 
 def recheck(text, *options):
     problem, records = Problem(text), certificate_for(text, *options)
     hulls, verdict = check_certificate(problem, records), records[-1]["verdict"]
-    printed = re.findall(r"  (\w+) in \[(.*), (.*)\]", run_check(records).stdout)[-len(problem.start) :]
+    printed = boxes_in(run_check(records).stdout, problem)
     for hull in {"proved": hulls, "disproved": hulls[-1:], "undecided": []}[verdict]:
-        assert [name for name, _, _ in printed] == list(problem.equations)
-        for (_, low, high), end in zip(printed, hull):
-            assert Fraction(low) <= end[0] and end[1] <= Fraction(high), (text, printed)
+        for (low, high), end in zip(printed[-1], hull):
+            assert low <= end[0] and end[1] <= high, (text, printed)
     return verdict
 
 
@@ -31,8 +27,6 @@ assert recheck(in_units(SHORTER, {"y": "6e23"}), "--order", "5") == "proved"
 assert recheck(in_units(example("lorenz"), {"x": "3e-40", "z": "7e40"})) == "proved"
 assert recheck(CUBIC, "--order", "8") == "proved"
 assert recheck(CUBIC, "--budget", "300") == "undecided"
-
-BALL = "h' = v\nv' = -10\nstart h in [1, 1]\nstart v in [9.9, 10.1]\ntime 2\n"
 
 assert recheck(BALL + "always h <= 6.11") == "proved"
 assert recheck(BALL + "always h <= 6.1\ntarget h in [0, 2]") == "disproved"

@@ -7,7 +7,7 @@ from fractions import Fraction
 from itertools import product
 
 from support.problems import Problem
-from support.program import certificate_for, run_check
+from support.program import boxes_in, certificate_for, run_check
 from support.records import box_of, tubes
 from support.samples import example, in_units
 
@@ -148,8 +148,8 @@ def try_condition(plain):
 def expect_breach(problem, condition, report):
     """Reads nothing but the report, as its user would."""
     line, time = re.match(r"disproved: a trajectory breaks the condition on line (\d+) at time (.*)", report).groups()
-    sides = [tuple(map(Fraction, side)) for side in re.findall(r" in \[(.*), (.*)\]", report)]
-    start, box = [low for low, _ in sides[: len(problem.start)]], sides[len(problem.start) :]
+    first_box, box = boxes_in(report, problem)
+    start = [low for low, _ in first_box]
     assert int(line) == condition.line and condition.applies_at(Fraction(time))
     assert all(low <= x <= high for x, (low, high) in zip(start, problem.start))
     [point] = path_from(problem, start, [Fraction(time)])

@@ -2,7 +2,7 @@
 """Decides whole problems with the default options, and with each variable in turn in other units."""
 from support.problems import Problem
 from support.program import certificate_for
-from support.samples import example, in_units
+from support.samples import BALL, example, in_units
 
 SPRING = """
 x' = v
@@ -42,8 +42,6 @@ assert steps_to("proved", example("lorenz")) <= 134
 assert steps_to("proved", example("van-der-pol")) <= 6812
 assert steps_to("proved", example("orbit")) <= 42
 assert steps_to("disproved", example("lotka-volterra"), "--budget", "590") <= 122
-
-BALL = "h' = v\nv' = -10\nstart h in [1, 1]\nstart v in [9.9, 10.1]\ntime 2\n"
 
 for verdict, text in [
     ("proved", example("van-der-pol") + "always y <= 2.75"),
