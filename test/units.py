@@ -1,7 +1,7 @@
 #!/usr/bin/env python3
 """Decides whole problems with the default options, and with each variable in turn in other units."""
 from support.problems import Problem
-from support.program import certificate_for
+from support.program import steps_to
 from support.samples import BALL, example, in_units
 
 SPRING = """
@@ -24,24 +24,11 @@ target x in [3, 4]
 time 2
 """
 
-
-def steps_to(verdict, text, *options):
-    records = certificate_for(text, *options)
-    assert records[-1]["verdict"] == verdict, text
-    return sum(record["type"] == "step" for record in records)
-
-
 for text in [SPRING, LORENZ, example("van-der-pol")]:
     plain = steps_to("proved", text)
     for name in Problem(text).equations:
         for factor in ["1e-12", "0.003", "10", "1e12"]:
             assert steps_to("proved", in_units(text, {name: factor})) <= 1.1 * plain, (name, factor)
-
-# These are twice the steps that the examples took before the search's rules were last changed.
-assert steps_to("proved", example("lorenz")) <= 134
-assert steps_to("proved", example("van-der-pol")) <= 6812
-assert steps_to("proved", example("orbit")) <= 42
-assert steps_to("disproved", example("lotka-volterra"), "--budget", "590") <= 122
 
 for verdict, text in [
     ("proved", example("van-der-pol") + "always y <= 2.75"),

@@ -25,6 +25,13 @@ def certificate_for(problem_text, *options):
     return records
 
 
+def steps_to(verdict, text, *options):
+    """How many steps are in the certificate, which has to have this verdict."""
+    records = certificate_for(text, *options)
+    assert records[-1]["verdict"] == verdict, text
+    return sum(record["type"] == "step" for record in records)
+
+
 def run_check(records):
     """Has the program check these records against the problem that it last decided."""
     Path("copy").write_text("".join(json.dumps(record) + "\n" for record in records))

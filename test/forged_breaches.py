@@ -1,7 +1,8 @@
 #!/usr/bin/env python3
-"""Does to a breach what forgeries.py does to the other records."""
-from forging import forge, misshapen
+"""Changes each number, list, field and line of a breach's certificate, one at a time. The program has
+to reject just the copies that the second checker does."""
 from second_checker import expected_code
+from support.forging import forge, misshapen
 from support.problems import Problem
 from support.program import REJECTED, certificate_for, run_check
 from support.samples import COUPLED

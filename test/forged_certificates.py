@@ -1,8 +1,8 @@
 #!/usr/bin/env python3
-"""Changes each number, list, field and line of a real certificate, one at a time. The program has
-to reject just the copies that the second checker does."""
-from forging import forge, misshapen
+"""Changes each number, list, field and line of a certificate about a target, one at a time. The
+program has to reject just the copies that the second checker does."""
 from second_checker import expected_code
+from support.forging import forge, misshapen
 from support.problems import Problem
 from support.program import EXIT_CODES, REJECTED, certificate_for, run_check
 from support.samples import COUPLED, certificate_in_format_1
