@@ -1,78 +1,93 @@
 # reach
 
-Proves that every solution of a polynomial differential equation that starts in one box is in
-another at a given time, or keeps some conditions on the way, and writes a certificate that others can
-recheck. It takes interval Taylor steps by Lohner's method, widens every floating-point result
-outward, and halves the starting box where the bounds grow loose.
+reach proves claims about the solutions of polynomial differential equations. You give it the equations, a box
+of starting points and a time. You can claim that every trajectory from that box is in a target box at that
+time, that it keeps some conditions on the way, or both. reach answers "proved", "disproved" or "undecided",
+and writes a certificate that a collaborator can check without repeating the search.
 
-## Running it
-Build it with `stet build`, which writes tmp/main. Then:
+It takes interval Taylor steps by Lohner's method, and widens every floating-point result outward. Where the
+bounds grow loose, it halves the starting box into pieces, and follows each of them.
 
-    $ tmp/main prove examples/lorenz.txt --out tmp/lorenz.jsonl
-    proved: every trajectory from the starting box is in the target at time 2
-    verified 1 piece in 67 steps, ending in
-      x in [3.4204281688450995, 3.459014760034582]
-      y in [5.2760320898505935, 5.333673078940366]
-      z in [15.60606092537089, 15.642509152662683]
-    $ tmp/main check examples/lorenz.txt tmp/lorenz.jsonl
+## A first proof
+Run `stet build`, which writes the program to tmp/main. This problem claims that Van der Pol's oscillator takes
+every point of one box into another at time 7:
 
-`check` verifies each step against the problem file, and prints the same report.
-[CERTIFICATE.md](CERTIFICATE.md) gives the format and the mathematics, for writing your own checker.
-`prove` writes format 3 for a problem with conditions, and otherwise format 2. `check` also reads
-format 1.
-
-| Exit code | Meaning |
-|-|-|
-| 0 | proved: every piece of the starting box keeps the conditions, and ends inside any target |
-| 1 | undecided: the budget ran out, or a trajectory blew up, outgrew its precision or came too near the edge of the target or a condition |
-| 2 | the command line, the problem or a file couldn't be used |
-| 3 | disproved: the certificate has a starting point that breaks a condition, or ends outside the target |
-| 4 | the certificate is rejected, and the message names the line |
-
-`prove` takes `--budget STEPS`, the most steps to try over all the pieces (200,000 by default), and
-`--order N`, the degree of the Taylor polynomials (4 to 60, and 16 by default). With two or three
-variables, the default budget usually lasts 3 to 10 seconds, or about twice that near a condition's
-edge, and a certificate takes 500 to 850 bytes a step.
-The number of pieces grows quickly with the box's width and dimension.
-
-## A problem file
-
-    # Van der Pol's oscillator
+    $ cat examples/van-der-pol.txt
+    # Van der Pol's oscillator, followed for a little over one period.
     x' = y
     y' = (1 - x^2)*y - x
+
     start x in [1.25, 1.55]
     start y in [2.35, 2.45]
+
     target x in [1.75, 1.95]
+    target y in [0.75, 1.35]
+
     time 7
 
-Expressions have `+`, `-`, `*`, parentheses, `^` with a whole exponent, and `/` by a number. Numbers
-such as `0.1`, `1e-9` and `8/3` are exact. Each variable needs an equation and a `start`. One with
-no `target` may end anywhere. For equations that depend on time, add `t' = 1`, and for an uncertain
-parameter, add `p' = 0` with its range as its start.
+`prove` decides the claim, and saves the certificate at `--out`. Its report ends with a box that holds every
+trajectory at time 7:
 
-## Conditions
-A problem needs a target, or any number of lines such as these, or both:
+    $ tmp/main prove examples/van-der-pol.txt --out tmp/proof.jsonl
+    proved: every trajectory from the starting box is in the target at time 7
+    verified 62 pieces in 3,462 steps, ending in
+      x in [1.7722080176741033, 1.9364837629961364]
+      y in [0.7789858923630868, 1.3329424216821393]
+
+Anyone who has the problem and the certificate can run `check`. It verifies each step against the problem, and
+prints the same report:
+
+    $ tmp/main check examples/van-der-pol.txt tmp/proof.jsonl
+    proved: every trajectory from the starting box is in the target at time 7
+    verified 62 pieces in 3,462 steps, ending in
+      x in [1.7722080176741033, 1.9364837629961364]
+      y in [0.7789858923630868, 1.3329424216821393]
+
+## Writing a problem
+A problem needs a `time`, and an equation and a `start` for each variable. It also needs a target, a condition
+or both. Its lines may come in any order, and `#` begins a comment.
+
+Expressions have `+`, `-`, `*`, parentheses, `^` with a whole exponent, and `/` by a number. Numbers such as
+`0.1`, `1e-9` and `8/3` are exact. If the equations depend on time, add `t' = 1`. For an uncertain parameter,
+add `p' = 0`, with its range as its start.
+
+A trajectory has to be in the target at exactly the problem's time, so passing through it earlier doesn't
+count. A variable that has no `target` may end anywhere.
+
+You can write each variable in any units, and the boxes in reports and certificates are in the same ones. The
+search measures a variable's errors against the range of values that it has covered since the start of the
+piece, and never against another variable's numbers. So a change of units leaves the verdict and the number of
+steps as they were, apart from rounding and the [limits](#limits) below. The order of the equations only
+settles the search's ties.
+
+### Conditions
+A condition says what holds on the way. A problem may have any number of lines such as these:
 
     always y <= 2.75
     always x^2 + y^2 >= 1/4 during [1, 2.5]
     never x in [1, 2] and y >= x^2
 
-A test is `P <= Q`, `P >= Q` or `P in [a, b]`, where P and Q are polynomials. `always` claims that all
-its tests hold at every instant, and `never` that there's no instant at which they all do. The instants
-are from 0 to the problem's time, or those of the window after `during`, with both ends included. A
-window has to be within the problem's time, and may be a single instant. examples/orbit.txt has more.
+A test is `P <= Q`, `P >= Q` or `P in [a, b]`, where P and Q are polynomials. `always` claims that all its
+tests hold at every instant, and `never` that there's no instant at which they all do. The instants are from 0
+to the problem's time, or those of the window after `during`, with both ends included. A window has to be
+within the problem's time, and may be a single instant. There are more examples in examples/orbit.txt.
 
-A ball that's thrown upward peaks at up to 6.1005, so `always h <= 6.11` is proved, and this isn't:
+When a claim is disproved, the report gives a starting point that breaks it. This one would be proved with
+`always h <= 6.11`:
 
-    $ cat ball.txt
+    $ cat examples/ball.txt
+    # This claim is false: a ball that's thrown upward at 10.1 peaks at 6.1005.
     h' = v
     v' = -10
+
     start h in [1, 1]
     start v in [9.9, 10.1]
-    time 2
+
     always h <= 6.1
-    $ tmp/main prove ball.txt --out tmp/ball.jsonl
-    disproved: a trajectory breaks the condition on line 6 at time 1.01
+
+    time 2
+    $ tmp/main prove examples/ball.txt --out tmp/ball.jsonl
+    disproved: a trajectory breaks the condition on line 8 at time 1.01
     it starts in
       h in [1, 1]
       v in [10.1, 10.1]
@@ -80,80 +95,110 @@ A ball that's thrown upward peaks at up to 6.1005, so `always h <= 6.11` is prov
       h in [6.100499999999968, 6.1005000000000305]
       v in [-4.129484663061102e-14, 4.0406668210910895e-14]
 
-What that trajectory does afterward doesn't matter. But a proof follows every trajectory to the
-problem's time, even once the windows are over. There are these limits:
-- **A trajectory that only touches a condition's edge, even at time 0, may leave the claim undecided,**
-  since every bound is widened. So from `start h in [0, 0]`, write `always h >= -1e-9`, or give it a
-  window that starts later. The report's last line names the condition's line.
-- A disproof needs a whole box that breaks the condition. So `never v in [0, 0]` is undecided, though
-  v passes through 0. Give the range some width.
-- Steps are shorter near a condition's edge, so a long run may need several times the budget.
+What that trajectory does afterward doesn't matter. But a proof follows every trajectory to the problem's
+time, even once the windows are over.
 
-## Bounds to quote
-`prove` and `check` take `--digits N`, from 1 to 17. The box that ends a proved or a disproved report
-is then printed with N significant digits. Lower ends are rounded down and upper ends up, so they're still
-true bounds:
+## Proving and checking
+| Exit code | Meaning |
+|-|-|
+| 0 | The claim is proved. Every piece of the starting box keeps the conditions, and ends inside any target. |
+| 1 | The claim is undecided. The budget ran out, or a trajectory blew up, outgrew its precision or came too near the edge of the target or a condition. The last line from `prove` says which. |
+| 2 | The command line, the problem or a file couldn't be used. |
+| 3 | The claim is disproved. The certificate has a starting point that breaks a condition, or ends outside the target. |
+| 4 | The certificate is rejected, and the message names the line. |
 
-    $ tmp/main check examples/lorenz.txt tmp/lorenz.jsonl --digits 4
-    proved: every trajectory from the starting box is in the target at time 2
-    verified 1 piece in 67 steps, ending in
-      x in [3.42, 3.46]
-      y in [5.276, 5.334]
-      z in [15.6, 15.65]
+`prove` has two options for its search. `--budget STEPS` is the most steps to try over all the pieces, and is
+200,000 by default. `--order N` is the degree of the Taylor polynomials, from 4 to 60, and is 16 by default.
+With two or three variables, the default budget usually lasts 3 to 10 seconds, or about twice that near a
+condition's edge, and a certificate takes 500 to 850 bytes a step.
+
+`prove` saves its certificate whole or not at all, and refuses an `--out` that names the problem. It writes
+format 3 for a problem with conditions, and otherwise format 2. `check` also reads format 1.
+[CERTIFICATE.md](CERTIFICATE.md) gives the formats and the mathematics, so that you can write your own checker.
+
+### Bounds to quote
+Both commands take `--digits N`, from 1 to 17. The box that ends a proved or a disproved report is then printed
+with N significant digits. Lower ends are rounded down and upper ends up, so they're still true bounds:
+
+    $ tmp/main check examples/van-der-pol.txt tmp/proof.jsonl --digits 3
+    proved: every trajectory from the starting box is in the target at time 7
+    verified 62 pieces in 3,462 steps, ending in
+      x in [1.77, 1.94]
+      y in [0.778, 1.34]
 
 The rest of the report, the exit code and the certificate don't change.
 
-**A shortened box bears out its verdict,** read as exact decimals, so an end gets more than N digits if
-that needs them:
+A shortened box bears out its verdict when it's read as exact decimals, so an end gets more than N digits if
+that needs them. If no number of digits will do, the box is printed in full.
 - A proof's box is inside the target, edges included.
 - A box that's reported as outside the target shares no point with it.
-- Every point of a box that's reported as breaking a condition still breaks it. With `--digits 2`, the
-  ball above is in `h in [6.1004, 6.2]`, since 6.1 keeps `always h <= 6.1`.
+- Every point of a box that's reported as breaking a condition still breaks it. With `--digits 2`, the ball
+  above is in `h in [6.1004, 6.2]`, since 6.1 keeps `always h <= 6.1`.
 
-If no number of digits will do, the box is printed in full. Printing widens it by a float or two, so one
-that's that near the target's edge may then cross it.
+## Limits
+No search suits every problem. These limits can cost time or leave a claim undecided, but none of them can
+make a verdict wrong.
 
-A condition is tested by interval arithmetic on the printed decimals. That may ask for more digits than are
-needed if a variable occurs twice in a test, or with a very high power or an infinite end. With a condition
-of thousands of terms, or hundreds of variables, choosing the digits can take seconds.
+### Edges
+- **A trajectory that only touches an edge may leave the claim undecided,** since every bound is widened.
+  Boxes are closed, but a solution that ends exactly on the target's edge is never proved to be inside, even
+  in a variable that doesn't change. A condition can be touched even at time 0, and the report's last line
+  then names it. So from `start h in [0, 0]`, write `always h >= -1e-9`, or a window that starts later.
+- **A disproof needs a whole box that breaks the condition.** So `never v in [0, 0]` is undecided for the ball,
+  though v passes through 0. Give the range some width.
+- **A touched edge can hide a counterexample.** Once a point is found to touch a condition's edge, no proof is
+  possible, so up to half of the budget that's left goes to the claim without that line. That doesn't help if
+  the breach is of the same line, so give each test of an `always` a line of its own. Nor does it help if no
+  point that's tried touches the edge, or if the edge is the target's.
 
-## What the search may miss
-The search halves the widest pieces first, and tries single points as counterexamples. The order of the
-equations only settles its ties. No search suits every problem, and these limits can leave a claim undecided,
-but can't make a verdict wrong:
+### The budget
+- **The number of pieces grows quickly** with the starting box's width and dimension.
+- **Steps are shorter near a condition's edge,** so a long run may need several times the default budget.
 - **Every variable's errors cost splits,** even if the claim doesn't depend on it. With `p' = 0` from [-1, 1]
   and `q' = p^2` from 0 beside it, the Van der Pol problem above needs over ten times the default budget. So
   leave out the variables that you don't need.
+- **A low `--order` can lose a proof, though the report advises a larger budget.** From [1, 1.001], `x' = x` is
+  proved in one step to be in [2.7182, 2.7211] at time 1. With `--order 4`, that's undecided.
+
+### Points that can't be followed
+The search tries single points as counterexamples, and one of them may blow up or outgrow its precision.
+- **With no conditions, the search stops at the first such point,** though another might disprove the claim.
+  That point may be an unstable point of rest in the middle of the box. From [0, 1], half of the solutions of
+  `x' = 10*x*(1 - x)*(x - 0.5)` miss [0.9, 1.1] at time 15, but the claim is undecided. From [0, 0.99], it's
+  disproved at once.
+- **With conditions, such a point may cost minutes,** since the search goes on looking for a breach, and may use
+  the whole budget. That happens to `always x >= 0` for `x' = -x^7` from [1e10, 2e10].
+
+### Very small and very large numbers
 - **A piece is no narrower than about 1e-14 of its own numbers, or 1e-100.** That limits how long a box can be
   followed from an unstable point, and one at 0 is best. From [0, 1], `x' = x*(1 - x)` is proved to be in
   [-1, 2] at time 200, but not 250. `x' = -x*(1 - x)` is unstable at 1, and is proved at time 30, but not 40.
-- **A touched edge can still hide a counterexample.** Once a point is found to touch a condition's edge, no
-  proof is possible, so up to half of the budget that's left goes to the claim without that line. That
-  doesn't help if the breach is of the same line, so give each test of an `always` a line of its own. Nor
-  does it if no point that's tried touches the edge, or if the edge is the target's.
-- With no conditions, the search stops at the first point that it can't follow to the end.
+- **The range that a variable is measured against never shrinks.** After one large swing, its finer motion may
+  take more pieces than well-chosen units would.
+- **A clock can lose a proof about a tiny value.** For `x' = -x` from [1, 2], `always x >= 0` is proved to
+  time 70. With `t' = 1` beside it, that's undecided.
+- **Each variable's range should be above about 1e-90,** and within a factor of about 1e90 of the others. That
+  goes for the values of a condition's polynomials too, and x^2 is far smaller than a small x.
+- **A variable that stays at exactly 0 has no range.** A constant above about 1e20 beside it can make the steps
+  very short, as in `x' = 1e24*y^2` from y = 0.
 
-## Units
-Write each variable in any units. **The search measures a variable's errors against the range of
-values that it has covered so far,** from the start of the piece, and never against another
-variable's numbers. So a change of units leaves the verdict and the number of steps as they were, but
-for rounding. The boxes in reports and certificates are in the problem's own units.
+### Files and reports
+- **An undecided run replaces a proof at the same `--out`,** since every run saves its certificate there.
+- **Even a blank line after the verdict gets a certificate rejected.**
+- **A box that's printed in full is widened by a float or two,** so one that's that near the target's edge may
+  cross it.
+- **`--digits` may give a breach more digits than it needs,** since it tests the condition by interval
+  arithmetic on the printed decimals. That can happen if a variable occurs twice in a test, or with a very high
+  power or an infinite end. With thousands of terms or hundreds of variables, choosing the digits can take
+  seconds.
 
-The rule has these limits, which can cost pieces or leave a claim undecided, but can't make a verdict
-wrong:
-- A range never shrinks. A variable that has made one large swing is still measured by it afterward,
-  so its later, finer motion may take more pieces than well-chosen units would.
-- Each range should be above about 1e-90, and within a factor of about 1e90 of the others. That goes
-  for the values of a condition's polynomials too, and x^2 is far smaller than a small x.
-- A variable that stays at exactly 0 has no range. A constant above about 1e20 beside it can make the
-  steps very short, as in `x' = 1e24*y^2` from y = 0.
+## What is proved, and what is only tested
+The program's own proofs, which `stet prove` verifies, are about the checker. It gives the verdict for both
+commands. They show that a verdict rests on the tests in CERTIFICATE.md, with no piece, step or variable left
+out. **They don't show that the true solution is in the boxes.** That's argued on that page, and only tested.
 
-## How sure it is
-The proofs are about the checker, which gives the verdict in both modes. They show that a verdict rests
-on the tests in CERTIFICATE.md, with no piece, step or variable left out. **They don't show that the true
-solution is in the boxes.** That's argued on that page, and only tested.
-
-**Proved,** for the runs that give a verdict, in every format, and with the gaps that are listed after:
+### Proved
+These rules are proved for the runs that give a verdict, in every format, with the gaps that are listed after.
 - The pieces, finished or still open, cover the starting box exactly, however it's split.
 - The verdict is "proved" only if every starting point is in a piece whose steps were all accepted,
   and whose last box is inside the target.
@@ -183,7 +228,8 @@ solution is in the boxes.** That's argued on that page, and only tested.
 - Adding, subtracting, multiplying, inverting and ordering fractions is exact. That reducing one
   leaves no remainder is checked on every call.
 
-**The gaps.** Those rules rely on these jobs, which are only tested:
+### The gaps in those proofs
+Those rules rely on these jobs, which are only tested:
 - **Reading the files:** that the equations, boxes, conditions and time are the ones that you wrote, and
   that a malformed certificate is rejected, such as one whose weights don't suit its format.
 - **Working out the bounds that are tested:** Taylor's formula, the image, the frame's inverse, a set's
@@ -198,10 +244,12 @@ solution is in the boxes.** That's argued on that page, and only tested.
 A checker that rejected everything would meet the rules too. That it accepts a good certificate, and
 that the bounds are tight, is only tested.
 
-**Checked on every run:** `prove` passes each line that it writes through the checker, and panics
+### Checked on every run
+`prove` passes each line that it writes through the checker, and panics
 if one is rejected. So a fault in the search can't make a false verdict or a bad certificate.
 
-**Only tested:**
+### Only tested
+`stet test --scripts` runs these tests.
 
 | What | Against |
 |-|-|
